@@ -1,0 +1,24 @@
+// A small room that the rules' tests share, in which the answers can be worked out by hand.
+import ./die { Die }
+import ./floor { Tile }
+import ./scene { Hanging, Party, Scene }
+
+// Every die has 1 on top, 2 to the south and 3 to the east, and w is the waiter. A and B are the
+// ruby table's, C and D the gold table's, and the rest the jade table's.
+//
+//     A B C . .
+//     w . . D .
+//     . . . . .
+//     . E . . F
+//     . . . G .
+pub fn sample_scene() -> Scene {
+  dice: List<Hanging> = [
+    hang(0, 0, :ruby), hang(1, 0, :ruby), hang(2, 0, :gold), hang(3, 1, :gold),
+    hang(1, 3, :jade), hang(4, 3, :jade), hang(3, 4, :jade),
+  ]
+  Scene.arrange(Tile { x: 0, y: 1 }, dice) else panic("the sample's dice overlap")
+}
+
+fn hang(x: Int, y: Int, party: Party) -> Hanging {
+  Hanging { tile: Tile { x, y }, party, die: Die() }
+}

@@ -1,0 +1,76 @@
+// The frozen room: where the waiter and the dice are, and what a step or a turn changes.
+import ./die { Die, Face }
+import ./floor { Direction, Tile }
+
+pub const dice_count = 7
+
+// The guests at one table. Each die is falling toward one party, and has its color.
+pub table Party | title: Str {
+  ruby          | "Ruby"
+  gold          | "Gold"
+  jade          | "Jade"
+}
+
+pub data Hanging { tile: Tile, party: Party, die: Die }
+
+pub type Scene { pub readonly waiter: Tile, pub readonly dice: List<Hanging> }
+  claim is_well_placed(@waiter, @dice)
+
+// There are seven dice, and no tile holds two things.
+fn is_well_placed(waiter: Tile, dice: [Hanging]) -> Bool {
+  dice.size == dice_count and every later in 0..dice.size {
+    dice[later].tile != waiter
+      and every earlier in 0..later { dice[earlier].tile != dice[later].tile }
+  }
+}
+
+pub fn Scene.arrange(waiter: Tile, take dice: List<Hanging>) -> Scene? {
+  if not is_well_placed(waiter, dice) { return none }
+  Scene { waiter, dice }
+}
+
+// The position in `dice` of the die that hangs over this tile.
+pub fn Scene.die_at(self, tile: Tile) -> Size? { @dice.find_where(hanging => hanging.tile == tile) }
+
+// Whether this die turns when the waiter pushes the one over that tile.
+pub fn Hanging.turns_with(self, pushed: Tile) -> Bool { @tile == pushed or @tile.touches(pushed) }
+
+// The scene after the waiter moves in this direction. That's a step if the next tile is free, and a
+// quarter turn if a die hangs over it. It's none at the edge of the floor.
+pub fn Scene.after(self, move: Direction) -> Scene? {
+  claim match (@waiter.toward(move), result) {
+    (some(ahead), some(next)) => if @dice.any(hanging => hanging.tile == ahead) {
+      next.waiter == @waiter and every i, hanging in @dice {
+        next.dice[i]
+          == if (hanging.tile.x - ahead.x).abs() + (hanging.tile.y - ahead.y).abs() <= 1 {
+            Hanging { ..hanging, die: hanging.die.tipped(move) }
+          } else {
+            hanging
+          }
+      }
+    } else {
+      next.waiter == ahead and next.dice == @dice
+    }
+    (none, none) => true
+    else => false
+  }
+
+  ahead = try @waiter.toward(move)
+  if @die_at(ahead) is none { return Scene { waiter: ahead, dice: @dice } }
+  Scene { waiter: @waiter, dice: @dice.map(hanging => hanging.after_push(ahead, move)) }
+}
+
+fn Hanging.after_push(self, pushed: Tile, move: Direction) -> Hanging {
+  if @turns_with(pushed) { Hanging { ..self, die: @die.tipped(move) } } else { self }
+}
+
+// The scene after all of these moves, or none if one of them would leave the floor.
+pub fn Scene.after_all(self, moves: [Direction]) -> Scene? {
+  last = moves.last() else return copy self
+  (try @after_all(moves[..moves.size - 1])).after(last)
+}
+
+// The faces that would land on this party's table if time resumed now.
+pub fn Scene.tops(self, party: Party) -> List<Face> {
+  @dice.filter(hanging => hanging.party == party).map(hanging => hanging.die.top)
+}
