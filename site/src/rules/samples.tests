@@ -2,6 +2,7 @@
 import ./die { Die }
 import ./floor { Tile }
 import ./scene { Hanging, Party, Scene }
+import ./spill { Spill }
 
 // Every die has 1 on top, 2 to the south and 3 to the east, and w is the waiter. A and B are the
 // ruby table's, C and D the gold table's, and the rest the jade table's.
@@ -21,4 +22,9 @@ pub fn sample_scene() -> Scene {
 
 fn hang(x: Int, y: Int, party: Party) -> Hanging {
   Hanging { tile: Tile { x, y }, party, die: Die() }
+}
+
+// Ruby wants a total of 4, for $12, gold a total of 6, for $12, and jade a total of 7, for $16.
+pub fn sample_spill() -> Spill {
+  Spill { start: sample_scene(), orders: [:total(4), :total(6), :total(7)] }
 }

@@ -56,7 +56,7 @@ pub fn Scene.after(self, move: Direction) -> Scene? {
   }
 
   ahead = try @waiter.toward(move)
-  if @die_at(ahead) is none { return Scene { waiter: ahead, dice: @dice } }
+  if @die_at(ahead) is none { return Scene { waiter: ahead, dice: copy @dice } }
   Scene { waiter: @waiter, dice: @dice.map(hanging => hanging.after_push(ahead, move)) }
 }
 
