@@ -28,6 +28,9 @@ pub fn Direction.opposite(self) -> Direction {
 pub const all_tiles: List<Tile> =
   List.filled_by(floor_size * floor_size, i => Tile { x: i % floor_size, y: i / floor_size })
 
+// Its position in `all_tiles`.
+pub fn Tile.index(self) -> Int { @y * floor_size + @x }
+
 // The next tile in that direction, or none at the edge of the floor.
 pub fn Tile.toward(self, direction: Direction) -> Tile? {
   claim if result is some(next) { next.x == @x + direction.dx and next.y == @y + direction.dy }

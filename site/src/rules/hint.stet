@@ -1,0 +1,24 @@
+// The search proposes a hint, and the rules decide whether it may be shown.
+import ./floor { Direction }
+import ./freeze { Freeze }
+import ./search
+
+// `served` is the number of tables that have their orders once the moves are made.
+pub data Hint { moves: List<Direction>, served: Size }
+
+pub fn suggest(freeze: Freeze) -> Hint? {
+  // A hint fits the moments that are left.
+  claim if result is some(hint) { 1 <= hint.moves.size <= freeze.budget - freeze.moves.size }
+
+  // Whoever follows it stays on the floor, and ends with orders that are worth more.
+  claim if result is some(hint) {
+    freeze.scene.after_all(hint.moves) is some(end)
+      and freeze.spill.tips(end) > freeze.spill.tips(freeze.scene)
+  }
+
+  moves = search.best_plan(freeze.spill, freeze.scene, freeze.moments_left())
+  end = try freeze.scene.after_all(moves)
+  if not (1 <= moves.size <= freeze.moments_left()) { return none }
+  if freeze.spill.tips(end) <= freeze.spill.tips(freeze.scene) { return none }
+  Hint { moves, served: freeze.spill.servings(end).count(serving => serving.is_wanted()) }
+}

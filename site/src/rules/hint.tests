@@ -1,0 +1,60 @@
+import ./order { Order }
+import ./samples { sample_scene, sample_spill }
+import ./scene { Scene }
+import ./spill { Spill }
+
+test "a hint does as much as the budget allows" {
+  expect suggest(Freeze(sample_spill(), 0)) is none
+  expect suggest(Freeze(sample_spill(), 2)) == Hint { moves: [:north], served: 1 }
+
+  // The jade table is further off than the ruby one, and tips more.
+  expect suggest(Freeze(sample_spill(), 3)) == Hint { moves: [:east, :south, :south], served: 1 }
+  expect suggest(Freeze(sample_spill(), 4))
+    == Hint { moves: [:north, :east, :south, :south], served: 2 }
+  expect suggest(Freeze(sample_spill(), 500))?.served == 3
+}
+
+test "a hint counts the moments that were already spent" {
+  var freeze = Freeze(sample_spill(), 5)
+  expect freeze.make(:south) and freeze.make(:north)
+  expect suggest(freeze)?.served == 1
+}
+
+test "there's no hint once every table is served" {
+  var freeze = Freeze(sample_spill(), 20)
+  hint = suggest(freeze) else panic("no hint")
+  for move in hint.moves { expect freeze.make(move) }
+  expect freeze.spill.tips(freeze.scene) == 40
+  expect suggest(freeze) is none
+}
+
+// A slow model of the search, which tries every sequence of moves on real scenes.
+fn most_tips(spill: Spill, scene: Scene, limit: Int) -> Int {
+  var most = spill.tips(scene)
+  if limit == 0 { return most }
+  for move in Direction.all {
+    if scene.after(move) is some(next) { most = max(most, most_tips(spill, next, limit - 1)) }
+  }
+
+  most
+}
+
+type SmallBudget = Int where 0 <= it <= 6
+
+test "a hint earns the most that any moves could, in the fewest" (
+  orders: [Order; 3],
+  wander: List<Direction>,
+  left: SmallBudget,
+) {
+  var start = sample_scene()
+  for move in wander { start = start.after(move) else continue }
+  spill = Spill { start, orders }
+  most = most_tips(spill, start, left)
+
+  if suggest(Freeze(spill, left)) is some(hint) {
+    expect start.after_all(hint.moves).map(end => spill.tips(end)) == most
+    expect most_tips(spill, start, hint.moves.size - 1) < most
+  } else {
+    expect spill.tips(start) == most
+  }
+}
