@@ -1,0 +1,25 @@
+import ./floor { all_tiles }
+import ./samples { sample_scene }
+
+fn choose(x: Int, y: Int) -> List<Direction>? { moves_for(sample_scene(), Tile { x, y }) }
+
+test "the waiter walks around the dice, by the shortest way" {
+  expect choose(0, 1) == []
+  expect choose(2, 1) == [:east, :east]
+  expect choose(3, 0)?.size == 8
+}
+
+test "a die beside him is tipped, and he only walks up to any other" {
+  expect choose(0, 0) == [:north]
+  expect choose(3, 1) == [:east, :east]
+}
+
+test "a tile that the dice shut off can't be reached" { expect choose(4, 4) is none }
+
+test "a walk ends where it should, and bumps no die" {
+  scene = sample_scene()
+  expect walks(scene).size == all_tiles.size - 8
+  for tile, steps in walks(scene) {
+    expect scene.after_all(steps) == Scene.arrange(tile, scene.dice)
+  }
+}
