@@ -1,0 +1,87 @@
+// Makes up spills at random, until one takes exactly its course's par.
+import random { Rng }
+import ./course { Course, clusters_in, shares_in }
+import ./die { orientations }
+import ./floor { Tile, all_tiles }
+import ./order { Order }
+import ./scene { Hanging, Party, Scene, dice_count }
+import ./search
+import ./spill { Spill }
+
+// The same evening and course always give the same spill.
+pub fn deal(evening: Int, course: Course) -> Spill {
+  var rng = random.stream(evening, Int(course))
+  loop {
+    if draft(edit rng, course) is some(spill) and is_worth_playing(spill, course.par) {
+      return spill
+    }
+  }
+}
+
+// No table starts with its order, and serving all of them takes just `par` moves.
+fn is_worth_playing(spill: Spill, par: Size) -> Bool {
+  if spill.tips(spill.start) > 0 { return false }
+  moves = search.best_plan(spill, spill.start, par)
+  moves.size == par
+    and spill.start.after_all(moves) is some(end)
+    and spill.tips(end) == spill.full_tips()
+}
+
+fn draft(edit rng: Rng, course: Course) -> Spill? {
+  var tiles = try scatter(edit rng, clusters_in(course))
+  var shares = shares_in(course)
+  rng.shuffle(edit tiles)
+  rng.shuffle(edit shares)
+
+  var dice = List<Hanging>()
+  var orders = [Order.odds; 3]
+  for i, party in Party.all {
+    orders[i] = try rng.choice(menu(edit rng, course, shares[i]))
+    for _ in 0..shares[i] {
+      dice.push(Hanging { tile: try tiles.pop(), party, die: try rng.choice(orientations) })
+    }
+  }
+
+  waiter =
+    try rng.choice(all_tiles.filter(tile => dice.all(hanging => not hides(tile, hanging.tile))))
+  Spill { start: try Scene.arrange(waiter, dice), orders }
+}
+
+// What a table that's waiting for this many dice might ask for.
+fn menu(edit rng: Rng, course: Course, dice: Size) -> List<Order> {
+  match dice {
+    1 => [:total(rng.between(1, 6))]
+    2 => [:alike, :total(rng.between(4, 10))]
+    3 if course is :drinks | :soup => [:odds, :evens, :run]
+    3 => [:run, :alike, :total(rng.between(7, 14))]
+    4 => [:two_pairs, :run, :alike, :odds, :evens]
+    else => [:full_house, :run]
+  }
+}
+
+// Tiles for the seven dice, in clusters of these sizes. It's none if they run out of room.
+fn scatter(edit rng: Rng, clusters: [Size]) -> List<Tile>? {
+  var placed = List<Tile>()
+  for size in clusters + List.filled(dice_count - clusters.sum(), Size(1)) {
+    var cluster = List<Tile>()
+    for _ in 0..size {
+      cluster.push(try rng.choice(all_tiles.filter(tile => can_join(tile, cluster, placed))))
+    }
+
+    placed.append(cluster)
+  }
+
+  placed
+}
+
+fn can_join(tile: Tile, cluster: [Tile], others: [Tile]) -> Bool {
+  (cluster.is_empty() or cluster.any(member => member.touches(tile)))
+    and not cluster.any(member => hides(tile, member))
+    and not others.any(other => hides(tile, other) or other.touches(tile))
+}
+
+// Whether these are one tile, or one is straight behind the other as the room is drawn. Dice there
+// would overlap, and would seem to touch.
+fn hides(tile: Tile, other: Tile) -> Bool {
+  tile.x - other.x == tile.y - other.y and (tile.x - other.x).abs() <= 1
+}
