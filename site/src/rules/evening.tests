@@ -1,0 +1,46 @@
+fn play_at_par(edit evening: Evening) {
+  hint = suggest(evening.freeze) else panic("no plan was found")
+  for move in hint.moves { expect evening.make(move) }
+  evening.resume_time()
+}
+
+test "playing at par serves all 21 tables, and leaves nine moments" {
+  var evening = Evening(each(1, 2, 9999))
+  var budgets = List<Int>()
+  loop {
+    budgets.push(evening.freeze.budget)
+    play_at_par(edit evening)
+    if not evening.next_course() { break }
+  }
+
+  expect budgets == [8, 13, 17, 20, 22, 22, 21]
+  expect evening.is_over() and evening.served() == 21
+  expect evening.takings() == evening.tips() + 9
+}
+
+test "tips are only paid once the dice land" {
+  var evening = Evening(1)
+  for move in suggest(evening.freeze)?.moves else [] { expect evening.make(move) }
+  expect evening.takings() == 0 and not evening.next_course()
+  evening.resume_time()
+  evening.resume_time()
+  expect evening.takings() == evening.freeze.spill.full_tips()
+}
+
+test "landed dice can't be turned, taken back or hinted at" {
+  var evening = Evening(1)
+  expect evening.make(:north) or evening.make(:south)
+  evening.resume_time()
+  expect not evening.make(each(Direction.all))
+  expect evening.undo() is none and evening.ask_for_hint() is none
+}
+
+test "hints halve the tips of their own course, however many are asked for" {
+  var evening = Evening(1)
+  expect evening.ask_for_hint() is not none and evening.ask_for_hint() is not none
+  play_at_par(edit evening)
+  first = evening.freeze.spill.full_tips()
+  expect evening.next_course()
+  play_at_par(edit evening)
+  expect evening.tips() == first / 2 + evening.freeze.spill.full_tips()
+}
