@@ -1,13 +1,17 @@
-import browser
-import ./picture/painter { paint }
-import ./rules/evening { Evening }
+// Dice in a Frozen Second. The rules are in rules/, the canvas's drawing is in picture/, and
+// game.stet joins them to the views.
+import ./keys
+import ./views/controls { Controls }
+import ./views/moments { Moments }
+import ./views/stage { Stage }
 
 view Page() {
-  <main>
-    <canvas
-      role="img"
-      aria-label="The restaurant"
-      on.mount={paint(element, 900, 780, Evening(1).freeze.scene)}
-    ></canvas>
+  <main class="dark" on.keydown={keys.press(event)}>
+    <header><h1>"Dice in a " <em>"Frozen Second"</em></h1></header>
+    <Stage/>
+    <aside>
+      <Moments/>
+      <Controls/>
+    </aside>
   </main>
 }

@@ -1,5 +1,52 @@
-import test_tabs { css, open_tab }
+// These tests play evening 1, whose first spill looks like this from above. North is up.
+//
+//     D w G A .      The ruby table wants a run from A, B and C, which show 3, 5 and 6.
+//     . . . . .      The gold table wants a 4 from D, which shows 3.
+//     . C . . .      The jade table wants odd numbers from E, F and G, which show 3, 3 and 2.
+//     E . . . .
+//     . . B . F
+import test_tabs { BrowserTab, css, open_tab }
 
-test "the room is painted" with test_tabs {
-  expect open_tab("/").color_at(css("canvas"), 450.0, 400.0).a == 255
+with test_tabs
+
+fn moments(tab: BrowserTab) -> Text { tab.texts(css(".moments .left")).join("") }
+
+fn described(tab: BrowserTab) -> List<Text> { tab.texts(css("#scene li")) }
+
+test "a step moves the waiter and costs a moment, and a wall costs nothing" {
+  tab = open_tab("/")
+  expect tab.is_disabled("Step north")
+  tab.press("up")
+  expect moments(tab) == "8 moments left"
+  tab.click("Step south")
+  expect described(tab)[0] == "The waiter is at column 2, row 2."
+  expect moments(tab) == "7 moments left"
+}
+
+test "a turn brings up the face that its button showed, and turns the touching die too" {
+  tab = open_tab("/")
+  before = described(tab)
+  expect tab.attribute(css(".go-east .face"), "aria-label") == "6"
+  tab.click("Tip G east")
+  expect described(tab).filter(line => not before.has(line)) == [
+    "Ruby die A is at column 4, row 1: 5 on top, 1 south, 3 east.",
+    "Jade die G is at column 3, row 1: 6 on top, 3 south, 2 east.",
+  ]
+}
+
+test "the waiter stops when the moments run out, and Undo and Rewind give them back" {
+  tab = open_tab("/")
+  start = described(tab)
+  expect tab.is_disabled("Undo") and tab.is_disabled("Rewind")
+  for key in ["left", "right", "down", "right", "down", "right", "up", "up"] { tab.press(key) }
+  stuck = described(tab)
+  expect stuck[0] == "The waiter is at column 4, row 2."
+  tab.press("left")
+  expect described(tab) == stuck
+    and moments(tab) == "0 moments left"
+    and tab.is_disabled("Step west")
+  tab.press("z")
+  expect moments(tab) == "1 moment left"
+  tab.click("Rewind")
+  expect described(tab) == start and moments(tab) == "8 moments left"
 }

@@ -1,0 +1,26 @@
+// The keyboard's shortcuts.
+import widgets/shortcuts { Command }
+import ./game
+import ./rules/floor { Direction }
+
+pub type Shortcut = move(Direction) | undo | rewind
+
+pub const commands: List<Command<Shortcut>> = [
+  Command { id: :move(:north), label: "Up and right (north)", keys: "up" },
+  Command { id: :move(:east), label: "Down and right (east)", keys: "right" },
+  Command { id: :move(:south), label: "Down and left (south)", keys: "down" },
+  Command { id: :move(:west), label: "Up and left (west)", keys: "left" },
+  Command { id: :undo, label: "Undo", keys: "z" },
+  Command { id: :rewind, label: "Rewind", keys: "r" },
+]
+
+var listener = shortcuts.Listener()
+
+pub fn press(event: KeyEvent) {
+  shortcut = @listener.press(event, commands) else return
+  match shortcut {
+    :move(direction) => game.make(direction)
+    :undo => game.undo()
+    :rewind => game.rewind()
+  }
+}

@@ -1,0 +1,44 @@
+// The buttons that play the game.
+import icons { Icon }
+import ../game
+import ../rules/floor { Direction }
+import ./face { FaceIcon }
+import ./words
+
+// The four moves are laid out as they point on the screen.
+const pad_order: List<Direction> = [:west, :north, :south, :east]
+
+pub view Controls() {
+  <div class="pad" role="group" aria-label="Moves">
+    for move in pad_order { <MoveButton move={move}/> }
+  </div>
+  <div class="tools">
+    <button disabled={not game.can_undo} on.click={game.undo()}>
+      <Icon name={icons.undo_2}/>"Undo"
+    </button>
+    <button disabled={not game.can_undo} on.click={game.rewind()}>
+      <Icon name={icons.rewind}/>"Rewind"
+    </button>
+  </div>
+}
+
+// It says what the move will do, and for a turn it shows the face that will come up.
+view MoveButton(move: Direction) {
+  live ahead = game.scene.waiter.toward(move)
+  live pushed = if @ahead is some(tile) { game.scene.die_at(tile) } else { none }
+  live verb = if @pushed is some(i) { "Tip {words.letter(i)}" } else { "Step" }
+
+  <button
+    class="go-{move.name}"
+    aria-label="{@verb} {move.name}"
+    disabled={@ahead is none or not game.can_move}
+    on.click={game.make(move)}
+  >
+    <span class="arrow"><Icon name={icons.arrow_up}/></span>
+    {@verb}
+    if @pushed is some(i) {
+      hanging = game.scene.dice[i]
+      <FaceIcon face={hanging.die.tipped(move).top} party={hanging.party}/>
+    }
+  </button>
+}
