@@ -3,6 +3,7 @@
 import ./keys
 import ./views/controls { Controls }
 import ./views/moments { Moments }
+import ./views/orders { Orders }
 import ./views/stage { Stage }
 
 view Page() {
@@ -11,6 +12,7 @@ view Page() {
     <Stage/>
     <aside>
       <Moments/>
+      <Orders/>
       <Controls/>
     </aside>
   </main>

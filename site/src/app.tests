@@ -50,3 +50,18 @@ test "the waiter stops when the moments run out, and Undo and Rewind give them b
   tab.click("Rewind")
   expect described(tab) == start and moments(tab) == "8 moments left"
 }
+
+fn tips(tab: BrowserTab) -> List<Text> { tab.texts(css(".orders .tip")) }
+
+test "an order is marked as ready only while its dice show it" {
+  tab = open_tab("/")
+  expect tab.texts(css(".orders h2"))
+    == ["Ruby table: A run of 3", "Gold table: A single 4", "Jade table: All odd"]
+  expect tips(tab) == ["$20", "$8", "$16"]
+  tab.click("Tip G east")
+  tab.click("Tip G east")
+  expect tips(tab) == ["Ready, $20", "$8", "Ready, $16"]
+  expect tab.count(css(".orders .party-ruby circle")) == 4 + 5 + 6
+  tab.click("Tip G east")
+  expect tips(tab) == ["$20", "$8", "Ready, $16"]
+}

@@ -8,6 +8,7 @@ var facing = Direction.east
 
 pub live scene = @tonight.freeze.scene
 pub live moments_left = @tonight.freeze.moments_left()
+pub live servings = @tonight.bill().landing.servings
 pub live picture = Frame.still(@scene, @facing)
 
 pub live can_move = @moments_left > 0

@@ -64,6 +64,22 @@ pub fn Brush.glow(self, rgb: Str, opacity: F64, x: F64, y: F64, radius: F64) {
   @pen.fill_rect(x - radius, y - radius, 2.0 * radius, 2.0 * radius)
 }
 
+// Bold text, centered on the point.
+pub fn Brush.write(self, color: Str, size: F64, text: Str, x: F64, y: F64) {
+  @pen.font = "bold {size}px Helvetica, Arial, sans-serif"
+  @pen.text_align = :center
+  @pen.fill_style = color
+  @pen.fill_text(text, x, y + 0.35 * size)
+}
+
+pub fn Brush.within(self, outline: [Point], paint: fn()) {
+  @at(Point {}, () => {
+    @trace(outline.map(corner => (corner.x, corner.y)))
+    @pen.clip()
+    paint()
+  })
+}
+
 pub fn Brush.fill(self, color: Str) {
   @pen.fill_style = color
   @pen.fill()

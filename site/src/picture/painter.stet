@@ -1,10 +1,15 @@
 // Paints one whole frame, from the back of the room to the front.
 import browser
+import ../rules/scene { Scene }
+import ../rules/spill { Serving }
 import ./brush { Brush }
+import ./bubbles { draw_bubble }
 import ./cube { draw_die, draw_shadow }
 import ./frame { Frame }
+import ./guests { draw_guests, draw_table }
+import ./marks
 import ./room { draw_room }
-import ./space { Camera, Spot }
+import ./space { Camera, Point, Spot }
 import ./waiter { draw_waiter }
 
 // Gives the canvas as many pixels as it covers on the screen, and fits the room into it.
@@ -19,21 +24,37 @@ pub fn brush_for(canvas: HTMLCanvasElement) -> Brush? {
   Brush { pen }
 }
 
-pub fn paint(brush: Brush, frame: Frame) {
+pub fn paint(brush: Brush, frame: Frame, scene: Scene, servings: [Serving]) {
   draw_room(brush)
+  for serving in servings { draw_guests(brush, serving.party) }
+  draw_frost(brush, 1.0)
+  for serving in servings { draw_table(brush, serving.party) }
+  marks.draw_bonds(brush, scene)
   for pose in frame.dice { draw_shadow(brush, pose) }
+  marks.draw_letters(brush, scene)
   draw_cast(brush, frame)
+  marks.draw_glints(brush, scene)
+  for serving in servings { draw_bubble(brush, serving) }
+}
+
+// Turns all that has been painted so far blue, so that only what matters keeps its color.
+fn draw_frost(brush: Brush, frost: F64) {
+  brush.faded(0.85 * frost, () => {
+    brush.pen.reset_transform()
+    brush.pen.global_composite_operation = :color
+    brush.box("#33558a", 0, 0, F64(brush.pen.canvas.width), F64(brush.pen.canvas.height))
+  })
 }
 
 fn nearness(spot: Spot) -> F64 { spot.x + spot.y }
 
+// Where the waiter is in front of a die he's only a ghost, so that he never hides a face.
 fn draw_cast(brush: Brush, frame: Frame) {
-  dice = frame.dice.sorted_by(pose => nearness(pose.center))
-  behind = dice.count(pose => nearness(pose.center) <= nearness(frame.waiter.spot))
-  for pose in dice[..behind] { draw_die(brush, pose) }
   draw_waiter(brush, frame.waiter)
-
-  // Dice show through the waiter, so that he never hides a face.
-  brush.faded(0.55, () => for pose in dice[..behind] { draw_die(brush, pose) })
-  for pose in dice[behind..] { draw_die(brush, pose) }
+  for pose in frame.dice.sorted_by(die => nearness(die.center)) {
+    draw_die(brush, pose)
+    if nearness(pose.center) < nearness(frame.waiter.spot) {
+      brush.within(pose.outline(), () => brush.faded(0.4, () => draw_waiter(brush, frame.waiter)))
+    }
+  }
 }

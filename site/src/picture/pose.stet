@@ -2,7 +2,7 @@
 import ../rules/die { Die, Face }
 import ../rules/floor { Direction, Tile }
 import ../rules/scene { Hanging, Party }
-import ./space { Spot, center_of, heading, toward_viewer, up }
+import ./space { Point, Spot, center_of, heading, toward_viewer, up }
 
 // At this size, dice over neighboring tiles meet in the picture without hiding each other's pips.
 pub const hanging_size = 0.59
@@ -21,6 +21,14 @@ pub data Pose {
 
 pub fn Pose.at_rest(hanging: Hanging) -> Pose {
   Pose { die: hanging.die, party: hanging.party, center: hanging_spot(hanging.tile) }
+}
+
+// The hexagon that a die covers in the picture when it's square to the room, clockwise from the
+// top.
+pub fn Pose.outline(self) -> List<Point> {
+  [(-1, -1, 1), (1, -1, 1), (1, -1, -1), (1, 1, -1), (-1, 1, -1), (-1, 1, 1)].map(((x, y, z)) => {
+    (@center + Spot { x: F64(x), y: F64(y), z: F64(z) } * (@size / 2.0)).seen()
+  })
 }
 
 // One face, with the way that it looks and the ways that its rows and columns of pips run.

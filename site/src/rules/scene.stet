@@ -11,6 +11,9 @@ pub table Party | title: Str {
   jade          | "Jade"
 }
 
+// The player knows each die by a letter.
+pub fn letter(die: Int) -> Text { "{Char(u8('A' + die))}" }
+
 pub data Hanging { tile: Tile, party: Party, die: Die }
 
 pub type Scene { pub readonly waiter: Tile, pub readonly dice: List<Hanging> }
@@ -73,4 +76,16 @@ pub fn Scene.after_all(self, moves: [Direction]) -> Scene? {
 // The faces that would land on this party's table if time resumed now.
 pub fn Scene.tops(self, party: Party) -> List<Face> {
   @dice.filter(hanging => hanging.party == party).map(hanging => hanging.die.top)
+}
+
+// The tiles of each pair of dice that touch.
+pub fn Scene.contacts(self) -> List<(Tile, Tile)> {
+  var pairs = List<(Tile, Tile)>()
+  for i, later in @dice {
+    for earlier in @dice[..i] {
+      if earlier.tile.touches(later.tile) { pairs.push((earlier.tile, later.tile)) }
+    }
+  }
+
+  pairs
 }

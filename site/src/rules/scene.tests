@@ -40,3 +40,7 @@ test "a scene needs seven dice, and a tile for each and for the waiter" {
   expect Scene.arrange(free, dice[1..] + [dice[1]]) is none
   expect Scene.arrange(dice[3].tile, dice) is none
 }
+
+test "each pair that touches is listed once" {
+  expect sample_scene().contacts().map(((first, second)) => (first.x, second.x)) == [(0, 1), (1, 2)]
+}

@@ -2,8 +2,8 @@
 import icons { Icon }
 import ../game
 import ../rules/floor { Direction }
+import ../rules/scene { letter }
 import ./face { FaceIcon }
-import ./words
 
 // The four moves are laid out as they point on the screen.
 const pad_order: List<Direction> = [:west, :north, :south, :east]
@@ -26,7 +26,7 @@ pub view Controls() {
 view MoveButton(move: Direction) {
   live ahead = game.scene.waiter.toward(move)
   live pushed = if @ahead is some(tile) { game.scene.die_at(tile) } else { none }
-  live verb = if @pushed is some(i) { "Tip {words.letter(i)}" } else { "Step" }
+  live verb = if @pushed is some(i) { "Tip {letter(i)}" } else { "Step" }
 
   <button
     class="go-{move.name}"

@@ -12,7 +12,7 @@ pub view Stage() {
     restart on game.picture, @resizes
 
     brush = brush_for(@canvas else return) else return
-    paint(brush, game.picture)
+    paint(brush, game.picture, game.scene, game.servings)
   }
 
   <div class="stage">

@@ -1,8 +1,6 @@
 // The game's state, put into words.
 import ../rules/floor { Tile }
-import ../rules/scene { Scene }
-
-pub fn letter(die: Int) -> Text { "{Char(u8('A' + die))}" }
+import ../rules/scene { Scene, letter }
 
 fn place(tile: Tile) -> Text { "column {tile.x + 1}, row {tile.y + 1}" }
 

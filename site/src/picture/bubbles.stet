@@ -1,0 +1,26 @@
+// The speech bubble over each table.
+import ../rules/spill { Serving }
+import ./brush { Brush }
+import ./cube { color_of, ink_of }
+import ./seating { table_of }
+import ./space { Point }
+
+// A bubble takes its table's color, and a check mark, while the dice show what it asks for.
+pub fn draw_bubble(brush: Brush, serving: Serving) {
+  title = serving.order.title(serving.faces.size)
+  brush.at(table_of(serving.party).seen() + Point { y: -150.0 }, () => {
+    if serving.is_wanted() {
+      draw_speech(brush, "✓ {title}", color_of(serving.party, 0.8), ink_of(serving.party))
+    } else {
+      draw_speech(brush, title, "#fffaf0", "#1b1a26")
+    }
+  })
+}
+
+fn draw_speech(brush: Brush, text: Str, paper: Str, ink: Str) {
+  width = 36.0 + 12.0 * F64(text.char_count())
+  brush.box("rgb(8 8 24 / 0.3)", -width / 2.0, -18, width, 44, corner: 22)
+  brush.box(paper, -width / 2.0, -22, width, 44, corner: 22)
+  brush.shape(paper, [(-30, 20), (-44, 42), (-10, 20)])
+  brush.write(ink, 23, text, 0, 0)
+}

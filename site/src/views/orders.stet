@@ -1,0 +1,35 @@
+// What each table wants, beside the faces that it would get now.
+import icons { Icon }
+import ../game
+import ../rules/scene { letter }
+import ../rules/spill { Serving }
+import ./face { FaceIcon }
+
+pub view Orders() {
+  <ul class="orders" aria-label="Orders">
+    for serving in game.servings { <OrderRow serving={serving}/> }
+  </ul>
+}
+
+view OrderRow(serving: Serving) {
+  <li class="party-{serving.party.name}" class.met={serving.is_wanted()}>
+    <h2>
+      <span class="sr-only">"{serving.party.title} table: "</span>
+      {serving.order.title(serving.faces.size)}
+    </h2>
+    <p class="tip">
+      if serving.is_wanted() {
+        <Icon name={icons.check}/><span class="sr-only">"Ready, "</span>
+      }
+      "${serving.offer()}"
+    </p>
+    <div class="dice">
+      for i, hanging in game.scene.dice key i {
+        if hanging.party == serving.party {
+          <span><FaceIcon face={hanging.die.top} party={hanging.party}/>{letter(i)}</span>
+        }
+      }
+    </div>
+    <p class="meaning">{serving.order.explanation(serving.faces.size)}</p>
+  </li>
+}
