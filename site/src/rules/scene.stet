@@ -35,6 +35,9 @@ pub fn Scene.arrange(waiter: Tile, take dice: List<Hanging>) -> Scene? {
 // The position in `dice` of the die that hangs over this tile.
 pub fn Scene.die_at(self, tile: Tile) -> Size? { @dice.find_where(hanging => hanging.tile == tile) }
 
+// The die that this move would tip, unless it's a step.
+pub fn Scene.pushed_by(self, move: Direction) -> Size? { @die_at(try @waiter.toward(move)) }
+
 // Whether this die turns when the waiter pushes the one over that tile.
 pub fn Hanging.turns_with(self, pushed: Tile) -> Bool { @tile == pushed or @tile.touches(pushed) }
 

@@ -25,7 +25,7 @@ pub view Controls() {
 // It says what the move will do, and for a turn it shows the face that will come up.
 view MoveButton(move: Direction) {
   live ahead = game.scene.waiter.toward(move)
-  live pushed = if @ahead is some(tile) { game.scene.die_at(tile) } else { none }
+  live pushed = game.scene.pushed_by(move)
   live verb = if @pushed is some(i) { "Tip {letter(i)}" } else { "Step" }
 
   <button
