@@ -23,9 +23,17 @@ main {
   background: var(--night);
 }
 
-main > header { grid-area: top; padding: 0.5rem 1rem; border-bottom: var(--rule); }
-h1 { margin: 0; font-size: clamp(1.05rem, 2.4vw, 1.6rem); white-space: nowrap; }
-h1 em { color: var(--ice); }
+.coach {
+  grid-area: coach;
+  align-content: center;
+  min-height: 4rem;
+  margin: 0;
+  padding: 0.4rem 1rem;
+  border-top: var(--rule);
+  font: 1.1rem/1.35 var(--font-heading);
+  text-align: center;
+  text-wrap: balance;
+}
 
 aside {
   grid-area: panel;
@@ -38,5 +46,6 @@ aside {
 
 @media (width < 52rem) {
   main { grid-template: "top" auto "stage" auto "coach" auto "panel" 1fr / minmax(0, 1fr); }
+  .coach { min-height: 4.4rem; padding: 0.3rem 0.5rem 0; font-size: 0.95rem; }
   aside { gap: 0.5rem; padding: 0.6rem 0.75rem; border: 0; }
 }

@@ -1,19 +1,24 @@
 // Dice in a Frozen Second. The rules are in rules/, the canvas's drawing is in picture/, and
 // game.stet joins them to the views.
+import widgets/dialog
 import ./keys
+import ./views/coach { Coach }
 import ./views/controls { Controls }
+import ./views/heading { Heading }
 import ./views/moments { Moments }
 import ./views/orders { Orders }
 import ./views/stage { Stage }
 
 view Page() {
   <main class="dark" on.keydown={keys.press(event)}>
-    <header><h1>"Dice in a " <em>"Frozen Second"</em></h1></header>
+    <Heading/>
     <Stage/>
+    <Coach/>
     <aside>
       <Moments/>
       <Orders/>
       <Controls/>
     </aside>
+    <dialog.ConfirmDialog/>
   </main>
 }

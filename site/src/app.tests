@@ -5,16 +5,26 @@
 //     . C . . .      The jade table wants odd numbers from E, F and G, which show 3, 3 and 2.
 //     E . . . .
 //     . . B . F
-import test_tabs { BrowserTab, css, open_tab }
+import test_tabs { BrowserTab, css, open_tab, wait }
 
 with test_tabs
+
+// Opens the page, and waits for time to freeze.
+fn open_game() -> BrowserTab {
+  tab = open_tab("/")
+  tab.set_frame_rate(5)
+  wait(2s)
+  tab
+}
+
+fn coach(tab: BrowserTab) -> Text { tab.texts(css(".coach")).join("") }
 
 fn moments(tab: BrowserTab) -> Text { tab.texts(css(".moments .left")).join("") }
 
 fn described(tab: BrowserTab) -> List<Text> { tab.texts(css("#scene li")) }
 
 test "a step moves the waiter and costs a moment, and a wall costs nothing" {
-  tab = open_tab("/")
+  tab = open_game()
   expect tab.is_disabled("Step north")
   tab.press("up")
   expect moments(tab) == "8 moments left"
@@ -24,7 +34,7 @@ test "a step moves the waiter and costs a moment, and a wall costs nothing" {
 }
 
 test "a turn brings up the face that its button showed, and turns the touching die too" {
-  tab = open_tab("/")
+  tab = open_game()
   before = described(tab)
   expect tab.attribute(css(".go-east .face"), "aria-label") == "6"
   tab.click("Tip G east")
@@ -35,7 +45,7 @@ test "a turn brings up the face that its button showed, and turns the touching d
 }
 
 test "the waiter stops when the moments run out, and Undo and Rewind give them back" {
-  tab = open_tab("/")
+  tab = open_game()
   start = described(tab)
   expect tab.is_disabled("Undo") and tab.is_disabled("Rewind")
   for key in ["left", "right", "down", "right", "down", "right", "up", "up"] { tab.press(key) }
@@ -54,7 +64,7 @@ test "the waiter stops when the moments run out, and Undo and Rewind give them b
 fn tips(tab: BrowserTab) -> List<Text> { tab.texts(css(".orders .tip")) }
 
 test "an order is marked as ready only while its dice show it" {
-  tab = open_tab("/")
+  tab = open_game()
   expect tab.texts(css(".orders h2"))
     == ["Ruby table: A run of 3", "Gold table: A single 4", "Jade table: All odd"]
   expect tips(tab) == ["$20", "$8", "$16"]
@@ -64,4 +74,47 @@ test "an order is marked as ready only while its dice show it" {
   expect tab.count(css(".orders .party-ruby circle")) == 4 + 5 + 6
   tab.click("Tip G east")
   expect tips(tab) == ["$20", "$8", "Ready, $16"]
+}
+
+test "served tables tip once the dice land, and the unused moments carry over" {
+  tab = open_game()
+  tab.press("right")
+  tab.press("right")
+  tab.click("Resume time")
+  expect tab.is_visible("Tips $0")
+  wait(4s)
+  expect tab.is_visible("Tips $36") and tab.count(css(".courses .served")) == 2
+  expect coach(tab)
+    == "You served 2 of 3 tables, and earned $36. You carry 6 moments over to the next spill."
+  tab.click("Next course")
+  expect moments(tab) == "15 moments left" and tab.is_visible("6 carried over · Par 6")
+  expect tab.count(css(".beads .lit")) == 15 and tab.count(css(".beads .carried")) == 6
+  expect tab.texts(css("[aria-current=step]")) == ["Soup"]
+}
+
+test "falling dice can't be touched, and a double click skips nothing" {
+  tab = open_game()
+  tab.press("left")
+  tab.press("left")
+  left_as = described(tab)
+  tab.double_click("Resume time")
+  for key in ["left", "z", "r", "n", "t"] { tab.press(key) }
+  wait(4s)
+  expect described(tab) == left_as and tab.is_visible("Tips $8")
+  tab.double_click("Next course")
+  wait(2s)
+  expect tab.texts(css("[aria-current=step]")) == ["Soup"]
+  expect tab.is_visible("Resume time") and not tab.is_visible("Let the dice fall?")
+}
+
+test "the page asks before it lets a course go with no table served" {
+  tab = open_game()
+  tab.press("t")
+  expect tab.is_visible("Let the dice fall?")
+  tab.click("Cancel")
+  expect tab.is_enabled("Step south")
+  tab.press("t")
+  tab.click("Let them fall")
+  wait(3s)
+  expect coach(tab).starts_with("You served 0 of 3 tables, and earned $0. You carry 8 moments")
 }

@@ -1,8 +1,11 @@
 // The game that's being played on this page, and all that the player can do to it.
+import widgets/dialog
 import ./motion
 import ./picture/frame { Frame }
 import ./rules/evening { Evening }
 import ./rules/floor { Direction }
+
+pub type Phase = flying | frozen | falling | landed
 
 pub var tonight = Evening(1)
 var facing = Direction.east
@@ -10,10 +13,30 @@ var facing = Direction.east
 pub live scene = @tonight.freeze.scene
 pub live moments_left = @tonight.freeze.moments_left()
 pub live servings = @tonight.bill().landing.servings
-pub live picture = motion.current else Frame.still(@scene, @facing)
 
-pub live can_move = @moments_left > 0
-pub live can_undo = not @tonight.freeze.moves.is_empty()
+pub live phase: Phase = if @tonight.has_landed {
+  if motion.is_due(:fall) { :falling } else { :landed }
+} else {
+  if motion.is_due(:throw) { :flying } else { :frozen }
+}
+
+// A course's bill is kept back until its dice are seen to land.
+pub live paid_bills =
+  @tonight.bills().filter(bill => bill.course != @tonight.course or @phase == :landed)
+
+live at_rest = if @tonight.has_landed { Frame.landed(@scene) } else { Frame.still(@scene, @facing) }
+pub live picture = motion.current else @at_rest
+
+pub live can_move = not @tonight.has_landed and @moments_left > 0
+pub live can_undo = not @tonight.has_landed and not @tonight.freeze.moves.is_empty()
+
+task open_the_doors { spill_the_tray() }
+
+fn spill_the_tray() {
+  @facing = :east
+  motion.clear()
+  motion.play(@scene, :throw)
+}
 
 pub fn make(move: Direction) {
   before = copy @scene
@@ -30,4 +53,24 @@ pub fn undo() {
 
 pub fn rewind() {
   while @can_undo { undo() }
+}
+
+pub action resume_time() {
+  skip if running
+
+  if @phase != :frozen { return }
+  if @tonight.bill().served() == 0 {
+    detail = "No table would get its order, so this course would earn no tips."
+    if not await dialog.confirm("Let the dice fall?", detail: detail, accept: "Let them fall") {
+      return
+    }
+  }
+
+  @tonight.resume_time()
+  motion.play(@scene, :fall)
+  motion.play(@scene, :react)
+}
+
+pub fn next_course() {
+  if @phase == :landed and @tonight.next_course() { spill_the_tray() }
 }

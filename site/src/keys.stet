@@ -3,7 +3,7 @@ import widgets/shortcuts { Command }
 import ./game
 import ./rules/floor { Direction }
 
-pub type Shortcut = move(Direction) | undo | rewind
+pub type Shortcut = move(Direction) | undo | rewind | resume_time | next_course
 
 pub const commands: List<Command<Shortcut>> = [
   Command { id: :move(:north), label: "Up and right (north)", keys: "up" },
@@ -12,6 +12,8 @@ pub const commands: List<Command<Shortcut>> = [
   Command { id: :move(:west), label: "Up and left (west)", keys: "left" },
   Command { id: :undo, label: "Undo", keys: "z" },
   Command { id: :rewind, label: "Rewind", keys: "r" },
+  Command { id: :resume_time, label: "Resume time", keys: "t" },
+  Command { id: :next_course, label: "Next course", keys: "n" },
 ]
 
 var listener = shortcuts.Listener()
@@ -22,5 +24,7 @@ pub fn press(event: KeyEvent) {
     :move(direction) => game.make(direction)
     :undo => game.undo()
     :rewind => game.rewind()
+    :resume_time => game.resume_time()
+    :next_course => game.next_course()
   }
 }

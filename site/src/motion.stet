@@ -10,6 +10,10 @@ pub live is_playing = not @queue.beats.is_empty()
 // This is none once the picture has caught up with the game.
 pub live current = @queue.beats.first().map(beat => Frame.during(beat, @queue.progress))
 
+pub fn is_due(act: Act) -> Bool { @queue.beats.any(beat => beat.act == act) }
+
+pub fn clear() { @queue = Playback {} }
+
 pub fn play(scene: Scene, act: Act) { @queue.beats.push(Beat { scene, act }) }
 
 task animate {

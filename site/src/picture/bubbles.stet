@@ -1,4 +1,6 @@
 // The speech bubble over each table.
+import browser
+import ../rules/scene { Party }
 import ../rules/spill { Serving }
 import ./brush { Brush }
 import ./cube { color_of, ink_of }
@@ -15,6 +17,30 @@ pub fn draw_bubble(brush: Brush, serving: Serving) {
       draw_speech(brush, title, "#fffaf0", "#1b1a26")
     }
   })
+}
+
+// What the guests say once the dice have landed. It pops up as `reaction` leaves 0.
+pub fn draw_verdict(brush: Brush, serving: Serving, reaction: F64) {
+  brush.at(table_of(serving.party).seen() + Point { y: -150.0 }, () => {
+    size = min(0.5 + 3.0 * reaction, 1.0)
+    brush.pen.scale(size, size)
+    if serving.is_wanted() {
+      draw_speech(
+        brush,
+        praise_from(serving.party),
+        color_of(serving.party, 0.8),
+        ink_of(serving.party),
+      )
+    } else {
+      draw_speech(brush, "Not our order.", "#d5d2dc", "#1b1a26")
+    }
+  })
+}
+
+table praise_from(party: Party) -> Str {
+  :ruby => "Magnifique!"
+  :gold => "Splendid!"
+  :jade => "Bravissimo!"
 }
 
 fn draw_speech(brush: Brush, text: Str, paper: Str, ink: Str) {

@@ -7,6 +7,8 @@ import ./cube { color_of }
 import ./seating { table_of, table_radius }
 import ./space { Point, across, down }
 
+pub type Mood = startled | delighted | let_down
+
 type Hairdo = bun | bald | curls | bob | top_hat | cropped
 data Guest { skin: Str, hair: Str, clothes: Str, hairdo: Hairdo }
 
@@ -21,13 +23,18 @@ const guests = [
 
 const ink = "#24161c"
 
-pub fn draw_guests(brush: Brush, party: Party) {
+// Delighted guests hop in their seats as `reaction` runs from 0 to 1.
+pub fn draw_guests(brush: Brush, party: Party, mood: Mood, reaction: F64) {
   for seat, side in [-1.0, 1.0] {
     guest = guests[2 * Int(party) + seat]
     brush.at(table_of(party).seen() + Point { x: side * 76.0, y: -22.0 }, () => {
       brush.pen.scale(-side, 1)
       draw_chair(brush)
-      draw_guest(brush, guest)
+      if mood == :delighted {
+        brush.pen.translate(0, -14.0 * (3.0 * pi * reaction).sin().abs())
+      }
+
+      draw_guest(brush, guest, mood)
     })
   }
 }
@@ -38,17 +45,26 @@ fn draw_chair(brush: Brush) {
   brush.box("#6d1c2b", -25, -49, 38, 58, corner: 12)
 }
 
-fn draw_guest(brush: Brush, guest: Guest) {
+// Where a guest's right elbow and hand are.
+table arm_for(mood: Mood) -> (Point, Point) {
+  :startled  => (Point { x: 27, y: -28 }, Point { x: 26, y: -50 })
+  :delighted => (Point { x: 26, y: -50 }, Point { x: 32, y: -74 })
+  :let_down  => (Point { x: 21, y: -16 }, Point { x: 18, y: 0 })
+}
+
+fn draw_guest(brush: Brush, guest: Guest, mood: Mood) {
+  (elbow, hand) = arm_for(mood)
   for side in [-1.0, 1.0] {
-    brush.line(guest.clothes, 9, [(side * 14.0, -32), (side * 27.0, -28), (side * 26.0, -48)])
-    brush.dot(guest.skin, side * 26.0, -51, 5.5)
+    arm = [(side * 14.0, -32.0), (side * elbow.x, elbow.y), (side * hand.x, hand.y)]
+    brush.line(guest.clothes, 9, arm)
+    brush.dot(guest.skin, side * hand.x, hand.y, 5.5)
   }
 
   brush.box(guest.clothes, -18, -41, 36, 50, corner: 12)
   brush.shape("#fffaf0", [(-6, -41), (8, -41), (1, -27)])
   brush.at(Point { x: 1.0, y: -55.0 }, () => {
     draw_head(brush, guest)
-    draw_expression(brush)
+    draw_expression(brush, mood)
   })
 }
 
@@ -72,13 +88,23 @@ fn draw_head(brush: Brush, guest: Guest) {
   }
 }
 
-fn draw_expression(brush: Brush) {
+fn draw_expression(brush: Brush, mood: Mood) {
   for x in [-4.0, 7.0] {
-    brush.dot("white", x, -1, 3.8)
-    brush.dot(ink, x + 0.8, -0.5, 1.8)
+    match mood {
+      :startled => {
+        brush.dot("white", x, -1, 3.8)
+        brush.dot(ink, x + 0.8, -0.5, 1.8)
+      }
+      :delighted => brush.line(ink, 1.8, [(x - 3.0, 0), (x, -2.5), (x + 3.0, 0)])
+      :let_down => brush.line(ink, 2, [(x - 2.5, 0), (x + 2.5, 0)])
+    }
   }
 
-  brush.oval(ink, 2, 8.5, 3, 4)
+  match mood {
+    :startled => brush.oval(ink, 2, 8.5, 3, 4)
+    :delighted => brush.shape("#7a1f2b", [(-5, 5), (9, 5), (6, 11), (2, 12.5), (-2, 11)])
+    :let_down => brush.line(ink, 1.8, [(-3, 10), (0, 7.5), (4, 7.5), (7, 10)])
+  }
 }
 
 pub fn draw_table(brush: Brush, party: Party) {

@@ -3,10 +3,10 @@ import browser
 import ../rules/scene { Scene }
 import ../rules/spill { Serving }
 import ./brush { Brush }
-import ./bubbles { draw_bubble }
+import ./bubbles { draw_bubble, draw_verdict }
 import ./cube { draw_die, draw_shadow }
 import ./frame { Frame }
-import ./guests { draw_guests, draw_table }
+import ./guests { Mood, draw_guests, draw_table }
 import ./marks
 import ./room { draw_room }
 import ./space { Camera, Point, Spot }
@@ -26,15 +26,36 @@ pub fn brush_for(canvas: HTMLCanvasElement) -> Brush? {
 
 pub fn paint(brush: Brush, frame: Frame, scene: Scene, servings: [Serving]) {
   draw_room(brush)
-  for serving in servings { draw_guests(brush, serving.party) }
-  draw_frost(brush, 1.0)
+  for serving in servings {
+    draw_guests(brush, serving.party, mood_of(serving, frame), frame.reaction)
+  }
+
+  draw_frost(brush, frame.frost())
   for serving in servings { draw_table(brush, serving.party) }
-  marks.draw_bonds(brush, scene)
-  for pose in frame.dice { draw_shadow(brush, pose) }
-  marks.draw_letters(brush, scene)
+
+  if frame.is_frozen() { marks.draw_bonds(brush, scene) }
+  brush.faded(1.0 - 2.5 * frame.time, () => for pose in frame.dice { draw_shadow(brush, pose) })
+  if frame.is_frozen() { marks.draw_letters(brush, scene) }
   draw_cast(brush, frame)
-  marks.draw_glints(brush, scene)
-  for serving in servings { draw_bubble(brush, serving) }
+  if frame.is_frozen() { marks.draw_glints(brush, scene) }
+
+  for serving in servings {
+    if frame.reaction > 0.0 {
+      draw_verdict(brush, serving, frame.reaction)
+    } else {
+      draw_bubble(brush, serving)
+    }
+  }
+}
+
+fn mood_of(serving: Serving, frame: Frame) -> Mood {
+  if frame.reaction == 0.0 {
+    :startled
+  } else if serving.is_wanted() {
+    :delighted
+  } else {
+    :let_down
+  }
 }
 
 // Turns all that has been painted so far blue, so that only what matters keeps its color.

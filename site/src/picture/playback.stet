@@ -3,7 +3,7 @@
 import ../rules/floor { Direction }
 import ../rules/scene { Scene }
 
-pub type Act = move(Direction) | undo(Direction)
+pub type Act = throw | move(Direction) | undo(Direction) | fall | react
 
 // For a move and for its undoing alike, `scene` is the one that the move was made in.
 pub data Beat { scene: Scene, act: Act }
@@ -12,6 +12,9 @@ pub fn Beat.seconds(self) -> F64 {
   match @act {
     :move(move) => if @scene.pushed_by(move) is none { 0.18 } else { 0.38 }
     :undo(_) => 0.2
+    :throw => 1.5
+    :fall => 1.2
+    :react => 0.9
   }
 }
 

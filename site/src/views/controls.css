@@ -9,3 +9,4 @@
 .tools { display: flex; gap: 0.4rem; }
 .tools button { flex: 1; }
 button { touch-action: manipulation; }
+.primary { min-height: 2.9rem; font-size: 1rem; font-weight: 700; }

@@ -20,6 +20,25 @@ pub view Controls() {
       <Icon name={icons.rewind}/>"Rewind"
     </button>
   </div>
+  <MainButton/>
+}
+
+// This stays one button, and is never truly disabled, so that it keeps the keyboard's focus from
+// one course to the next. It does nothing while the dice are moving, so a double click is harmless.
+view MainButton() {
+  <button
+    class="primary"
+    aria-disabled={game.phase is :flying | :falling}
+    on.click={if game.tonight.has_landed { game.next_course() } else { game.resume_time() }}
+  >
+    if game.phase == :landed {
+      "Next course"
+      <Icon name={icons.arrow_right}/>
+    } else {
+      <Icon name={icons.play}/>
+      "Resume time"
+    }
+  </button>
 }
 
 // It says what the move will do, and for a turn it shows the face that will come up.

@@ -7,6 +7,8 @@ strong { color: var(--ice); font: 700 2.3rem/1 var(--font-heading); }
 .beads { grid-column: 1 / -1; display: flex; gap: 2px; }
 i { flex: 1; height: 0.5rem; border-radius: 3px; background: #ffffff1c; transition: background 0.2s; }
 i.lit { background: var(--ice); }
+i.lit.carried { background: var(--brass); }
+.source span { color: var(--brass); }
 
 @media (width < 52rem) {
   strong { font-size: 1.6rem; }

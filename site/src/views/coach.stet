@@ -1,0 +1,37 @@
+// The line under the picture, which says what has happened and what to do next.
+import ../game
+import ../rules/course { Course }
+import ../rules/evening { Bill }
+
+pub view Coach() {
+  <p class="coach" role="status">{advice()}</p>
+}
+
+fn advice() -> Text {
+  bill = game.tonight.bill()
+  match game.phase {
+    :landed => outcome(bill)
+    :falling => "The second hand ticks…"
+    _ if bill.served() == 3 => "Every order is ready. Resume time!"
+    _ if game.moments_left == 0 =>
+      "You're out of moments. Undo some moves, or resume time as things are."
+    else => introduction(bill.course)
+  }
+}
+
+fn outcome(bill: Bill) -> Text {
+  served = "You served {bill.served()} of 3 tables, and earned ${bill.tips()}."
+  if bill.course == :dessert { return served }
+  "{served} You carry {bill.landing.unused.with_noun("moment", "moments")} over to the next spill."
+}
+
+// Each course teaches one thing.
+table introduction(course: Course) -> Str {
+  :drinks  => "You tripped on the cat, and time stopped. Each die will land on the table of its color. Walk into a die to tip it, and the face toward you comes up."
+  :soup    => "The cat again. Dice on one pale band are touching, so tipping either one tips both."
+  :fish    => "Fish. Of course the cat is back. A turn reaches only the dice that touch the one you push."
+  :roast   => "You stepped over the cat, and onto its toy. Opposite faces total seven, so a 2 hides a 5."
+  :salad   => "The cat doesn't even like salad. Save what you can, since the last two courses give less than par."
+  :cheese  => "You're starting to think it's on purpose. If three tables are out of reach, serve the best tippers."
+  :dessert => "One last tray, and one last cat. Each moment that's left at closing is worth a dollar."
+}

@@ -1,0 +1,20 @@
+header { grid-area: top; display: flex; flex-wrap: wrap; gap: 0.2rem 1rem; align-items: center; padding: 0.5rem 1rem; border-bottom: var(--rule); }
+h1 { margin: 0; font-size: clamp(1rem, 2.2vw, 1.6rem); }
+h1 em { color: var(--ice); }
+
+.courses { display: flex; flex: 1; gap: clamp(0.45rem, 1.6vw, 1.4rem); justify-content: center; margin: 0; padding: 0; }
+li { display: grid; gap: 0.1rem; justify-items: center; margin: 0; color: var(--muted-foreground); font-size: 0.8rem; }
+li[aria-current="step"] { color: var(--brass); font-weight: 700; }
+li span { display: flex; gap: 3px; }
+i { width: 7px; height: 7px; border-radius: 2px; background: #ffffff26; }
+i.served { background: var(--party); }
+
+.earned { margin: 0; color: var(--muted-foreground); white-space: nowrap; }
+.earned strong { color: var(--brass); font: 700 1.4rem/1 var(--font-heading); }
+
+@media (width < 52rem) {
+  header { justify-content: space-between; column-gap: 0.4rem; padding: 0.25rem 0.75rem 0.5rem; }
+  .courses { flex-basis: 100%; justify-content: space-between; order: 1; }
+  li { font-size: 0.72rem; }
+  .earned strong { font-size: 1.1rem; }
+}

@@ -1,0 +1,29 @@
+// The bar along the top of the page.
+import ../game
+import ../rules/course { Course }
+
+pub view Heading() {
+  <header>
+    <h1>"Dice in a " <em>"Frozen Second"</em></h1>
+    <ol class="courses" aria-label="Courses">
+      for course in Course.all { <CourseMark course={course}/> }
+    </ol>
+    <p class="earned">"Tips " <strong>"${game.paid_bills.sum(bill => bill.tips())}"</strong></p>
+  </header>
+}
+
+// A course's name, over a dot for each table, which lights up if that table was served.
+view CourseMark(course: Course) {
+  <li aria-current={if course == game.tonight.course { "step" } else { "false" }}>
+    {course.title}
+    if game.paid_bills.get(Int(course)) is some(bill) {
+      <span role="img" aria-label="{bill.served()} of 3 served">
+        for serving in bill.landing.servings {
+          <i class="party-{serving.party.name}" class.served={serving.is_wanted()}></i>
+        }
+      </span>
+    } else {
+      <span><i></i><i></i><i></i></span>
+    }
+  </li>
+}
