@@ -1,27 +1,7 @@
-// These tests play evening 1, whose first spill looks like this from above. North is up.
-//
-//     D w G A .      The ruby table wants a run from A, B and C, which show 3, 5 and 6.
-//     . . . . .      The gold table wants a 4 from D, which shows 3.
-//     . C . . .      The jade table wants odd numbers from E, F and G, which show 3, 3 and 2.
-//     E . . . .
-//     . . B . F
-import test_tabs { BrowserTab, css, open_tab, wait }
+import test_tabs { BrowserTab, css, wait }
+import ./helpers { coach, described, moments, open_game }
 
 with test_tabs
-
-// Opens the page, and waits for time to freeze.
-fn open_game() -> BrowserTab {
-  tab = open_tab("/")
-  tab.set_frame_rate(5)
-  wait(2s)
-  tab
-}
-
-fn coach(tab: BrowserTab) -> Text { tab.texts(css(".coach")).join("") }
-
-fn moments(tab: BrowserTab) -> Text { tab.texts(css(".moments .left")).join("") }
-
-fn described(tab: BrowserTab) -> List<Text> { tab.texts(css("#scene li")) }
 
 test "a step moves the waiter and costs a moment, and a wall costs nothing" {
   tab = open_game()

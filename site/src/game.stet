@@ -3,12 +3,16 @@ import widgets/dialog
 import ./motion
 import ./picture/frame { Frame }
 import ./rules/evening { Evening }
-import ./rules/floor { Direction }
+import ./rules/floor { Direction, Tile }
+import ./rules/route
 
 pub type Phase = flying | frozen | falling | landed
 
 pub var tonight = Evening(1)
 var facing = Direction.east
+
+// Why the player's last request came to nothing.
+pub var refusal: Text? = none
 
 pub live scene = @tonight.freeze.scene
 pub live moments_left = @tonight.freeze.moments_left()
@@ -32,6 +36,12 @@ pub live can_undo = not @tonight.has_landed and not @tonight.freeze.moves.is_emp
 
 task open_the_doors { spill_the_tray() }
 
+task forget_refusal {
+  restart on @tonight
+
+  @refusal = none
+}
+
 fn spill_the_tray() {
   @facing = :east
   motion.clear()
@@ -43,6 +53,17 @@ pub fn make(move: Direction) {
   if not @tonight.make(move) { return }
   @facing = move
   motion.play(before, :move(move))
+}
+
+// A walk is taken whole or not at all, so a click can't strand the waiter halfway.
+pub fn go_to(tile: Tile) {
+  if not @can_move { return }
+  match route.moves_for(@scene, tile) {
+    none => @refusal = "The dice are in the way."
+    some(moves) if moves.size > @moments_left =>
+      @refusal = "That takes {moves.size} moments, and you have {@moments_left}."
+    some(moves) => for move in moves { make(move) }
+  }
 }
 
 pub fn undo() {

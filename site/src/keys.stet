@@ -1,6 +1,7 @@
 // The keyboard's shortcuts.
 import widgets/shortcuts { Command }
 import ./game
+import ./pointer
 import ./rules/floor { Direction }
 
 pub type Shortcut = move(Direction) | undo | rewind | resume_time | next_course
@@ -20,6 +21,9 @@ var listener = shortcuts.Listener()
 
 pub fn press(event: KeyEvent) {
   shortcut = @listener.press(event, commands) else return
+
+  // A resting mouse shouldn't draw trails while someone plays by keyboard.
+  pointer.leave()
   match shortcut {
     :move(direction) => game.make(direction)
     :undo => game.undo()

@@ -7,34 +7,29 @@ import ./cube { color_of, ink_of }
 import ./seating { table_of }
 import ./space { Point }
 
-// A bubble takes its table's color, and a check mark, while the dice show what it asks for.
-pub fn draw_bubble(brush: Brush, serving: Serving) {
-  title = serving.order.title(serving.faces.size)
+// A bubble takes its table's color while the dice show what it asks for. It has the order in it
+// until the guests react, and then their verdict pops up.
+pub fn draw_bubble(brush: Brush, serving: Serving, reaction: F64) {
+  text = words_for(serving, reaction > 0.0)
+  size = if reaction > 0.0 { min(0.5 + 3.0 * reaction, 1.0) } else { 1.0 }
   brush.at(table_of(serving.party).seen() + Point { y: -150.0 }, () => {
+    brush.pen.scale(size, size)
     if serving.is_wanted() {
-      draw_speech(brush, "✓ {title}", color_of(serving.party, 0.8), ink_of(serving.party))
+      draw_speech(brush, text, color_of(serving.party, 0.8), ink_of(serving.party))
     } else {
-      draw_speech(brush, title, "#fffaf0", "#1b1a26")
+      draw_speech(brush, text, "#fffaf0", "#1b1a26")
     }
   })
 }
 
-// What the guests say once the dice have landed. It pops up as `reaction` leaves 0.
-pub fn draw_verdict(brush: Brush, serving: Serving, reaction: F64) {
-  brush.at(table_of(serving.party).seen() + Point { y: -150.0 }, () => {
-    size = min(0.5 + 3.0 * reaction, 1.0)
-    brush.pen.scale(size, size)
-    if serving.is_wanted() {
-      draw_speech(
-        brush,
-        praise_from(serving.party),
-        color_of(serving.party, 0.8),
-        ink_of(serving.party),
-      )
-    } else {
-      draw_speech(brush, "Not our order.", "#d5d2dc", "#1b1a26")
-    }
-  })
+fn words_for(serving: Serving, has_landed: Bool) -> Text {
+  title = serving.order.title(serving.faces.size)
+  match (has_landed, serving.is_wanted()) {
+    (false, false) => title
+    (false, true) => "✓ {title}"
+    (true, false) => "Not our order."
+    (true, true) => praise_from(serving.party)
+  }
 }
 
 table praise_from(party: Party) -> Str {

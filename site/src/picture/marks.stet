@@ -1,8 +1,11 @@
 // Marks that help the player read the room.
+import browser
 import ../rules/scene { Scene, letter }
+import ./aim { Preview }
 import ./brush { Brush }
+import ./cube { draw_face }
 import ./pose { hanging_spot }
-import ./space { Point, center_of }
+import ./space { Point, center_of, heading }
 
 const ice = "#c9edff"
 const night = "#111629"
@@ -32,6 +35,45 @@ pub fn draw_letters(brush: Brush, scene: Scene) {
     brush.at(center_of(hanging.tile).seen() + Point { y: 19.0 }, () => {
       brush.dot(night, 0, 0, 13)
       brush.write(ice, 18, letter(i), 0, 0)
+    })
+  }
+}
+
+// Each step is numbered on the floor, in red if there's no moment left for it.
+pub fn draw_trail(brush: Brush, scene: Scene, preview: Preview, moments: Int) {
+  for i, tile in preview.trail {
+    brush.at(center_of(tile).seen(), () => {
+      brush.oval(if i < moments { ice } else { "#ff8795" }, 0, 0, 24, 16)
+      brush.write(night, 19, "{i + 1}", 0, 0)
+    })
+  }
+
+  turn = preview.turn else return
+  for hanging in turn.dice {
+    brush.flat(
+      center_of(hanging.tile),
+      () => brush.box("rgb(255 255 255 / 0.5)", -48, -48, 96, 96, corner: 6),
+    )
+  }
+}
+
+// An arrow shows the push, and a tag over each die that it turns shows the face that will come up.
+pub fn draw_turn(brush: Brush, scene: Scene, preview: Preview) {
+  turn = preview.turn else return
+  push = heading(turn.direction).seen()
+  brush.at(center_of(preview.trail.last() else scene.waiter).seen(), () => {
+    brush.pen.rotate(push.y.atan2(push.x))
+    arrow = [(22.0, 0.0), (44.0, 0.0), (35.0, -8.0), (44.0, 0.0), (35.0, 8.0)]
+    brush.line(night, 9, arrow)
+    brush.line("white", 4.5, arrow)
+  })
+
+  for hanging in turn.dice {
+    brush.at(hanging_spot(hanging.tile).seen() + Point { y: -76.0 }, () => {
+      brush.box("white", -21, -21, 42, 42, corner: 9)
+      brush.shape("white", [(-8, 20), (0, 29), (8, 20)])
+      brush.pen.scale(0.37, 0.37)
+      draw_face(brush, hanging.party, hanging.die.top, 0.9)
     })
   }
 }

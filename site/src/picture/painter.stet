@@ -1,9 +1,10 @@
 // Paints one whole frame, from the back of the room to the front.
 import browser
-import ../rules/scene { Scene }
+import ../rules/freeze { Freeze }
 import ../rules/spill { Serving }
+import ./aim { Preview }
 import ./brush { Brush }
-import ./bubbles { draw_bubble, draw_verdict }
+import ./bubbles { draw_bubble }
 import ./cube { draw_die, draw_shadow }
 import ./frame { Frame }
 import ./guests { Mood, draw_guests, draw_table }
@@ -24,28 +25,35 @@ pub fn brush_for(canvas: HTMLCanvasElement) -> Brush? {
   Brush { pen }
 }
 
-pub fn paint(brush: Brush, frame: Frame, scene: Scene, servings: [Serving]) {
+pub fn paint(brush: Brush, frame: Frame, freeze: Freeze, preview: Preview) {
+  servings = freeze.land().servings
   draw_room(brush)
   for serving in servings {
     draw_guests(brush, serving.party, mood_of(serving, frame), frame.reaction)
   }
 
   draw_frost(brush, frame.frost())
-  for serving in servings { draw_table(brush, serving.party) }
-
-  if frame.is_frozen() { marks.draw_bonds(brush, scene) }
-  brush.faded(1.0 - 2.5 * frame.time, () => for pose in frame.dice { draw_shadow(brush, pose) })
-  if frame.is_frozen() { marks.draw_letters(brush, scene) }
-  draw_cast(brush, frame)
-  if frame.is_frozen() { marks.draw_glints(brush, scene) }
-
   for serving in servings {
-    if frame.reaction > 0.0 {
-      draw_verdict(brush, serving, frame.reaction)
-    } else {
-      draw_bubble(brush, serving)
-    }
+    draw_table(brush, serving.party)
+    draw_bubble(brush, serving, frame.reaction)
   }
+
+  if frame.is_frozen() {
+    draw_marked_cast(brush, frame, freeze, preview)
+  } else {
+    brush.faded(1.0 - 1.8 * frame.time, () => for pose in frame.dice { draw_shadow(brush, pose) })
+    draw_cast(brush, frame)
+  }
+}
+
+fn draw_marked_cast(brush: Brush, frame: Frame, freeze: Freeze, preview: Preview) {
+  marks.draw_bonds(brush, freeze.scene)
+  marks.draw_trail(brush, freeze.scene, preview, freeze.moments_left())
+  for pose in frame.dice { draw_shadow(brush, pose) }
+  marks.draw_letters(brush, freeze.scene)
+  draw_cast(brush, frame)
+  marks.draw_glints(brush, freeze.scene)
+  marks.draw_turn(brush, freeze.scene, preview)
 }
 
 fn mood_of(serving: Serving, frame: Frame) -> Mood {

@@ -8,6 +8,7 @@ pub view Coach() {
 }
 
 fn advice() -> Text {
+  if game.refusal is some(refusal) { return refusal }
   bill = game.tonight.bill()
   match game.phase {
     :landed => outcome(bill)

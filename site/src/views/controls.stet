@@ -1,6 +1,7 @@
 // The buttons that play the game.
 import icons { Icon }
 import ../game
+import ../pointer
 import ../rules/floor { Direction }
 import ../rules/scene { letter }
 import ./face { FaceIcon }
@@ -51,6 +52,8 @@ view MoveButton(move: Direction) {
     class="go-{move.name}"
     aria-label="{@verb} {move.name}"
     disabled={@ahead is none or not game.can_move}
+    on.pointermove={pointer.hover_button(move)}
+    on.pointerleave={pointer.leave()}
     on.click={game.make(move)}
   >
     <span class="arrow"><Icon name={icons.arrow_up}/></span>

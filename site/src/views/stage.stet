@@ -2,6 +2,7 @@
 import browser
 import ../game
 import ../picture/painter { brush_for, paint }
+import ../pointer
 import ./words
 
 pub view Stage() {
@@ -9,10 +10,10 @@ pub view Stage() {
   var resizes = 0
 
   task repaint {
-    restart on game.picture, @resizes
+    restart on game.picture, game.tonight.freeze, pointer.preview, @resizes
 
     brush = brush_for(@canvas else return) else return
-    paint(brush, game.picture, game.scene, game.servings)
+    paint(brush, game.picture, game.tonight.freeze, pointer.preview)
   }
 
   <div class="stage">
@@ -20,6 +21,10 @@ pub view Stage() {
       role="img"
       aria-label="The restaurant"
       aria-describedby="scene"
+      class.aiming={pointer.is_aiming}
+      on.pointermove={pointer.hover(event)}
+      on.pointerleave={pointer.leave()}
+      on.click={pointer.click(event)}
       on.mount={
         @canvas = element
         ResizeObserver(_ => @resizes += 1).observe(element)

@@ -1,0 +1,44 @@
+// The tile that the player is pointing at, on the canvas or through a move's button.
+import ./game
+import ./motion
+import ./picture/aim { Preview, tile_under }
+import ./picture/space { Camera, Point }
+import ./rules/floor { Direction }
+import ./rules/route
+
+type Target = point(Point) | button(Direction) | nothing
+
+var target = Target.nothing
+
+live aimed_moves: List<Direction> = match @target {
+  :point(point) => moves_at(point) else []
+  :button(move) => [move]
+  :nothing => []
+}
+
+pub live is_aiming = game.can_move and not @aimed_moves.is_empty()
+
+// A preview waits until the picture has caught up with the game.
+pub live preview = if @is_aiming and not motion.is_playing {
+  Preview(game.scene, @aimed_moves)
+} else {
+  Preview {}
+}
+
+fn moves_at(point: Point) -> List<Direction>? {
+  route.moves_for(game.scene, try tile_under(game.scene, point))
+}
+
+fn point_of(event: PointerEvent) -> Point {
+  Camera.fitting(event.width, event.height).point_at(Point { x: event.x, y: event.y })
+}
+
+pub fn hover(event: PointerEvent) { @target = :point(point_of(event)) }
+
+pub fn hover_button(move: Direction) { @target = :button(move) }
+
+pub fn leave() { @target = :nothing }
+
+pub fn click(event: PointerEvent) {
+  if tile_under(game.scene, point_of(event)) is some(tile) { game.go_to(tile) }
+}

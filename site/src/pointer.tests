@@ -1,0 +1,82 @@
+import test_tabs { BrowserTab, TestColor, css, wait }
+import ./helpers { coach, described, moments, open_game }
+import ./picture/space { Spot }
+
+with test_tabs
+
+fn pixel_of(tab: BrowserTab, spot: Spot) -> Point {
+  box = tab.bounding_box(css("canvas"))
+  camera = Camera.fitting(box.width, box.height)
+  camera.origin + spot.seen() * camera.zoom
+}
+
+fn aim_at(tab: BrowserTab, spot: Spot) {
+  pixel = pixel_of(tab, spot)
+  tab.point_at(css("canvas"), pixel.x, pixel.y)
+}
+
+fn click_on(tab: BrowserTab, spot: Spot) {
+  aim_at(tab, spot)
+  tab.pointer_down()
+  tab.pointer_up()
+}
+
+fn color_of(tab: BrowserTab, spot: Spot) -> TestColor {
+  pixel = pixel_of(tab, spot)
+  tab.color_at(css("canvas"), pixel.x, pixel.y)
+}
+
+// Counts the dark pips that are painted on a die's top, south and east faces.
+fn painted_faces(tab: BrowserTab, center: Spot) -> List<Int> {
+  axes = [Spot { z: 0.59 }, Spot { y: 0.59 }, Spot { x: 0.59 }]
+  grid = [-0.24, 0.0, 0.24]
+  List.filled_by(3, i => grid.sum(row => grid.count(column => {
+    color_of(tab, center + axes[i] / 2.0 + axes[(i + 1) % 3] * row + axes[(i + 2) % 3] * column).g
+      < 80
+  })))
+}
+
+const die_d = Spot { z: 0.56 }
+
+test "the canvas shows three faces of a die, before and after it's clicked" {
+  tab = open_game()
+  expect painted_faces(tab, die_d) == [3, 6, 5]
+  click_on(tab, die_d)
+  wait(1s)
+  expect painted_faces(tab, die_d) == [5, 6, 4]
+  expect moments(tab) == "7 moments left"
+}
+
+test "a click walks to a tile, or up to a far die without tipping it" {
+  tab = open_game()
+  dice = described(tab)[1..]
+  click_on(tab, Spot { x: 2.0, y: 2.0 })
+  expect described(tab)[0] == "The waiter is at column 3, row 3."
+    and moments(tab) == "5 moments left"
+  click_on(tab, Spot { x: 2.0, y: 4.0, z: 0.56 })
+  expect described(tab)[0] == "The waiter is at column 3, row 4." and described(tab)[1..] == dice
+}
+
+test "a walk that's too long is shown in red, and isn't begun" {
+  tab = open_game()
+  for _ in 0..4 { tab.press("left") }
+  wait(3s)
+  click_on(tab, Spot { x: 4.0, y: 2.0 })
+  expect coach(tab) == "That takes 5 moments, and you have 4." and moments(tab) == "4 moments left"
+  expect color_of(tab, Spot { x: 4.11, y: 1.89 }) == TestColor { r: 255, g: 135, b: 149, a: 255 }
+  tab.press("z")
+  expect coach(tab).starts_with("You tripped")
+  click_on(tab, Spot { x: 4.0, y: 2.0 })
+  expect moments(tab) == "0 moments left"
+}
+
+test "a finger can tip a die, and a touch that's interrupted does nothing" {
+  tab = open_game()
+  pixel = pixel_of(tab, die_d)
+  tab.finger_down(css("canvas"), pixel.x, pixel.y)
+  tab.cancel_touch()
+  expect moments(tab) == "8 moments left"
+  tab.finger_down(css("canvas"), pixel.x, pixel.y)
+  tab.finger_up()
+  expect moments(tab) == "7 moments left"
+}
