@@ -23,18 +23,6 @@ main {
   background: var(--night);
 }
 
-.coach {
-  grid-area: coach;
-  align-content: center;
-  min-height: 4rem;
-  margin: 0;
-  padding: 0.4rem 1rem;
-  border-top: var(--rule);
-  font: 1.1rem/1.35 var(--font-heading);
-  text-align: center;
-  text-wrap: balance;
-}
-
 aside {
   grid-area: panel;
   display: flex;
@@ -46,6 +34,5 @@ aside {
 
 @media (width < 52rem) {
   main { grid-template: "top" auto "stage" auto "coach" auto "panel" 1fr / minmax(0, 1fr); }
-  .coach { min-height: 4.4rem; padding: 0.3rem 0.5rem 0; font-size: 0.95rem; }
   aside { gap: 0.5rem; padding: 0.6rem 0.75rem; border: 0; }
 }

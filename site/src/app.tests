@@ -98,3 +98,39 @@ test "the page asks before it lets a course go with no table served" {
   wait(3s)
   expect coach(tab).starts_with("You served 0 of 3 tables, and earned $0. You carry 8 moments")
 }
+
+fn hinted(tab: BrowserTab) -> List<Text> { tab.texts(css(".coach li")) }
+
+test "a hint counts down as it's followed, does what it promised, and costs half the tips" {
+  tab = open_game()
+  tab.click("Hint (½ tips)")
+  expect coach(tab).contains("3 of 3 tables, in 4 moments")
+  expect hinted(tab) == ["Tip G", "Tip G", "Tip D", "Tip D"]
+  for key in ["right", "right", "left"] { tab.press(key) }
+  expect hinted(tab) == ["Tip D"]
+  tab.press("left")
+  expect coach(tab) == "Every order is ready. Resume time!" and tab.is_disabled("Hint")
+  tab.press("t")
+  wait(5s)
+  expect tab.is_visible("Tips $22")
+}
+
+test "a hint goes when the waiter strays or undoes, and the next one fits what's left" {
+  tab = open_game()
+  tab.press("h")
+  for key in ["down", "up", "down", "up"] { tab.press(key) }
+  expect hinted(tab) == []
+  tab.press("down")
+  tab.press("h")
+  expect coach(tab).contains("2 of 3 tables, in 3 moments")
+  tab.press("z")
+  expect hinted(tab) == []
+}
+
+test "when nothing better fits, there's no hint and no fee" {
+  tab = open_game()
+  for key in ["right", "right", "down", "up", "down", "up", "down"] { tab.press(key) }
+  tab.press("h")
+  expect coach(tab).starts_with("The maître d’ sees nothing better in 1 moment,")
+  expect tab.is_visible("Hint (½ tips)")
+}

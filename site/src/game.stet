@@ -32,6 +32,7 @@ live at_rest = if @tonight.has_landed { Frame.landed(@scene) } else { Frame.stil
 pub live picture = motion.current else @at_rest
 
 pub live can_move = not @tonight.has_landed and @moments_left > 0
+pub live can_ask = @can_move and @tonight.hint is none and @tonight.bill().served() < 3
 pub live can_undo = not @tonight.has_landed and not @tonight.freeze.moves.is_empty()
 
 task open_the_doors { spill_the_tray() }
@@ -74,6 +75,14 @@ pub fn undo() {
 
 pub fn rewind() {
   while @can_undo { undo() }
+}
+
+pub fn ask_for_hint() {
+  if not @can_ask { return }
+  if not @tonight.ask_for_hint() {
+    moments = @moments_left.with_noun("moment", "moments")
+    @refusal = "The maître d’ sees nothing better in {moments}, and asks no fee."
+  }
 }
 
 pub action resume_time() {

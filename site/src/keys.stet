@@ -4,7 +4,7 @@ import ./game
 import ./pointer
 import ./rules/floor { Direction }
 
-pub type Shortcut = move(Direction) | undo | rewind | resume_time | next_course
+pub type Shortcut = move(Direction) | undo | rewind | hint | resume_time | next_course
 
 pub const commands: List<Command<Shortcut>> = [
   Command { id: :move(:north), label: "Up and right (north)", keys: "up" },
@@ -13,6 +13,7 @@ pub const commands: List<Command<Shortcut>> = [
   Command { id: :move(:west), label: "Up and left (west)", keys: "left" },
   Command { id: :undo, label: "Undo", keys: "z" },
   Command { id: :rewind, label: "Rewind", keys: "r" },
+  Command { id: :hint, label: "Hint", keys: "h" },
   Command { id: :resume_time, label: "Resume time", keys: "t" },
   Command { id: :next_course, label: "Next course", keys: "n" },
 ]
@@ -28,6 +29,7 @@ pub fn press(event: KeyEvent) {
     :move(direction) => game.make(direction)
     :undo => game.undo()
     :rewind => game.rewind()
+    :hint => game.ask_for_hint()
     :resume_time => game.resume_time()
     :next_course => game.next_course()
   }

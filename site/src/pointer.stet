@@ -18,11 +18,12 @@ live aimed_moves: List<Direction> = match @target {
 
 pub live is_aiming = game.can_move and not @aimed_moves.is_empty()
 
-// A preview waits until the picture has caught up with the game.
-pub live preview = if @is_aiming and not motion.is_playing {
-  Preview(game.scene, @aimed_moves)
-} else {
-  Preview {}
+// A preview waits until the picture has caught up with the game. It shows the hint, if there is
+// one, so that the trail stays put while the player points along it.
+pub live preview = match game.tonight.hint {
+  _ if motion.is_playing or not game.can_move => Preview {}
+  some(hint) => Preview(game.scene, hint.moves)
+  none => Preview(game.scene, @aimed_moves)
 }
 
 fn moves_at(point: Point) -> List<Direction>? {

@@ -40,7 +40,7 @@ pub fn draw_letters(brush: Brush, scene: Scene) {
 }
 
 // Each step is numbered on the floor, in red if there's no moment left for it.
-pub fn draw_trail(brush: Brush, scene: Scene, preview: Preview, moments: Int) {
+pub fn draw_trail(brush: Brush, preview: Preview, moments: Int) {
   for i, tile in preview.trail {
     brush.at(center_of(tile).seen(), () => {
       brush.oval(if i < moments { ice } else { "#ff8795" }, 0, 0, 24, 16)

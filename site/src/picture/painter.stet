@@ -48,7 +48,7 @@ pub fn paint(brush: Brush, frame: Frame, freeze: Freeze, preview: Preview) {
 
 fn draw_marked_cast(brush: Brush, frame: Frame, freeze: Freeze, preview: Preview) {
   marks.draw_bonds(brush, freeze.scene)
-  marks.draw_trail(brush, freeze.scene, preview, freeze.moments_left())
+  marks.draw_trail(brush, preview, freeze.moments_left())
   for pose in frame.dice { draw_shadow(brush, pose) }
   marks.draw_letters(brush, freeze.scene)
   draw_cast(brush, frame)

@@ -22,11 +22,15 @@ pub type Evening {
   pub readonly number: EveningNumber,
   pub readonly course: Course,
   pub readonly freeze: Freeze,
+  // What remains of the hint that the player is following.
+  pub readonly hint: Hint? = none,
   pub readonly is_hinted: Bool = false,
   pub readonly has_landed: Bool = false,
   earlier: List<Bill> = [],
 }
   claim @earlier.size == Int(@course)
+  // A hint fits the budget for as long as it's on offer, and not just when it's given.
+  claim if @hint is some(hint) { 1 <= hint.moves.size <= @freeze.budget - @freeze.moves.size }
   // Every moment that has been given out was spent on an earlier course, or is in the budget now.
   claim @freeze.budget
     == @course.allowance + @earlier.sum(bill => bill.course.allowance - bill.landing.spent)
@@ -43,7 +47,9 @@ pub fn Evening.new(number: EveningNumber) -> Evening {
 pub fn Evening.make(edit self, move: Direction) -> Bool {
   claim if old @has_landed { identical(self, old self) }
 
-  not @has_landed and @freeze.make(move)
+  if @has_landed or not @freeze.make(move) { return false }
+  @hint = @hint?.after(move)
+  true
 }
 
 // Takes back the last move, and returns it.
@@ -53,25 +59,26 @@ pub fn Evening.undo(edit self) -> Direction? {
   if @has_landed { return none }
   last = try @freeze.moves.last()
   @freeze.rewind_to(@freeze.moves.size - 1)
+  @hint = none
   last
 }
 
-pub fn Evening.ask_for_hint(edit self) -> Hint? {
-  claim if result is some(hint) { hint.moves.size <= @freeze.moments_left() }
-
+// Returns false if there's nothing better to suggest.
+pub fn Evening.ask_for_hint(edit self) -> Bool {
   // Asking costs no moments, and costs no tips unless there's an answer.
-  claim @freeze == old @freeze and @is_hinted == (old @is_hinted or result is not none)
+  claim @freeze == old @freeze and @is_hinted == (old @is_hinted or result)
 
-  if @has_landed { return none }
-  hint = try suggest(@freeze)
+  if @has_landed { return false }
+  @hint = suggest(@freeze) else return false
   @is_hinted = true
-  hint
+  true
 }
 
 pub fn Evening.resume_time(edit self) {
-  claim identical(self, Evening { ..old self, has_landed: true })
+  claim identical(self, Evening { ..old self, has_landed: true, hint: none })
 
   @has_landed = true
+  @hint = none
 }
 
 // Returns false while the dice are in the air, and after the last course.

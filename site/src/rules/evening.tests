@@ -32,12 +32,12 @@ test "landed dice can't be turned, taken back or hinted at" {
   expect evening.make(:north) or evening.make(:south)
   evening.resume_time()
   expect not evening.make(each(Direction.all))
-  expect evening.undo() is none and evening.ask_for_hint() is none
+  expect evening.undo() is none and not evening.ask_for_hint()
 }
 
 test "hints halve the tips of their own course, however many are asked for" {
   var evening = Evening(1)
-  expect evening.ask_for_hint() is not none and evening.ask_for_hint() is not none
+  expect evening.ask_for_hint() and evening.ask_for_hint()
   play_at_par(edit evening)
   first = evening.freeze.spill.full_tips()
   expect evening.next_course()

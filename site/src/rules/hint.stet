@@ -22,3 +22,9 @@ pub fn suggest(freeze: Freeze) -> Hint? {
   if freeze.spill.tips(end) <= freeze.spill.tips(freeze.scene) { return none }
   Hint { moves, served: freeze.spill.servings(end).count(serving => serving.is_wanted()) }
 }
+
+// The rest of the hint. It's none if this move finishes it, or strays from it.
+pub fn Hint.after(self, move: Direction) -> Hint? {
+  if @moves.size < 2 or @moves[0] != move { return none }
+  Hint { moves: @moves[1..], served: @served }
+}

@@ -2,9 +2,29 @@
 import ../game
 import ../rules/course { Course }
 import ../rules/evening { Bill }
+import ../rules/hint { Hint }
+import ./move_label { MoveLabel }
 
 pub view Coach() {
-  <p class="coach" role="status">{advice()}</p>
+  <div class="coach" role="status">
+    if game.tonight.hint is some(hint) and game.refusal is none {
+      <Whisper hint={hint}/>
+    } else {
+      <p>{advice()}</p>
+    }
+  </div>
+}
+
+view Whisper(hint: Hint) {
+  live moments = hint.moves.size.with_noun("moment", "moments")
+
+  <p>"“Psst. You can serve {hint.served} of 3 tables, in {@moments}.”"</p>
+  <ol aria-label="Suggested moves">
+    for i, move in hint.moves key i {
+      scene = game.scene.after_all(hint.moves[..i]) else continue
+      <li><MoveLabel scene={scene} move={move}/></li>
+    }
+  </ol>
 }
 
 fn advice() -> Text {
@@ -21,7 +41,8 @@ fn advice() -> Text {
 }
 
 fn outcome(bill: Bill) -> Text {
-  served = "You served {bill.served()} of 3 tables, and earned ${bill.tips()}."
+  fee = if bill.is_hinted { " after paying for the hint" } else { "" }
+  served = "You served {bill.served()} of 3 tables, and earned ${bill.tips()}{fee}."
   if bill.course == :dessert { return served }
   "{served} You carry {bill.landing.unused.with_noun("moment", "moments")} over to the next spill."
 }

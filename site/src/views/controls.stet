@@ -3,8 +3,7 @@ import icons { Icon }
 import ../game
 import ../pointer
 import ../rules/floor { Direction }
-import ../rules/scene { letter }
-import ./face { FaceIcon }
+import ./move_label { MoveLabel, verb_for }
 
 // The four moves are laid out as they point on the screen.
 const pad_order: List<Direction> = [:west, :north, :south, :east]
@@ -19,6 +18,10 @@ pub view Controls() {
     </button>
     <button disabled={not game.can_undo} on.click={game.rewind()}>
       <Icon name={icons.rewind}/>"Rewind"
+    </button>
+    <button disabled={not game.can_ask} on.click={game.ask_for_hint()}>
+      <Icon name={icons.lightbulb}/>
+      if game.tonight.is_hinted { "Hint" } else { "Hint " <small>"(½ tips)"</small> }
     </button>
   </div>
   <MainButton/>
@@ -42,25 +45,15 @@ view MainButton() {
   </button>
 }
 
-// It says what the move will do, and for a turn it shows the face that will come up.
 view MoveButton(move: Direction) {
-  live ahead = game.scene.waiter.toward(move)
-  live pushed = game.scene.pushed_by(move)
-  live verb = if @pushed is some(i) { "Tip {letter(i)}" } else { "Step" }
-
   <button
     class="go-{move.name}"
-    aria-label="{@verb} {move.name}"
-    disabled={@ahead is none or not game.can_move}
+    aria-label="{verb_for(game.scene, move)} {move.name}"
+    disabled={game.scene.waiter.toward(move) is none or not game.can_move}
     on.pointermove={pointer.hover_button(move)}
     on.pointerleave={pointer.leave()}
     on.click={game.make(move)}
   >
-    <span class="arrow"><Icon name={icons.arrow_up}/></span>
-    {@verb}
-    if @pushed is some(i) {
-      hanging = game.scene.dice[i]
-      <FaceIcon face={hanging.die.tipped(move).top} party={hanging.party}/>
-    }
+    <MoveLabel scene={game.scene} move={move}/>
   </button>
 }

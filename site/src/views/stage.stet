@@ -16,15 +16,19 @@ pub view Stage() {
     paint(brush, game.picture, game.tonight.freeze, pointer.preview)
   }
 
-  <div class="stage">
+  // All that a click does here can also be done with the move buttons, or the arrow keys.
+  <div
+    class="stage"
+    role="presentation"
+    on.pointermove={pointer.hover(event)}
+    on.pointerleave={pointer.leave()}
+    on.click={pointer.click(event)}
+  >
     <canvas
       role="img"
       aria-label="The restaurant"
       aria-describedby="scene"
       class.aiming={pointer.is_aiming}
-      on.pointermove={pointer.hover(event)}
-      on.pointerleave={pointer.leave()}
-      on.click={pointer.click(event)}
       on.mount={
         @canvas = element
         ResizeObserver(_ => @resizes += 1).observe(element)
