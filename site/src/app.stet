@@ -2,11 +2,14 @@
 // game.stet joins them to the views.
 import widgets/dialog
 import ./keys
+import ./overlay
+import ./views/chooser { Chooser }
 import ./views/coach { Coach }
 import ./views/controls { Controls }
 import ./views/heading { Heading }
 import ./views/moments { Moments }
 import ./views/orders { Orders }
+import ./views/receipt { Receipt }
 import ./views/stage { Stage }
 
 view Page() {
@@ -19,6 +22,11 @@ view Page() {
       <Orders/>
       <Controls/>
     </aside>
+    match overlay.shown {
+      some(:receipt) => <Receipt on.close={overlay.close()}/>
+      some(:chooser) => <Chooser on.close={overlay.close()}/>
+      none => {}
+    }
     <dialog.ConfirmDialog/>
   </main>
 }

@@ -1,8 +1,9 @@
 // The game that's being played on this page, and all that the player can do to it.
 import widgets/dialog
 import ./motion
+import ./overlay
 import ./picture/frame { Frame }
-import ./rules/evening { Evening }
+import ./rules/evening { Evening, EveningNumber }
 import ./rules/floor { Direction, Tile }
 import ./rules/route
 
@@ -101,6 +102,13 @@ pub action resume_time() {
   motion.play(@scene, :react)
 }
 
+// After the last course, what comes next is the receipt.
 pub fn next_course() {
-  if @phase == :landed and @tonight.next_course() { spill_the_tray() }
+  if @phase != :landed { return }
+  if @tonight.next_course() { spill_the_tray() } else { overlay.show(:receipt) }
+}
+
+pub fn start_evening(number: EveningNumber) {
+  @tonight = Evening(number)
+  spill_the_tray()
 }

@@ -20,3 +20,15 @@ pub fn coach(tab: BrowserTab) -> Text { tab.texts(css(".coach")).join("") }
 pub fn moments(tab: BrowserTab) -> Text { tab.texts(css(".moments .left")).join("") }
 
 pub fn described(tab: BrowserTab) -> List<Text> { tab.texts(css("#scene li")) }
+
+// Presses the arrow key for each letter, which is the first of a direction's name.
+pub fn play(tab: BrowserTab, moves: Str) {
+  for move in moves.chars {
+    tab.press(match move {
+      'n' => "up"
+      'e' => "right"
+      's' => "down"
+      else => "left"
+    })
+  }
+}

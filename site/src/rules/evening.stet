@@ -113,9 +113,13 @@ pub fn Evening.is_over(self) -> Bool { @has_landed and @course == :dessert }
 
 pub fn Evening.tips(self) -> Int { @bills().sum(bill => bill.tips()) }
 
-pub fn Evening.served(self) -> Int { @bills().sum(bill => bill.served()) }
-
 // At closing time, each moment that's left is worth a dollar.
 pub fn Evening.takings(self) -> Int {
   @tips() + (if @is_over() { @freeze.moments_left() } else { 0 })
+}
+
+// The tips that were earned, as a percentage of those that the guests offered, rounded down.
+pub fn Evening.percent_earned(self) -> Int {
+  offered = @bills().sum(bill => bill.landing.servings.sum(serving => serving.offer()))
+  if offered == 0 { 0 } else { 100 * @tips() / offered }
 }

@@ -36,7 +36,7 @@ view MainButton() {
     on.click={if game.tonight.has_landed { game.next_course() } else { game.resume_time() }}
   >
     if game.phase == :landed {
-      "Next course"
+      if game.tonight.is_over() { "Count your tips" } else { "Next course" }
       <Icon name={icons.arrow_right}/>
     } else {
       <Icon name={icons.play}/>

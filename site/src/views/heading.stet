@@ -1,5 +1,6 @@
 // The bar along the top of the page.
 import ../game
+import ../overlay
 import ../rules/course { Course }
 
 pub view Heading() {
@@ -9,6 +10,9 @@ pub view Heading() {
       for course in Course.all { <CourseMark course={course}/> }
     </ol>
     <p class="earned">"Tips " <strong>"${game.paid_bills.sum(bill => bill.tips())}"</strong></p>
+    <button class="ghost small" on.click={overlay.show(:chooser)}>
+      "Evening {game.tonight.number}"
+    </button>
   </header>
 }
 
