@@ -1,15 +1,21 @@
 // The game that's being played on this page, and all that the player can do to it.
+import storage
 import widgets/dialog
 import ./motion
 import ./overlay
 import ./picture/frame { Frame }
+import ./records
 import ./rules/evening { Evening, EveningNumber }
 import ./rules/floor { Direction, Tile }
 import ./rules/route
 
 pub type Phase = flying | frozen | falling | landed
 
-pub var tonight = Evening(1)
+// Every tab shares one game, so a change in another tab cancels what this one was animating.
+live saved = storage.slot("evening", Evening(1), on.outside_change: motion.clear())
+
+pub live tonight = @saved.value
+
 var facing = Direction.east
 
 // Why the player's last request came to nothing.
@@ -52,7 +58,7 @@ fn spill_the_tray() {
 
 pub fn make(move: Direction) {
   before = copy @scene
-  if not @tonight.make(move) { return }
+  if not @saved.change(it => it.make(move)) { return }
   @facing = move
   motion.play(before, :move(move))
 }
@@ -69,7 +75,7 @@ pub fn go_to(tile: Tile) {
 }
 
 pub fn undo() {
-  move = @tonight.undo() else return
+  move = @saved.change(it => it.undo()) else return
   @facing = move
   motion.play(@scene, :undo(move))
 }
@@ -80,7 +86,7 @@ pub fn rewind() {
 
 pub fn ask_for_hint() {
   if not @can_ask { return }
-  if not @tonight.ask_for_hint() {
+  if not @saved.change(it => it.ask_for_hint()) {
     moments = @moments_left.with_noun("moment", "moments")
     @refusal = "The maître d’ sees nothing better in {moments}, and asks no fee."
   }
@@ -90,25 +96,30 @@ pub action resume_time() {
   skip if running
 
   if @phase != :frozen { return }
-  if @tonight.bill().served() == 0 {
-    detail = "No table would get its order, so this course would earn no tips."
-    if not await dialog.confirm("Let the dice fall?", detail: detail, accept: "Let them fall") {
-      return
-    }
-  }
+  asked_about = copy @tonight
+  if @tonight.bill().served() == 0 and not await confirm_giving_up() { return }
 
-  @tonight.resume_time()
+  // Another tab may have played on while the question was open.
+  if @tonight != asked_about { return }
+
+  @saved.change(it => it.resume_time())
+  if @tonight.is_over() { records.keep(@tonight.number, @tonight.takings()) }
   motion.play(@scene, :fall)
   motion.play(@scene, :react)
+}
+
+fn confirm_giving_up() -> Bool {
+  detail = "No table would get its order, so this course would earn no tips."
+  await dialog.confirm("Let the dice fall?", detail: detail, accept: "Let them fall")
 }
 
 // After the last course, what comes next is the receipt.
 pub fn next_course() {
   if @phase != :landed { return }
-  if @tonight.next_course() { spill_the_tray() } else { overlay.show(:receipt) }
+  if @saved.change(it => it.next_course()) { spill_the_tray() } else { overlay.show(:receipt) }
 }
 
 pub fn start_evening(number: EveningNumber) {
-  @tonight = Evening(number)
+  @saved.set(Evening(number))
   spill_the_tray()
 }

@@ -14,6 +14,7 @@ fn finish_course(tab: BrowserTab, moves: Str) {
 test "a whole evening ends with a receipt that adds up" {
   set_time_limit(180s)
   tab = open_game()
+  tab.store(:local, "records", `{"takings": [[1, 200], [2, 400]]}`)
 
   // The first course misses the gold table, and the second takes a hint.
   finish_course(tab, "ee")
@@ -31,7 +32,7 @@ test "a whole evening ends with a receipt that adds up" {
     "Cheese, 3 of 3, 10 (10), $42",
     "Dessert, 3 of 3, 12 (12), $54",
   ]
-  expect tab.texts(css(".receipt dd")) == ["$294", "$11", "$305"]
+  expect tab.texts(css(".receipt dd")) == ["$294", "$11", "$305", "$305"]
   expect tab.is_visible("Head Waiter")
   tab.click("Next evening")
   expect tab.is_visible("Evening 2")
@@ -57,4 +58,65 @@ test "another evening is chosen by a number, and a wrong or canceled one changes
   expect tab.is_visible("Evening 42")
     and moments(tab) == "8 moments left"
     and described(tab) != start
+}
+
+test "a worse evening leaves the best one on record, and can be played again" {
+  set_time_limit(180s)
+  tab = open_game()
+  tab.store(:local, "records", `{"takings": [[1, 200]]}`)
+  for _ in 0..7 {
+    tab.press("t")
+    tab.click("Let them fall")
+    finish_course(tab, "")
+  }
+
+  expect tab.texts(css(".receipt dd")) == ["$0", "$65", "$65", "$200"]
+  expect tab.is_visible("Outwitted by the Cat")
+  tab.click("Play it again")
+  expect tab.is_visible("Evening 1") and moments(tab) == "8 moments left"
+}
+
+test "a reload keeps the moves, the hint and its fee" {
+  tab = open_game()
+  finish_course(tab, "ee")
+  tab.press("h")
+  play(tab, "es")
+  before = tab.screen()
+  tab.reload()
+  wait(2s)
+  expect tab.screen() == before
+  tab.click("Rewind")
+  expect moments(tab) == "15 moments left"
+}
+
+test "a saved game that breaks the rules is ignored" {
+  tab = open_game()
+  play(tab, "s")
+  text = tab.stored(:local, "evening") else panic("nothing was saved")
+  (honest, forged) = each(
+    (`"bottom":4`, `"bottom":3`),
+    (`"budget":8`, `"budget":80`),
+    (`"moves":["south"]`, `"moves":[]`),
+  )
+  expect text.contains(honest)
+  tab.store(:local, "evening", text.replace(honest, forged))
+  tab.reload()
+  expect moments(tab) == "8 moments left"
+    and described(tab)[0] == "The waiter is at column 2, row 1."
+}
+
+test "two tabs play one game, and a stale question doesn't drop the other's dice" {
+  (first, second) = (open_game(), open_game())
+  first.press("t")
+  play(second, "ss")
+  first.click("Let them fall")
+  play(first, "n")
+  expect moments(second) == "5 moments left" and described(first) == described(second)
+}
+
+test "the game can be played when nothing can be saved" {
+  tab = open_game()
+  tab.set_storage_full(true)
+  finish_course(tab, "eeww")
+  expect tab.is_visible("Tips $44") and moments(tab) == "13 moments left"
 }

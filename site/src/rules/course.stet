@@ -1,4 +1,5 @@
 // An evening has seven courses, and the tray is spilled once in each.
+import json { Json }
 
 // `par` is the fewest moves that serve every table, and `allowance` is the moments that the course
 // adds to the budget. The last two give less than they take, so the waiter has to save for them.
@@ -11,6 +12,8 @@ pub table Course | title: Str | par: Size | allowance: Size {
   cheese         | "Cheese"   | 10        | 9
   dessert        | "Dessert"  | 12        | 9
 }
+
+pub Course is Json
 
 // A waiter who plays at par can afford every course.
 claim every course: Course {

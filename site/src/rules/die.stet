@@ -1,4 +1,5 @@
 // A die, and what a quarter turn does to it.
+import json { Json }
 import ./floor { Direction }
 
 pub type Face = Int where 1 <= it <= 6
@@ -17,6 +18,8 @@ pub type Die {
   claim is_corner(@top, @south, @east)
     or is_corner(@south, @east, @top)
     or is_corner(@east, @top, @south)
+
+pub Die is Json
 
 // The eight corners of a Western die, each read counterclockwise from its one or its six.
 fn is_corner(first: Face, second: Face, third: Face) -> Bool {

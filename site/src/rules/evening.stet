@@ -1,4 +1,5 @@
 // A whole game: seven spills, with the unused moments of each carried over to the next.
+import json { Json }
 import ./course { Course }
 import ./deal { deal }
 import ./floor { Direction }
@@ -9,6 +10,7 @@ pub type EveningNumber = Int where 1 <= it <= 9999, "Choose a number from 1 to 9
 
 // How a course turned out.
 pub data Bill { key course: Course, landing: Landing, is_hinted: Bool }
+pub Bill is Json
 
 // The maître d' keeps half of the tips for a course that he helped with.
 pub fn Bill.tips(self) -> Int {
@@ -34,6 +36,8 @@ pub type Evening {
   // Every moment that has been given out was spent on an earlier course, or is in the budget now.
   claim @freeze.budget
     == @course.allowance + @earlier.sum(bill => bill.course.allowance - bill.landing.spent)
+
+pub Evening is Json
 
 pub fn Evening.new(number: EveningNumber) -> Evening {
   Evening {

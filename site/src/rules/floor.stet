@@ -1,4 +1,5 @@
 // The open floor in the middle of the restaurant, which is a square of tiles.
+import json { Json }
 
 pub const floor_size = 5
 
@@ -6,6 +7,7 @@ pub type Coordinate = Int where 0 <= it < floor_size
 
 // x grows toward the east, and y toward the south.
 pub data Tile { x: Coordinate, y: Coordinate }
+pub Tile is Json
 
 pub table Direction | dx: Int | dy: Int {
   north             | 0       | -1
@@ -13,6 +15,8 @@ pub table Direction | dx: Int | dy: Int {
   south             | 0       | 1
   west              | -1      | 0
 }
+
+pub Direction is Json
 
 pub fn Direction.opposite(self) -> Direction {
   claim result.dx == -@dx and result.dy == -@dy

@@ -1,4 +1,5 @@
 // A frozen second, in which the waiter spends a budget of moments, and the landing that ends it.
+import json { Json }
 import ./floor { Direction }
 import ./scene { Party, Scene }
 import ./spill { Serving, Spill }
@@ -13,6 +14,8 @@ pub type Freeze {
   claim @moves.size <= @budget
   // Nothing in the room has changed except by the moves that he has paid for.
   claim @spill.start.after_all(@moves) == @scene
+
+pub Freeze is Json
 
 pub fn Freeze.new(spill: Spill, budget: Size) -> Freeze {
   Freeze { spill, budget, moves: [], scene: spill.start }
@@ -45,6 +48,7 @@ pub fn Freeze.rewind_to(edit self, count: Size) {
 }
 
 pub data Landing { servings: List<Serving>, spent: Size, unused: Size }
+pub Landing is Json
 
 pub fn Freeze.land(self) -> Landing {
   // Each table gets its own dice, showing exactly the faces that were left on top.

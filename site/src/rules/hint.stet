@@ -1,10 +1,12 @@
 // The search proposes a hint, and the rules decide whether it may be shown.
+import json { Json }
 import ./floor { Direction }
 import ./freeze { Freeze }
 import ./search
 
 // `served` is the number of tables that have their orders once the moves are made.
 pub data Hint { moves: List<Direction>, served: Size }
+pub Hint is Json
 
 pub fn suggest(freeze: Freeze) -> Hint? {
   // A hint fits the moments that are left.

@@ -1,7 +1,9 @@
 // The combinations that guests ask for, and what they tip for them.
+import json { Json }
 import ./die { Face }
 
 pub type Order = total(Int) | odds | evens | alike | run | two_pairs | full_house
+pub Order is Json
 
 // The order of the faces doesn't matter.
 pub fn Order.is_met_by(self, faces: [Face]) -> Bool {

@@ -1,4 +1,5 @@
 // The frozen room: where the waiter and the dice are, and what a step or a turn changes.
+import json { Json }
 import ./die { Die, Face }
 import ./floor { Direction, Tile }
 
@@ -11,13 +12,18 @@ pub table Party | title: Str {
   jade          | "Jade"
 }
 
+pub Party is Json
+
 // The player knows each die by a letter.
 pub fn letter(die: Int) -> Text { "{Char(u8('A' + die))}" }
 
 pub data Hanging { tile: Tile, party: Party, die: Die }
+pub Hanging is Json
 
 pub type Scene { pub readonly waiter: Tile, pub readonly dice: List<Hanging> }
   claim is_well_placed(@waiter, @dice)
+
+pub Scene is Json
 
 // There are seven dice, and no tile holds two things.
 fn is_well_placed(waiter: Tile, dice: [Hanging]) -> Bool {
@@ -72,8 +78,21 @@ fn Hanging.after_push(self, pushed: Tile, move: Direction) -> Hanging {
 
 // The scene after all of these moves, or none if one of them would leave the floor.
 pub fn Scene.after_all(self, moves: [Direction]) -> Scene? {
-  last = moves.last() else return copy self
-  (try @after_all(moves[..moves.size - 1])).after(last)
+  claim result == replayed(self, moves)
+
+  var scene: Scene? = self
+  for made, move in moves {
+    invariant scene == replayed(self, moves[..made])
+
+    scene = scene?.after(move)
+  }
+
+  scene
+}
+
+spec fn replayed(start: Scene, moves: [Direction]) -> Scene? {
+  last = moves.last() else return start
+  replayed(start, moves[..moves.size - 1])?.after(last)
 }
 
 // The faces that would land on this party's table if time resumed now.

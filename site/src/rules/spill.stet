@@ -1,12 +1,15 @@
 // One spill of the tray: where the dice froze, and what each table is hoping for.
+import json { Json }
 import ./die { Face }
 import ./order { Order, tip_for }
 import ./scene { Party, Scene }
 
 pub data Spill { start: Scene, orders: [Order; 3] }
+pub Spill is Json
 
 // What lands on one table.
 pub data Serving { key party: Party, order: Order, faces: List<Face> }
+pub Serving is Json
 
 pub fn Serving.is_wanted(self) -> Bool { @order.is_met_by(@faces) }
 

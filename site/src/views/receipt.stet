@@ -3,6 +3,7 @@ import fields { Fields }
 import extra/data_table { Table, column }
 import widgets/dialog { Dialog }
 import ../game
+import ../records
 import ../rules/evening { Bill, EveningNumber }
 
 data Line { course: Text, served: Text, moments: Text, tips: Text }
@@ -53,6 +54,9 @@ pub view Receipt(on.close) {
       <div><dt>"Tips"</dt><dd>"${game.tonight.tips()}"</dd></div>
       <div><dt>"Spare moments, at $1 each"</dt><dd>"${game.moments_left}"</dd></div>
       <div class="total"><dt>"You take home"</dt><dd>"${game.tonight.takings()}"</dd></div>
+      if records.best_for(game.tonight.number) is some(best) {
+        <div><dt>"Your best for this evening"</dt><dd>"${best}"</dd></div>
+      }
     </dl>
     <footer>
       <button type="button" on.click={start(game.tonight.number)}>"Play it again"</button>
