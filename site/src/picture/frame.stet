@@ -96,4 +96,4 @@ fn moving(scene: Scene, move: Direction, progress: F64) -> Frame {
 
 fn eased(progress: F64) -> F64 { progress * progress * (3.0 - 2.0 * progress) }
 
-fn there_and_back(progress: F64) -> F64 { 4.0 * progress * (1.0 - progress) }
+pub fn there_and_back(progress: F64) -> F64 { 4.0 * progress * (1.0 - progress) }

@@ -5,10 +5,12 @@ import ../rules/spill { Serving }
 import ./aim { Preview }
 import ./brush { Brush }
 import ./bubbles { draw_bubble }
+import ./coins { draw_coins }
 import ./cube { draw_die, draw_shadow }
 import ./frame { Frame }
 import ./guests { Mood, draw_guests, draw_table }
 import ./marks
+import ./mishap { draw_mishap }
 import ./room { draw_room }
 import ./space { Camera, Point, Spot }
 import ./waiter { draw_waiter }
@@ -32,6 +34,7 @@ pub fn paint(brush: Brush, frame: Frame, freeze: Freeze, preview: Preview) {
     draw_guests(brush, serving.party, mood_of(serving, frame), frame.reaction)
   }
 
+  draw_mishap(brush, frame.time)
   draw_frost(brush, frame.frost())
   for serving in servings {
     draw_table(brush, serving.party)
@@ -43,6 +46,7 @@ pub fn paint(brush: Brush, frame: Frame, freeze: Freeze, preview: Preview) {
   } else {
     brush.faded(1.0 - 1.8 * frame.time, () => for pose in frame.dice { draw_shadow(brush, pose) })
     draw_cast(brush, frame)
+    for serving in servings { draw_coins(brush, serving, frame) }
   }
 }
 
