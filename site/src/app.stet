@@ -1,8 +1,10 @@
 // Dice in a Frozen Second. The rules are in rules/, the canvas's drawing is in picture/, and
 // game.stet joins them to the views.
 import widgets/dialog
+import widgets/tooltips
 import ./keys
 import ./overlay
+import ./sound
 import ./views/chooser { Chooser }
 import ./views/coach { Coach }
 import ./views/controls { Controls }
@@ -13,7 +15,7 @@ import ./views/receipt { Receipt }
 import ./views/stage { Stage }
 
 view Page() {
-  <main class="dark" on.keydown={keys.press(event)}>
+  <main class="dark" on.click={sound.wake()} on.keydown={keys.press(event)}>
     <Heading/>
     <Stage/>
     <Coach/>
@@ -28,5 +30,6 @@ view Page() {
       none => {}
     }
     <dialog.ConfirmDialog/>
+    <tooltips.Tooltips/>
   </main>
 }

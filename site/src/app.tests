@@ -134,3 +134,10 @@ test "when nothing better fits, there's no hint and no fee" {
   expect coach(tab).starts_with("The maître d’ sees nothing better in 1 moment,")
   expect tab.is_visible("Hint (½ tips)")
 }
+
+test "the sound stays muted after a reload" {
+  tab = open_game()
+  tab.click("Mute")
+  tab.reload()
+  expect tab.is_visible("Unmute")
+}

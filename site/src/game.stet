@@ -8,6 +8,7 @@ import ./records
 import ./rules/evening { Evening, EveningNumber }
 import ./rules/floor { Direction, Tile }
 import ./rules/route
+import ./sound
 
 pub type Phase = flying | frozen | falling | landed
 
@@ -24,6 +25,7 @@ pub var refusal: Text? = none
 pub live scene = @tonight.freeze.scene
 pub live moments_left = @tonight.freeze.moments_left()
 pub live servings = @tonight.bill().landing.servings
+live tables_ready = @tonight.bill().served()
 
 pub live phase: Phase = if @tonight.has_landed {
   if motion.is_due(:fall) { :falling } else { :landed }
@@ -39,7 +41,7 @@ live at_rest = if @tonight.has_landed { Frame.landed(@scene) } else { Frame.stil
 pub live picture = motion.current else @at_rest
 
 pub live can_move = not @tonight.has_landed and @moments_left > 0
-pub live can_ask = @can_move and @tonight.hint is none and @tonight.bill().served() < 3
+pub live can_ask = @can_move and @tonight.hint is none and @tables_ready < 3
 pub live can_undo = not @tonight.has_landed and not @tonight.freeze.moves.is_empty()
 
 task open_the_doors { spill_the_tray() }
@@ -58,9 +60,11 @@ fn spill_the_tray() {
 
 pub fn make(move: Direction) {
   before = copy @scene
+  ready_before = @tables_ready
   if not @saved.change(it => it.make(move)) { return }
   @facing = move
   motion.play(before, :move(move))
+  if @tables_ready > ready_before { sound.chime(@tables_ready) }
 }
 
 // A walk is taken whole or not at all, so a click can't strand the waiter halfway.
@@ -97,7 +101,7 @@ pub action resume_time() {
 
   if @phase != :frozen { return }
   asked_about = copy @tonight
-  if @tonight.bill().served() == 0 and not await confirm_giving_up() { return }
+  if @tables_ready == 0 and not await confirm_giving_up() { return }
 
   // Another tab may have played on while the question was open.
   if @tonight != asked_about { return }

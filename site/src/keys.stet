@@ -3,6 +3,7 @@ import widgets/shortcuts { Command }
 import ./game
 import ./pointer
 import ./rules/floor { Direction }
+import ./sound
 
 pub type Shortcut = move(Direction) | undo | rewind | hint | resume_time | next_course
 
@@ -25,6 +26,7 @@ pub fn press(event: KeyEvent) {
 
   // A resting mouse shouldn't draw trails while someone plays by keyboard.
   pointer.leave()
+  sound.wake()
   match shortcut {
     :move(direction) => game.make(direction)
     :undo => game.undo()

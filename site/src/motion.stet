@@ -2,6 +2,7 @@
 import ./picture/frame { Frame }
 import ./picture/playback { Act, Beat, Playback }
 import ./rules/scene { Scene }
+import ./sound
 
 var queue = Playback {}
 
@@ -14,7 +15,10 @@ pub fn is_due(act: Act) -> Bool { @queue.beats.any(beat => beat.act == act) }
 
 pub fn clear() { @queue = Playback {} }
 
-pub fn play(scene: Scene, act: Act) { @queue.beats.push(Beat { scene, act }) }
+pub fn play(scene: Scene, act: Act) {
+  @queue.beats.push(Beat { scene, act })
+  if @queue.beats.size == 1 { sound_next_beat() }
+}
 
 task animate {
   run while @is_playing
@@ -22,7 +26,11 @@ task animate {
   var last_frame = await Window.next_frame()
   loop {
     now = await Window.next_frame()
-    @queue.advance((now - last_frame) / 1000.0)
+    if @queue.advance((now - last_frame) / 1000.0) { sound_next_beat() }
     last_frame = now
   }
+}
+
+fn sound_next_beat() {
+  if @queue.beats.first() is some(beat) { sound.accompany(beat) }
 }

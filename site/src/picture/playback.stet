@@ -21,14 +21,16 @@ pub fn Beat.seconds(self) -> F64 {
 // `progress` is how much of the first beat has been played, from 0 to 1.
 pub data Playback { beats: List<Beat> = [], progress: F64 = 0.0 }
 
-pub fn Playback.advance(edit self, seconds: F64) {
-  beat = @beats.first() else return
+// Returns true if that finished a beat.
+pub fn Playback.advance(edit self, seconds: F64) -> Bool {
+  beat = @beats.first() else return false
 
   // A long queue plays faster, so that the picture is never far behind.
   haste = max(1.0, F64(@beats.size) / 3.0)
   @progress += haste * seconds / beat.seconds()
-  if @progress >= 1.0 {
-    _ = @beats.remove(0)
-    @progress = 0.0
-  }
+  if @progress < 1.0 { return false }
+
+  _ = @beats.remove(0)
+  @progress = 0.0
+  true
 }

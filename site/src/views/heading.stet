@@ -1,9 +1,13 @@
 // The bar along the top of the page.
+import icons { Icon }
 import ../game
 import ../overlay
 import ../rules/course { Course }
+import ../sound
 
 pub view Heading() {
+  live sound_label = if sound.is_muted { "Unmute" } else { "Mute" }
+
   <header>
     <h1>"Dice in a " <em>"Frozen Second"</em></h1>
     <ol class="courses" aria-label="Courses">
@@ -12,6 +16,14 @@ pub view Heading() {
     <p class="earned">"Tips " <strong>"${game.paid_bills.sum(bill => bill.tips())}"</strong></p>
     <button class="ghost small" on.click={overlay.show(:chooser)}>
       "Evening {game.tonight.number}"
+    </button>
+    <button
+      class="ghost icon small"
+      aria-label={@sound_label}
+      data-tip={@sound_label}
+      on.click={sound.toggle()}
+    >
+      <Icon name={if sound.is_muted { icons.volume_x } else { icons.volume_2 }}/>
     </button>
   </header>
 }
