@@ -9,6 +9,7 @@ import ./views/chooser { Chooser }
 import ./views/coach { Coach }
 import ./views/controls { Controls }
 import ./views/heading { Heading }
+import ./views/help { Help }
 import ./views/moments { Moments }
 import ./views/orders { Orders }
 import ./views/receipt { Receipt }
@@ -27,6 +28,7 @@ view Page() {
     match overlay.shown {
       some(:receipt) => <Receipt on.close={overlay.close()}/>
       some(:chooser) => <Chooser on.close={overlay.close()}/>
+      some(:help) => <Help on.close={overlay.close()}/>
       none => {}
     }
     <dialog.ConfirmDialog/>

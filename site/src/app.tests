@@ -141,3 +141,14 @@ test "the sound stays muted after a reload" {
   tab.reload()
   expect tab.is_visible("Unmute")
 }
+
+test "keys don't play the game while the help is open" {
+  tab = open_game()
+  tab.press("?")
+  expect tab.is_visible("Mind the neighbors.")
+  tab.press("down")
+  tab.click("Back to the dice")
+  expect moments(tab) == "8 moments left"
+  tab.press("down")
+  expect moments(tab) == "7 moments left"
+}

@@ -1,11 +1,12 @@
 // The keyboard's shortcuts.
 import widgets/shortcuts { Command }
 import ./game
+import ./overlay
 import ./pointer
 import ./rules/floor { Direction }
 import ./sound
 
-pub type Shortcut = move(Direction) | undo | rewind | hint | resume_time | next_course
+pub type Shortcut = move(Direction) | undo | rewind | hint | resume_time | next_course | help
 
 pub const commands: List<Command<Shortcut>> = [
   Command { id: :move(:north), label: "Up and right (north)", keys: "up" },
@@ -17,7 +18,12 @@ pub const commands: List<Command<Shortcut>> = [
   Command { id: :hint, label: "Hint", keys: "h" },
   Command { id: :resume_time, label: "Resume time", keys: "t" },
   Command { id: :next_course, label: "Next course", keys: "n" },
+  Command { id: :help, label: "Help", keys: "?" },
 ]
+
+pub fn keys_for(shortcut: Shortcut) -> shortcuts.Keys {
+  commands.first_where(command => command.id == shortcut)?.keys else ""
+}
 
 var listener = shortcuts.Listener()
 
@@ -34,5 +40,6 @@ pub fn press(event: KeyEvent) {
     :hint => game.ask_for_hint()
     :resume_time => game.resume_time()
     :next_course => game.next_course()
+    :help => overlay.show(:help)
   }
 }

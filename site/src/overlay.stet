@@ -1,6 +1,6 @@
 // The dialog that's open over the game, if any.
 
-pub type Overlay = receipt | chooser
+pub type Overlay = receipt | chooser | help
 
 pub var shown: Overlay? = none
 

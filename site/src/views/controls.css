@@ -1,7 +1,15 @@
-.pad { --face-size: 1.4rem; display: grid; grid-template-columns: 1fr 1fr; gap: 0.4rem; margin-top: auto; }
+.reminder { margin: auto 0 0; color: var(--muted-foreground); font-size: 0.85rem; }
+
+.pad { --face-size: 1.4rem; display: grid; grid-template-columns: 1fr 1fr; gap: 0.4rem; }
 .pad button { min-height: 2.75rem; }
+.key { margin-inline-start: auto; }
 
 .tools { display: flex; gap: 0.4rem; }
 .tools button { flex: auto; }
 button { touch-action: manipulation; }
 .primary { min-height: 2.9rem; font-size: 1rem; font-weight: 700; }
+
+@media (width < 52rem) {
+  .reminder, .key { display: none; }
+  .pad button, .primary { min-height: 2.5rem; }
+}

@@ -1,6 +1,8 @@
 // The buttons that play the game.
 import icons { Icon }
+import widgets/shortcuts { KeyCaps }
 import ../game
+import ../keys
 import ../pointer
 import ../rules/floor { Direction }
 import ./move_label { MoveLabel, verb_for }
@@ -9,6 +11,9 @@ import ./move_label { MoveLabel, verb_for }
 const pad_order: List<Direction> = [:west, :north, :south, :east]
 
 pub view Controls() {
+  <p class="reminder">
+    "Click a tile to walk there, or a die beside you to tip it. Each step or turn costs one moment."
+  </p>
   <div class="pad" role="group" aria-label="Moves">
     for move in pad_order { <MoveButton move={move}/> }
   </div>
@@ -55,5 +60,6 @@ view MoveButton(move: Direction) {
     on.click={game.make(move)}
   >
     <MoveLabel scene={game.scene} move={move}/>
+    <span class="key"><KeyCaps keys={keys.keys_for(:move(move))}/></span>
   </button>
 }

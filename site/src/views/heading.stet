@@ -25,6 +25,14 @@ pub view Heading() {
     >
       <Icon name={if sound.is_muted { icons.volume_x } else { icons.volume_2 }}/>
     </button>
+    <button
+      class="ghost icon small"
+      aria-label="Help"
+      data-tip="Help"
+      on.click={overlay.show(:help)}
+    >
+      <Icon name={icons.circle_question_mark}/>
+    </button>
   </header>
 }
 

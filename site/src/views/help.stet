@@ -1,0 +1,35 @@
+import widgets/dialog { Dialog }
+import widgets/shortcuts
+import ../keys
+
+pub view Help(on.close) {
+  <Dialog class="help" aria-label="How to play" on.close={on.close()}>
+    <h2 tabindex="-1" autofocus>"How to play"</h2>
+    <div class="parts">
+      <div>
+        <p>
+          <strong>"Serve the tables. "</strong>
+          "Each die will land on the table of its color, showing the face that you leave on top. Guests tip if they get what they ordered."
+        </p>
+        <p>
+          <strong>"Step and tip. "</strong>
+          "Each step or quarter turn costs one moment. A die tips away from you, so the face toward you comes up. Opposite faces total seven, which tells you the hidden ones."
+        </p>
+        <p>
+          <strong>"Mind the neighbors. "</strong>
+          "Any die that touches the one you push turns the same way. The turn goes no further than that."
+        </p>
+        <p>
+          <strong>"Save for dessert. "</strong>
+          "Unused moments carry over, and you'll need them. Par is the fewest that can serve all three tables. Undo is free until you resume time."
+        </p>
+        <p>
+          <strong>"Ask the maître d’. "</strong>
+          "His hints fit the moments that you have left. He keeps half of that course's tips, however often you ask."
+        </p>
+      </div>
+      <shortcuts.Sheet class="wide-only" commands={keys.commands}/>
+    </div>
+    <button type="button" class="primary" on.click={on.close()}>"Back to the dice"</button>
+  </Dialog>
+}
