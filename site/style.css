@@ -2,11 +2,17 @@
 
 @palette { color: #e8bf6a; gray: cool }
 
-:root {
+:root, .dark {
   --font-heading: "Iowan Old Style", "Palatino Linotype", Palatino, "Liberation Serif", serif;
   --night: #0d1120;
   --ice: #a8e0ff;
   --brass: #e8bf6a;
+  --background: var(--night);
+  --card: #161c30;
+  --popover: #161c30;
+  --secondary: #222a44;
+  --muted: #222a44;
+  --accent: #2d3758;
   --rule: 1px solid #ffffff1a;
 }
 
@@ -15,6 +21,7 @@
 .party-jade { --party: #70d6ad; --party-ink: #1b1a26; }
 
 body { background: var(--night); }
+dialog h2 { font-family: var(--font-heading); font-size: 1.5rem; }
 
 main {
   display: grid;

@@ -152,3 +152,9 @@ test "keys don't play the game while the help is open" {
   tab.press("down")
   expect moments(tab) == "7 moments left"
 }
+
+test "the page fits a phone" {
+  tab = open_game()
+  tab.resize(each(320, 390), 800)
+  expect not tab.overflows_horizontally(css("html"))
+}

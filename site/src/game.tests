@@ -34,6 +34,9 @@ test "a whole evening ends with a receipt that adds up" {
   ]
   expect tab.texts(css(".receipt dd")) == ["$294", "$11", "$305", "$305"]
   expect tab.is_visible("Head Waiter")
+  tab.resize(360, 740)
+  wait(1s)
+  expect tab.bounding_boxes(css(".receipt td")).all(cell => cell.x + cell.width < 360.0)
   tab.click("Next evening")
   expect tab.is_visible("Evening 2")
     and tab.is_visible("Tips $0")

@@ -19,11 +19,8 @@ fn is_inside(point: Point, outline: [Point]) -> Bool {
   }
 }
 
-// A quarter turn, with the dice that it moves as they will be afterward.
-pub data Turn { direction: Direction, dice: List<Hanging> }
-
-// The trail has the tiles that the waiter would step on.
-pub data Preview { trail: List<Tile> = [], turn: Turn? = none }
+// The tiles that the waiter would step on, and the dice that he'd turn, as they'd be afterward.
+pub data Preview { trail: List<Tile> = [], turned: List<Hanging> = [] }
 
 // Follows the moves as far as the first turn, since more than that would clutter the picture.
 pub fn Preview.new(take scene: Scene, moves: [Direction]) -> Preview {
@@ -32,8 +29,7 @@ pub fn Preview.new(take scene: Scene, moves: [Direction]) -> Preview {
     pushed = scene.pushed_by(move)
     scene = scene.after(move) else break
     if pushed is some(die) {
-      dice = scene.dice.filter(hanging => hanging.turns_with(scene.dice[die].tile))
-      preview.turn = Turn { direction: move, dice }
+      preview.turned = scene.dice.filter(hanging => hanging.turns_with(scene.dice[die].tile))
       break
     }
 

@@ -16,6 +16,6 @@ test "pointing at the floor picks a tile, and at the carpet picks nothing" {
 test "a preview shows the walk and the first turn" {
   preview = Preview(sample_scene(), [:east, :north, :north, :south])
   expect preview.trail == [Tile { x: 1, y: 1 }]
-  expect preview.turn?.dice.map(hanging => (hanging.tile.x, hanging.die.top))
+  expect preview.turned.map(hanging => (hanging.tile.x, hanging.die.top))
     == [(0, 2), (1, 2), (2, 2)]
 }

@@ -5,7 +5,7 @@ import ./aim { Preview }
 import ./brush { Brush }
 import ./cube { draw_face }
 import ./pose { hanging_spot }
-import ./space { Point, center_of, heading }
+import ./space { Point, center_of }
 
 const ice = "#c9edff"
 const night = "#111629"
@@ -22,10 +22,7 @@ pub fn draw_bonds(brush: Brush, scene: Scene) {
 pub fn draw_glints(brush: Brush, scene: Scene) {
   for (first, second) in scene.contacts() {
     brush.at(hanging_spot(first).part_way_to(hanging_spot(second), 0.5).seen(), () => {
-      brush.glow("255 255 255", 0.8, 0, 0, 15)
-      brush.shape("white", [
-        (0, -17), (3, -3), (12, 0), (3, 3), (0, 17), (-3, 3), (-12, 0), (-3, -3),
-      ])
+      brush.shape("white", [(0, -10), (2, -2), (7, 0), (2, 2), (0, 10), (-2, 2), (-7, 0), (-2, -2)])
     })
   }
 }
@@ -48,8 +45,7 @@ pub fn draw_trail(brush: Brush, preview: Preview, moments: Int) {
     })
   }
 
-  turn = preview.turn else return
-  for hanging in turn.dice {
+  for hanging in preview.turned {
     brush.flat(
       center_of(hanging.tile),
       () => brush.box("rgb(255 255 255 / 0.5)", -48, -48, 96, 96, corner: 6),
@@ -57,18 +53,9 @@ pub fn draw_trail(brush: Brush, preview: Preview, moments: Int) {
   }
 }
 
-// An arrow shows the push, and a tag over each die that it turns shows the face that will come up.
-pub fn draw_turn(brush: Brush, scene: Scene, preview: Preview) {
-  turn = preview.turn else return
-  push = heading(turn.direction).seen()
-  brush.at(center_of(preview.trail.last() else scene.waiter).seen(), () => {
-    brush.pen.rotate(push.y.atan2(push.x))
-    arrow = [(22.0, 0.0), (44.0, 0.0), (35.0, -8.0), (44.0, 0.0), (35.0, 8.0)]
-    brush.line(night, 9, arrow)
-    brush.line("white", 4.5, arrow)
-  })
-
-  for hanging in turn.dice {
+// A tag over each die that's about to turn shows the face that will come up.
+pub fn draw_coming_faces(brush: Brush, preview: Preview) {
+  for hanging in preview.turned {
     brush.at(hanging_spot(hanging.tile).seen() + Point { y: -76.0 }, () => {
       brush.box("white", -21, -21, 42, 42, corner: 9)
       brush.shape("white", [(-8, 20), (0, 29), (8, 20)])

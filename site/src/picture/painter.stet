@@ -57,7 +57,7 @@ fn draw_marked_cast(brush: Brush, frame: Frame, freeze: Freeze, preview: Preview
   marks.draw_letters(brush, freeze.scene)
   draw_cast(brush, frame)
   marks.draw_glints(brush, freeze.scene)
-  marks.draw_turn(brush, freeze.scene, preview)
+  marks.draw_coming_faces(brush, preview)
 }
 
 fn mood_of(serving: Serving, frame: Frame) -> Mood {

@@ -15,7 +15,8 @@ ol {
   gap: 0.25rem;
   justify-content: safe center;
   margin: 0.25rem 0 0;
-  padding: 0;
+  padding: 0 1.5rem 0 0;
+  mask: linear-gradient(to left, transparent, black 1.5rem);
   overflow-x: auto;
   scrollbar-width: thin;
 }

@@ -3,6 +3,7 @@
 .pad { --face-size: 1.4rem; display: grid; grid-template-columns: 1fr 1fr; gap: 0.4rem; }
 .pad button { min-height: 2.75rem; }
 .key { margin-inline-start: auto; }
+.key :global(kbd kbd) { border: 1px solid #ffffff40; background: var(--night); }
 
 .tools { display: flex; gap: 0.4rem; }
 .tools button { flex: auto; }
@@ -12,4 +13,10 @@ button { touch-action: manipulation; }
 @media (width < 52rem) {
   .reminder, .key { display: none; }
   .pad button, .primary { min-height: 2.5rem; }
+}
+
+@media (height < 46rem) {
+  .reminder { display: none; }
+  .pad { margin-top: auto; }
+  .pad button, .primary { min-height: 2.3rem; }
 }

@@ -48,7 +48,7 @@ pub view Receipt(on.close) {
 
   <Dialog class="receipt" aria-label="Closing time" on.close={on.close()}>
     <p class="muted">"Closing time, evening {game.tonight.number}"</p>
-    <h2>{rank_for(game.tonight.percent_earned())}</h2>
+    <h2 tabindex="-1" autofocus>{rank_for(game.tonight.percent_earned())}</h2>
     <Table table={@lines} label="The evening's courses" cards={false}/>
     <dl>
       <div><dt>"Tips"</dt><dd>"${game.tonight.tips()}"</dd></div>
