@@ -158,3 +158,8 @@ test "the page fits a phone" {
   tab.resize(each(320, 390), 800)
   expect not tab.overflows_horizontally(css("html"))
 }
+
+test "random clicks and keys don't break the page" {
+  set_time_limit(120s)
+  open_game().run_random_steps(60)
+}

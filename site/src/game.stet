@@ -12,8 +12,7 @@ import ./sound
 
 pub type Phase = flying | frozen | falling | landed
 
-// Every tab shares one game, so a change in another tab cancels what this one was animating.
-live saved = storage.slot("evening", Evening(1), on.outside_change: motion.clear())
+live saved = storage.slot("evening", Evening(1), on.outside_change: follow_other_tab())
 
 pub live tonight = @saved.value
 
@@ -44,7 +43,15 @@ pub live can_move = not @tonight.has_landed and @moments_left > 0
 pub live can_ask = @can_move and @tonight.hint is none and @tables_ready < 3
 pub live can_undo = not @tonight.has_landed and not @tonight.freeze.moves.is_empty()
 
-task open_the_doors { spill_the_tray() }
+task open_the_doors {
+  if not @tonight.has_landed { spill_the_tray() }
+}
+
+// Every tab shares one game, so a change in another tab cancels what this one was showing.
+fn follow_other_tab() {
+  motion.clear()
+  if overlay.shown == :receipt { overlay.close() }
+}
 
 task forget_refusal {
   restart on @tonight
@@ -69,7 +76,7 @@ pub fn make(move: Direction) {
 
 // A walk is taken whole or not at all, so a click can't strand the waiter halfway.
 pub fn go_to(tile: Tile) {
-  if not @can_move { return }
+  if not @can_move or @phase == :flying { return }
   match route.moves_for(@scene, tile) {
     none => @refusal = "The dice are in the way."
     some(moves) if moves.size > @moments_left =>

@@ -75,7 +75,10 @@ test "a worse evening leaves the best one on record, and can be played again" {
 
   expect tab.texts(css(".receipt dd")) == ["$0", "$65", "$65", "$200"]
   expect tab.is_visible("Outwitted by the Cat")
-  tab.click("Play it again")
+  other = open_game()
+  other.click("Count your tips")
+  tab.double_click("Play it again")
+  expect not other.is_visible(css(".receipt"))
   expect tab.is_visible("Evening 1") and moments(tab) == "8 moments left"
 }
 

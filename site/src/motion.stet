@@ -5,17 +5,23 @@ import ./rules/scene { Scene }
 import ./sound
 
 var queue = Playback {}
+var wants_stillness = false
 
 pub live is_playing = not @queue.beats.is_empty()
 
-// This is none once the picture has caught up with the game.
-pub live current = @queue.beats.first().map(beat => Frame.during(beat, @queue.progress))
+// This is none once the picture has caught up with the game. For someone who has asked for less
+// motion it's always none, though the beats still take their time and make their sounds.
+pub live current: Frame? = match @queue.beats.first() {
+  some(beat) if not @wants_stillness => Frame.during(beat, @queue.progress)
+  else => none
+}
 
 pub fn is_due(act: Act) -> Bool { @queue.beats.any(beat => beat.act == act) }
 
 pub fn clear() { @queue = Playback {} }
 
 pub fn play(scene: Scene, act: Act) {
+  @wants_stillness = Window.matches_media("(prefers-reduced-motion: reduce)")
   @queue.beats.push(Beat { scene, act })
   if @queue.beats.size == 1 { sound_next_beat() }
 }

@@ -1,6 +1,7 @@
 import test_tabs { BrowserTab, TestColor, css, wait }
 import ./helpers { coach, described, moments, open_game }
-import ./picture/space { Spot }
+import ./picture/seating { landed_size, table_of }
+import ./picture/space { Spot, up }
 
 with test_tabs
 
@@ -27,8 +28,8 @@ fn color_of(tab: BrowserTab, spot: Spot) -> TestColor {
 }
 
 // Counts the dark pips that are painted on a die's top, south and east faces.
-fn painted_faces(tab: BrowserTab, center: Spot) -> List<Int> {
-  axes = [Spot { z: 0.59 }, Spot { y: 0.59 }, Spot { x: 0.59 }]
+fn painted_faces(tab: BrowserTab, center: Spot, size: F64 = 0.59) -> List<Int> {
+  axes = [Spot { z: size }, Spot { y: size }, Spot { x: size }]
   grid = [-0.24, 0.0, 0.24]
   List.filled_by(3, i => grid.sum(row => grid.count(column => {
     color_of(tab, center + axes[i] / 2.0 + axes[(i + 1) % 3] * row + axes[(i + 2) % 3] * column).g
@@ -45,6 +46,32 @@ test "the canvas shows three faces of a die, before and after it's clicked" {
   wait(1s)
   expect painted_faces(tab, die_d) == [5, 6, 4]
   expect moments(tab) == "7 moments left"
+}
+
+test "neither a touching die nor the waiter hides a pip" {
+  tab = open_game()
+  for key in ["right", "right", "down"] { tab.press(key) }
+  wait(3s)
+  expect painted_faces(tab, Spot { x: 2.0, z: 0.56 }) == [5, 3, 6]
+  expect painted_faces(tab, die_d) == [3, 6, 5]
+}
+
+test "a die is painted on its table as it was left, and is still there after a reload" {
+  tab = open_game()
+  for key in ["left", "left", "t"] { tab.press(key) }
+  wait(5s)
+  on_table = table_of(:gold) + up * (landed_size / 2.0)
+  expect painted_faces(tab, on_table, size: landed_size) == [4, 6, 2]
+  tab.reload()
+  wait(500ms)
+  expect painted_faces(tab, on_table, size: landed_size) == [4, 6, 2]
+}
+
+test "with reduced motion, a die turns at once" {
+  tab = open_game()
+  tab.set_reduced_motion(true)
+  tab.press("left")
+  expect painted_faces(tab, die_d) == [5, 6, 4]
 }
 
 test "a click walks to a tile, or up to a far die without tipping it" {
