@@ -50,6 +50,8 @@ pub fn Evening.new(number: EveningNumber) -> Evening {
 // Returns false if the move isn't allowed.
 pub fn Evening.make(edit self, move: Direction) -> Bool {
   claim if old @has_landed { identical(self, old self) }
+  claim if result { old @freeze.scene.after(move) == @freeze.scene }
+  claim @freeze.moments_left() == old @freeze.moments_left() - (if result { 1 } else { 0 })
 
   if @has_landed or not @freeze.make(move) { return false }
   @hint = @hint?.after(move)
@@ -103,6 +105,8 @@ pub fn Evening.next_course(edit self) -> Bool {
 
 // The bill for this course, as the dice lie now.
 pub fn Evening.bill(self) -> Bill {
+  claim result.landing == @freeze.land()
+
   Bill { course: @course, landing: @freeze.land(), is_hinted: @is_hinted }
 }
 

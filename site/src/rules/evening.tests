@@ -44,3 +44,26 @@ test "hints halve the tips of their own course, however many are asked for" {
   play_at_par(edit evening)
   expect evening.tips() == first / 2 + evening.freeze.spill.full_tips()
 }
+
+const first_evening = Evening(1)
+
+type Input = move(Direction) | undo | ask | follow
+
+test "whatever the player has done, a hint that's on offer can be followed to its end" (
+  inputs: List<Input>,
+) {
+  var evening = first_evening
+  for input in inputs {
+    match input {
+      :move(move) => _ = evening.make(move)
+      :undo => _ = evening.undo()
+      :ask => _ = evening.ask_for_hint()
+      :follow => if evening.hint?.moves[0] is some(move) { expect evening.make(move) }
+    }
+
+    hint = evening.hint else continue
+    var follower = copy evening
+    for move in hint.moves { expect follower.make(move) }
+    expect follower.bill().served() == hint.served and follower.hint is none
+  }
+}

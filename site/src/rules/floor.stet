@@ -38,6 +38,8 @@ pub fn Tile.index(self) -> Int { @y * floor_size + @x }
 // The next tile in that direction, or none at the edge of the floor.
 pub fn Tile.toward(self, direction: Direction) -> Tile? {
   claim if result is some(next) { next.x == @x + direction.dx and next.y == @y + direction.dy }
+  claim (result is not none)
+    == (0 <= @x + direction.dx < floor_size and 0 <= @y + direction.dy < floor_size)
 
   Tile { x: try Coordinate.of(@x + direction.dx), y: try Coordinate.of(@y + direction.dy) }
 }

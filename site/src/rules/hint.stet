@@ -18,6 +18,11 @@ pub fn suggest(freeze: Freeze) -> Hint? {
       and freeze.spill.tips(end) > freeze.spill.tips(freeze.scene)
   }
 
+  // It serves as many tables as it says.
+  claim if result is some(hint) and freeze.scene.after_all(hint.moves) is some(end) {
+    hint.served == freeze.spill.servings(end).count(serving => serving.is_wanted())
+  }
+
   moves = search.best_plan(freeze.spill, freeze.scene, freeze.moments_left())
   end = try freeze.scene.after_all(moves)
   if not (1 <= moves.size <= freeze.moments_left()) { return none }
