@@ -16,7 +16,7 @@ import ./views/receipt { Receipt }
 import ./views/stage { Stage }
 
 view Page() {
-  <main class="dark" on.click={sound.wake()} on.keydown={keys.press(event)}>
+  <main class="dark" on.pointerup={sound.wake()} on.keydown={keys.press(event)}>
     <Heading/>
     <Stage/>
     <Coach/>
