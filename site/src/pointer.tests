@@ -1,5 +1,5 @@
 import test_tabs { BrowserTab, TestColor, css, wait }
-import ./helpers { coach, described, moments, open_game }
+import ./helpers { coach, described, moments, open_game, play }
 import ./picture/seating { landed_size, table_of }
 import ./picture/space { Spot, up }
 
@@ -37,6 +37,15 @@ fn painted_faces(tab: BrowserTab, center: Spot, size: F64 = 0.59) -> List<Int> {
   })))
 }
 
+// Counts the dark pips on the upright tag over a die. The offsets are the pips' spacing.
+fn tagged_face(tab: BrowserTab, center: Spot) -> Int {
+  (middle, sideways, upward) = (center + up * 0.974, Spot { x: 0.062, y: -0.062 }, up * 0.114)
+  grid = [-1.0, 0.0, 1.0]
+  grid.sum(
+    row => grid.count(column => color_of(tab, middle + sideways * column + upward * row).g < 80)
+  )
+}
+
 const die_d = Spot { z: 0.56 }
 
 test "the canvas shows three faces of a die, before and after it's clicked" {
@@ -72,6 +81,31 @@ test "with reduced motion, a die turns at once" {
   tab.set_reduced_motion(true)
   tab.press("left")
   expect painted_faces(tab, die_d) == [5, 6, 4]
+}
+
+test "pointing at a die shows the face that would come up" {
+  tab = open_game()
+  aim_at(tab, die_d)
+  expect tagged_face(tab, die_d) == 5 and moments(tab) == "8 moments left"
+}
+
+test "a hint's walk and first turn are painted, and its list shows each face to come" {
+  tab = open_game()
+  play(tab, "ees")
+  tab.press("h")
+  wait(3s)
+  expect tab.texts(css(".coach li")) == ["Step", "Tip D", "Tip D"]
+  expect tab.count(css(".coach li circle")) == 5 + 4
+  expect color_of(tab, Spot { x: 1.11, y: -0.11 }) == TestColor { r: 201, g: 237, b: 255, a: 255 }
+  expect tagged_face(tab, die_d) == 5
+}
+
+test "a table's bubble takes its color once its order is ready" {
+  tab = open_game()
+  bubble = table_of(:gold) + up * 2.13
+  expect color_of(tab, bubble).b == 240
+  play(tab, "ww")
+  expect color_of(tab, bubble).b < 100
 }
 
 test "a click walks to a tile, or up to a far die without tipping it" {
