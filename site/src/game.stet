@@ -92,7 +92,8 @@ pub fn undo() {
 }
 
 pub fn rewind() {
-  while @can_undo { undo() }
+  made = @tonight.freeze.moves.size
+  for _ in 0..made { undo() }
 }
 
 pub fn ask_for_hint() {

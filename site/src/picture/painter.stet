@@ -12,7 +12,7 @@ import ./guests { Mood, draw_guests, draw_table }
 import ./marks
 import ./mishap { draw_mishap }
 import ./room { draw_room }
-import ./space { Camera, Point, Spot }
+import ./space { Camera, Spot }
 import ./waiter { draw_waiter }
 
 // Gives the canvas as many pixels as it covers on the screen, and fits the room into it.

@@ -55,6 +55,7 @@ fn Tariff.new(spill: Spill, party: Party) -> Tariff {
   Tariff { dice, tips }
 }
 
+// This reads the dice in the opposite order to `new`, which makes no difference to any guest.
 fn Tariff.tip_at(self, position: Position) -> Int {
   var tops = 0
   for die in @dice {
