@@ -18,9 +18,11 @@ pub fn deal(evening: Int, course: Course) -> Spill {
   }
 }
 
-// No table starts with its order, and serving all of them takes just `par` moves.
+// The tables want different things, none starts with its order, and serving all of them takes just
+// `par` moves.
 fn is_worth_playing(spill: Spill, par: Size) -> Bool {
-  if spill.tips(spill.start) > 0 { return false }
+  wishes = Set.of(spill.servings(spill.start).map(serving => (serving.order, serving.faces.size)))
+  if wishes.size < Party.all.size or spill.tips(spill.start) > 0 { return false }
   moves = search.best_plan(spill, spill.start, par)
   moves.size == par
     and spill.start.after_all(moves) is some(end)

@@ -22,3 +22,9 @@ test "an evening's number decides its spills" {
   expect deal(7, :fish) == deal(7, :fish)
   expect deal(7, :fish) != deal(8, :fish)
 }
+
+test "no two tables ask for the same thing" {
+  spill = deal(each(1..=12), each(Course.all))
+  titles = spill.servings(spill.start).map(serving => serving.order.title(serving.faces.size))
+  expect Set.of(titles).size == 3
+}
