@@ -36,10 +36,41 @@ pub type Evening {
   // Every moment that has been given out was spent on an earlier course, or is in the budget now.
   claim @freeze.budget
     == @course.allowance + @earlier.sum(bill => bill.course.allowance - bill.landing.spent)
+  claim every method { keeps_what_landed(old self, self) }
 
 pub Evening is Json
 
+// Dice that have landed stay as they are, on the tables and then in the bills.
+pub spec fn keeps_what_landed(was: Evening, now: Evening) -> Bool {
+  now.number == was.number
+    and now.bills().size >= was.bills().size
+    and now.bills()[..was.bills().size] == was.bills()
+    and (if was.has_landed and now.course == was.course { now.freeze == was.freeze } else { true })
+}
+
+// Whether these are the same spill, with the same budget, fee and bills, and differ only in what
+// the waiter has done there.
+spec fn is_same_spill(was: Evening, now: Evening) -> Bool {
+  now.course == was.course
+    and now.freeze.spill == was.freeze.spill
+    and now.freeze.budget == was.freeze.budget
+    and now.is_hinted == was.is_hinted
+    and now.has_landed == was.has_landed
+    and now.earlier == was.earlier
+}
+
+// Whether this course's tray has only just been spilled.
+spec fn is_freshly_spilled(evening: Evening) -> Bool {
+  evening.freeze.spill == deal(evening.number, evening.course)
+    and evening.freeze.moves.is_empty()
+    and evening.hint is none
+    and not evening.is_hinted
+    and not evening.has_landed
+}
+
 pub fn Evening.new(number: EveningNumber) -> Evening {
+  claim result.number == number and result.course == :drinks and is_freshly_spilled(result)
+
   Evening {
     number,
     course: :drinks,
@@ -49,8 +80,17 @@ pub fn Evening.new(number: EveningNumber) -> Evening {
 
 // Returns false if the move isn't allowed.
 pub fn Evening.make(edit self, move: Direction) -> Bool {
-  claim if old @has_landed { identical(self, old self) }
+  // Any move that stays on the floor is allowed, while time is frozen and there's a moment left.
+  claim result
+    == (not old @has_landed
+      and old @freeze.moves.size < old @freeze.budget
+      and old @freeze.scene.waiter.toward(move) is not none)
+  claim if not result { identical(self, old self) }
   claim if result { old @freeze.scene.after(move) == @freeze.scene }
+  claim if result {
+    @freeze.moves == old @freeze.moves + [move] and is_same_spill(old self, self)
+  }
+
   claim @freeze.moments_left() == old @freeze.moments_left() - (if result { 1 } else { 0 })
 
   if @has_landed or not @freeze.make(move) { return false }
@@ -60,7 +100,17 @@ pub fn Evening.make(edit self, move: Direction) -> Bool {
 
 // Takes back the last move, and returns it.
 pub fn Evening.undo(edit self) -> Direction? {
-  claim if old @has_landed { identical(self, old self) }
+  claim (result is none) == (old @has_landed or old @freeze.moves.is_empty())
+  claim if result is none { identical(self, old self) }
+  claim if result is some(move) {
+    @freeze.moves + [move] == old @freeze.moves and is_same_spill(old self, self)
+  }
+
+  // It refunds one moment, and making the move again would put everything back.
+  claim if result is some(move) {
+    @freeze.moments_left() == old @freeze.moments_left() + 1
+      and @freeze.scene.after(move) == old @freeze.scene
+  }
 
   if @has_landed { return none }
   last = try @freeze.moves.last()
@@ -94,6 +144,11 @@ pub fn Evening.next_course(edit self) -> Bool {
     @freeze.moments_left() == old @freeze.moments_left() + @course.allowance
   }
 
+  claim if result {
+    Int(@course) == Int(old @course) + 1 and is_freshly_spilled(self)
+  }
+
+  claim @bills() == old @bills()
   claim if not result { identical(self, old self) }
 
   if not @has_landed { return false }
@@ -106,12 +161,16 @@ pub fn Evening.next_course(edit self) -> Bool {
 // The bill for this course, as the dice lie now.
 pub fn Evening.bill(self) -> Bill {
   claim result.landing == @freeze.land()
+  claim result.course == @course and result.is_hinted == @is_hinted
 
   Bill { course: @course, landing: @freeze.land(), is_hinted: @is_hinted }
 }
 
 // The bills for the courses that have landed.
 pub fn Evening.bills(self) -> List<Bill> {
+  claim result.size == Int(@course) + (if @has_landed { 1 } else { 0 })
+  claim if @has_landed { result.last() == @bill() }
+
   if @has_landed { @earlier + [@bill()] } else { @earlier }
 }
 

@@ -47,6 +47,34 @@ test "hints halve the tips of their own course, however many are asked for" {
 
 const first_evening = Evening(1)
 
+test "an undo takes back just the last move" {
+  var evening = first_evening
+  expect evening.make(:east) and evening.make(:south)
+  before = copy evening
+  expect evening.make(:west) and evening.undo() == :west
+  expect evening == before
+}
+
+test "a bill keeps the faces that landed, once the next tray is spilled" {
+  var evening = first_evening
+  expect evening.make(:east) and evening.make(:east)
+  evening.resume_time()
+  expect evening.next_course()
+  expect evening.bills().flat_map(bill => bill.landing.servings.map(serving => serving.faces))
+    == [[4, 5, 6], [3], [3, 3, 5]]
+}
+
+test "a waiter who has saved all 65 moments can spend every one on dessert" {
+  var evening = first_evening
+  while evening.course != :dessert {
+    evening.resume_time()
+    expect evening.next_course()
+  }
+
+  for _ in 0..65 { expect evening.make(:north) or evening.make(:south) }
+  expect not evening.make(:north) and not evening.make(:south)
+}
+
 type Input = move(Direction) | undo | ask | follow
 
 test "whatever the player has done, a hint that's on offer can be followed to its end" (

@@ -21,7 +21,11 @@ pub fn Freeze.new(spill: Spill, budget: Size) -> Freeze {
   Freeze { spill, budget, moves: [], scene: spill.start }
 }
 
-pub fn Freeze.moments_left(self) -> Size { @budget - @moves.size }
+pub fn Freeze.moments_left(self) -> Size {
+  claim result + @moves.size == @budget
+
+  @budget - @moves.size
+}
 
 // Returns false if there's no moment left, or the move would leave the floor.
 pub fn Freeze.make(edit self, move: Direction) -> Bool {
@@ -59,6 +63,7 @@ pub fn Freeze.land(self) -> Landing {
       .map(hanging => hanging.die.top)
   }
 
+  claim every serving in result.servings { serving.order == @spill.orders[Int(serving.party)] }
   claim result.spent == @moves.size and result.spent + result.unused == @budget
 
   Landing { servings: @spill.servings(@scene), spent: @moves.size, unused: @moments_left() }
