@@ -111,6 +111,21 @@ test "a saved game that breaks the rules is ignored" {
     and described(tab)[0] == "The waiter is at column 2, row 1."
 }
 
+test "a saved game whose hint isn't true is ignored" {
+  tab = open_game()
+  tab.press("h")
+  expect tab.is_visible(css(".coach ol"))
+  text = tab.stored(:local, "evening") else panic("nothing was saved")
+  (honest, forged) = each(
+    (`["east","east","west","west"]`, `["north","north"]`),
+    (`["east","east","west","west"]`, `["east","east"]`),
+  )
+  expect text.contains(honest)
+  tab.store(:local, "evening", text.replace(honest, forged))
+  tab.reload()
+  expect not tab.is_visible(css(".coach ol")) and tab.is_visible("Hint (½ tips)")
+}
+
 test "two tabs play one game, and a stale question doesn't drop the other's dice" {
   (first, second) = (open_game(), open_game())
   first.press("t")

@@ -5,6 +5,7 @@ import ./deal { deal }
 import ./floor { Direction }
 import ./freeze { Freeze, Landing }
 import ./hint { Hint, suggest }
+import ./scene { first_then_rest }
 
 pub type EveningNumber = Int where 1 <= it <= 9999, "Choose a number from 1 to 9999."
 
@@ -31,8 +32,10 @@ pub type Evening {
   earlier: List<Bill> = [],
 }
   claim @earlier.size == Int(@course)
-  // A hint fits the budget for as long as it's on offer, and not just when it's given.
+  // A hint fits the budget and tells the truth for as long as it's on offer, and not just when it's
+  // given.
   claim if @hint is some(hint) { 1 <= hint.moves.size <= @freeze.budget - @freeze.moves.size }
+  claim if @hint is some(hint) { hint.is_true_of(@freeze) and @is_hinted and not @has_landed }
   // Every moment that has been given out was spent on an earlier course, or is in the budget now.
   claim @freeze.budget
     == @course.allowance + @earlier.sum(bill => bill.course.allowance - bill.landing.spent)
@@ -93,7 +96,18 @@ pub fn Evening.make(edit self, move: Direction) -> Bool {
 
   claim @freeze.moments_left() == old @freeze.moments_left() - (if result { 1 } else { 0 })
 
+  // A hint stays on offer while it's followed, and leads to the same end.
+  claim if result and old @hint is some(hint) and hint.moves.size > 1 and hint.moves[0] == move {
+    @hint is some(rest) and rest.moves == hint.moves[1..]
+  }
+
+  claim if @hint is some(rest) {
+    old @hint is some(hint)
+      and @freeze.scene.after_all(rest.moves) == (old @freeze.scene).after_all(hint.moves)
+  }
+
   if @has_landed or not @freeze.make(move) { return false }
+  proof first_then_rest(old @freeze.scene, @freeze.scene, @hint?.moves else [])
   @hint = @hint?.after(move)
   true
 }
@@ -123,6 +137,16 @@ pub fn Evening.undo(edit self) -> Direction? {
 pub fn Evening.ask_for_hint(edit self) -> Bool {
   // Asking costs no moments, and costs no tips unless there's an answer.
   claim @freeze == old @freeze and @is_hinted == (old @is_hinted or result)
+  claim if not result { identical(self, old self) }
+  claim @course == old @course and @has_landed == old @has_landed
+
+  // Whatever the maître d' can suggest is offered, and leads to orders that are worth more.
+  claim result == (not @has_landed and suggest(@freeze) is not none)
+  claim if result {
+    @hint is some(hint)
+      and @freeze.scene.after_all(hint.moves) is some(end)
+      and @freeze.spill.tips(end) > @freeze.spill.tips(@freeze.scene)
+  }
 
   if @has_landed { return false }
   @hint = suggest(@freeze) else return false

@@ -8,6 +8,14 @@ import ./search
 pub data Hint { moves: List<Direction>, served: Size }
 pub Hint is Json
 
+// The hint fits the moments that are left, stays on the floor, and serves as many tables as it
+// says.
+pub spec fn Hint.is_true_of(self, freeze: Freeze) -> Bool {
+  1 <= @moves.size <= freeze.budget - freeze.moves.size
+    and freeze.scene.after_all(@moves) is some(end)
+    and @served == freeze.spill.servings(end).count(serving => serving.is_wanted())
+}
+
 pub fn suggest(freeze: Freeze) -> Hint? {
   // A hint fits the moments that are left.
   claim if result is some(hint) { 1 <= hint.moves.size <= freeze.budget - freeze.moves.size }

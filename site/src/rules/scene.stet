@@ -95,6 +95,18 @@ spec fn replayed(start: Scene, moves: [Direction]) -> Scene? {
   replayed(start, moves[..moves.size - 1])?.after(last)
 }
 
+// Making the first move, and then the rest, is making them all.
+pub proof fn first_then_rest(start: Scene, next: Scene, moves: [Direction]) {
+  claim if moves.size > 0 and start.after(moves[0]) == next {
+    replayed(next, moves[1..]) == replayed(start, moves)
+  }
+
+  if moves.size > 1 {
+    first_then_rest(start, next, moves[..moves.size - 1])
+    prove moves[..moves.size - 1][1..] == moves[1..][..moves.size - 2]
+  }
+}
+
 // The faces that would land on this party's table if time resumed now.
 pub fn Scene.tops(self, party: Party) -> List<Face> {
   @dice.filter(hanging => hanging.party == party).map(hanging => hanging.die.top)
