@@ -126,6 +126,16 @@ test "a saved game whose hint isn't true is ignored" {
   expect not tab.is_visible(css(".coach ol")) and tab.is_visible("Hint (½ tips)")
 }
 
+test "a saved game whose bill has extra dice is ignored" {
+  tab = open_game()
+  finish_course(tab, "ee")
+  expect tab.is_visible("Tips $36")
+  text = tab.stored(:local, "evening") else panic("nothing was saved")
+  tab.store(:local, "evening", text.replace(`"faces":[3]`, `"faces":[1,1,1,1]`))
+  tab.reload()
+  expect tab.is_visible("Tips $0")
+}
+
 test "two tabs play one game, and a stale question doesn't drop the other's dice" {
   (first, second) = (open_game(), open_game())
   first.press("t")

@@ -5,12 +5,24 @@ import ./deal { deal }
 import ./floor { Direction }
 import ./freeze { Freeze, Landing }
 import ./hint { Hint, suggest }
-import ./scene { first_then_rest }
+import ./scene { Party, dice_count, first_then_rest }
 
 pub type EveningNumber = Int where 1 <= it <= 9999, "Choose a number from 1 to 9999."
 
 // How a course turned out.
-pub data Bill { key course: Course, landing: Landing, is_hinted: Bool }
+pub type Bill {
+  pub readonly key course: Course,
+  pub readonly landing: Landing,
+  pub readonly is_hinted: Bool,
+  // The spill and the moves that led to the landing. The game's first version didn't save them.
+  played: Freeze? = none,
+}
+  // Seven dice landed, on the three tables.
+  claim @landing.servings.map(serving => serving.party) == Party.all
+  claim @landing.servings.sum(serving => serving.faces.size) == dice_count
+  // They show the faces that the waiter's moves left on top.
+  claim if @played is some(freeze) { @landing == freeze.land() }
+
 pub Bill is Json
 
 // The maître d' keeps half of the tips for a course that he helped with.
@@ -32,6 +44,7 @@ pub type Evening {
   earlier: List<Bill> = [],
 }
   claim @earlier.size == Int(@course)
+  claim every i, bill in @earlier { Int(bill.course) == i }
   // A hint fits the budget and tells the truth for as long as it's on offer, and not just when it's
   // given.
   claim if @hint is some(hint) { 1 <= hint.moves.size <= @freeze.budget - @freeze.moves.size }
@@ -184,10 +197,10 @@ pub fn Evening.next_course(edit self) -> Bool {
 
 // The bill for this course, as the dice lie now.
 pub fn Evening.bill(self) -> Bill {
-  claim result.landing == @freeze.land()
+  claim result.landing == @freeze.land() and result.played == @freeze
   claim result.course == @course and result.is_hinted == @is_hinted
 
-  Bill { course: @course, landing: @freeze.land(), is_hinted: @is_hinted }
+  Bill { course: @course, landing: @freeze.land(), is_hinted: @is_hinted, played: @freeze }
 }
 
 // The bills for the courses that have landed.

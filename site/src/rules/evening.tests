@@ -95,3 +95,59 @@ test "whatever the player has done, a hint that's on offer can be followed to it
     expect follower.bill().served() == hint.served and follower.hint is none
   }
 }
+
+fn reloaded(evening: Evening) -> Evening? { json.try_decode<Evening>(json.encode(evening)) }
+
+test "an honest save is read back at every point of an evening" {
+  var evening = Evening(2)
+  loop {
+    expect reloaded(evening) == evening and evening.ask_for_hint()
+    while evening.hint?.moves[0] is some(move) {
+      expect reloaded(evening) == evening and evening.make(move)
+    }
+
+    evening.resume_time()
+    expect reloaded(evening) == evening
+    if not evening.next_course() { break }
+  }
+}
+
+// Evening 1, one move into a hint for the soup, after earning $36 for the drinks.
+const first_version_save: Str = embed "golden/first_version.json"
+
+test "a save from the first version can be played on" {
+  var evening = json.decode<Evening>(first_version_save)
+  expect evening.tips() == 36 and evening.hint?.moves.size == 5
+  play_at_par(edit evening)
+  expect evening.next_course() and reloaded(evening)?.tips() == 56
+}
+
+test "even without its moves, a bill needs three tables, seven dice and its true cost" {
+  (honest, forged) = each(
+    (`"faces":[3]`, `"faces":[1,1,1,1]`),
+    (`"faces":[3]`, `"faces":[]`),
+    (`"party":"gold","order"`, `"party":"ruby","order"`),
+    (`"spent":2`, `"spent":0`),
+  )
+  expect first_version_save.contains(honest)
+  expect json.try_decode<Evening>(first_version_save.replace(honest, forged)) is none
+}
+
+test "a save is refused if its bill isn't what was played, or its hint isn't true" {
+  var evening = first_evening
+  expect evening.make(:east) and evening.make(:east)
+  evening.resume_time()
+  expect evening.next_course() and evening.ask_for_hint()
+  text = json.encode(evening)
+  (honest, forged) = each(
+    (`"faces":[3]`, `"faces":[4]`),
+    (`"order":{"total":4}`, `"order":{"total":3}`),
+    (`"unused":6`, `"unused":8`),
+    (`"moves":["east","east"]`, `"moves":["west","west"]`),
+    (`"served":3`, `"served":2`),
+    (`"is_hinted":true`, `"is_hinted":false`),
+    (`"has_landed":false`, `"has_landed":true`),
+  )
+  expect text.contains(honest)
+  expect json.try_decode<Evening>(text.replace(honest, forged)) is none
+}

@@ -1,7 +1,7 @@
 // A frozen second, in which the waiter spends a budget of moments, and the landing that ends it.
 import json { Json }
 import ./floor { Direction }
-import ./scene { Party, Scene }
+import ./scene { Party, Scene, dice_count }
 import ./spill { Serving, Spill }
 
 pub type Freeze {
@@ -64,6 +64,7 @@ pub fn Freeze.land(self) -> Landing {
   }
 
   claim every serving in result.servings { serving.order == @spill.orders[Int(serving.party)] }
+  claim result.servings.sum(serving => serving.faces.size) == dice_count
   claim result.spent == @moves.size and result.spent + result.unused == @budget
 
   Landing { servings: @spill.servings(@scene), spent: @moves.size, unused: @moments_left() }
