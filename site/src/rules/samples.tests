@@ -1,6 +1,7 @@
 // A small room that the rules' tests share, in which the answers can be worked out by hand.
-import ./die { Die }
-import ./floor { Tile }
+import random
+import ./die { Die, orientations }
+import ./floor { Tile, all_tiles }
 import ./scene { Hanging, Party, Scene }
 import ./spill { Spill }
 
@@ -27,4 +28,17 @@ fn hang(x: Int, y: Int, party: Party) -> Hanging {
 // Ruby wants a total of 4, for $12, gold a total of 6, for $12, and jade a total of 7, for $16.
 pub fn sample_spill() -> Spill {
   Spill { start: sample_scene(), orders: [:total(4), :total(6), :total(7)] }
+}
+
+// Any room at all, with the sample's tables. Its dice may wall the waiter in.
+pub fn scattered_scene(seed: Int) -> Scene {
+  var rng = random.new(seed)
+  tiles = rng.sample(all_tiles, 8)
+  var dice = copy sample_scene().dice
+  for i, edit hanging in dice {
+    hanging.tile = tiles[i]
+    hanging.die = orientations[rng.below(orientations.size)]
+  }
+
+  Scene.arrange(tiles[7], dice) else panic("the tiles all differ")
 }

@@ -90,7 +90,7 @@ pub fn Scene.after_all(self, moves: [Direction]) -> Scene? {
   scene
 }
 
-spec fn replayed(start: Scene, moves: [Direction]) -> Scene? {
+pub spec fn replayed(start: Scene, moves: [Direction]) -> Scene? {
   last = moves.last() else return start
   replayed(start, moves[..moves.size - 1])?.after(last)
 }
