@@ -4,6 +4,8 @@ import widgets/dialog
 import widgets/tooltips
 import ./keys
 import ./overlay
+import ./records
+import ./save
 import ./sound
 import ./views/chooser { Chooser }
 import ./views/coach { Coach }
@@ -14,6 +16,11 @@ import ./views/moments { Moments }
 import ./views/orders { Orders }
 import ./views/receipt { Receipt }
 import ./views/stage { Stage }
+
+// Nothing but starting an evening changes dice that have landed. `answer` proves that of each
+// request, and no handler can write the game in another way, or start an evening by itself.
+claim never uses Storage.set except [save.submit, save.start, records.keep, sound.toggle]
+claim never uses save.start except [Chooser, Receipt]
 
 view Page() {
   <main class="dark" on.pointerup={sound.wake()} on.keydown={keys.press(event)}>

@@ -1,20 +1,18 @@
 // The game that's being played on this page, and all that the player can do to it.
-import storage
 import widgets/dialog
 import ./motion
 import ./overlay
 import ./picture/frame { Frame }
 import ./records
-import ./rules/evening { Evening, EveningNumber }
+import ./rules/evening { EveningNumber }
 import ./rules/floor { Direction, Tile }
-import ./rules/route
+import ./rules/request { Request }
+import ./save
 import ./sound
 
 pub type Phase = flying | frozen | falling | landed
 
-live saved = storage.slot("evening", Evening(1), on.outside_change: follow_other_tab())
-
-pub live tonight = @saved.value
+pub live tonight = save.tonight
 
 var facing = Direction.east
 
@@ -47,12 +45,6 @@ task open_the_doors {
   if not @tonight.has_landed { spill_the_tray() }
 }
 
-// Every tab shares one game, so a change in another tab cancels what this one was showing.
-fn follow_other_tab() {
-  motion.clear()
-  if overlay.shown == :receipt { overlay.close() }
-}
-
 task forget_refusal {
   restart on @tonight
 
@@ -65,28 +57,35 @@ fn spill_the_tray() {
   motion.play(@scene, :throw)
 }
 
-pub fn make(move: Direction) {
-  before = copy @scene
+pub fn make(move: Direction) { move_waiter(:move(move)) }
+
+pub fn go_to(tile: Tile) {
+  if @can_move and @phase != :flying { move_waiter(:go_to(tile)) }
+}
+
+fn move_waiter(request: Request) {
   ready_before = @tables_ready
-  if not @saved.change(it => it.make(move)) { return }
-  @facing = move
-  motion.play(before, :move(move))
+  match save.submit(request) {
+    :moved(moves) => animate_last_moves(moves.size)
+    :barred => @refusal = "The dice are in the way."
+    :too_far(moments) => @refusal = "That takes {moments} moments, and you have {@moments_left}."
+    else => {}
+  }
+
   if @tables_ready > ready_before { sound.chime(@tables_ready) }
 }
 
-// A walk is taken whole or not at all, so a click can't strand the waiter halfway.
-pub fn go_to(tile: Tile) {
-  if not @can_move or @phase == :flying { return }
-  match route.moves_for(@scene, tile) {
-    none => @refusal = "The dice are in the way."
-    some(moves) if moves.size > @moments_left =>
-      @refusal = "That takes {moves.size} moments, and you have {@moments_left}."
-    some(moves) => for move in moves { make(move) }
+fn animate_last_moves(count: Size) {
+  freeze = copy @tonight.freeze
+  for i in freeze.moves.size - count..freeze.moves.size {
+    before = freeze.spill.start.after_all(freeze.moves[..i]) else panic("these moves were made")
+    @facing = freeze.moves[i]
+    motion.play(before, :move(@facing))
   }
 }
 
 pub fn undo() {
-  move = @saved.change(it => it.undo()) else return
+  :undone(move) = save.submit(:undo) else return
   @facing = move
   motion.play(@scene, :undo(move))
 }
@@ -98,7 +97,7 @@ pub fn rewind() {
 
 pub fn ask_for_hint() {
   if not @can_ask { return }
-  if not @saved.change(it => it.ask_for_hint()) {
+  if save.submit(:hint) == :refused {
     moments = @moments_left.with_noun("moment", "moments")
     @refusal = "The maître d’ sees nothing better in {moments}, and asks no fee."
   }
@@ -114,7 +113,7 @@ pub action resume_time() {
   // Another tab may have played on while the question was open.
   if @tonight != asked_about { return }
 
-  @saved.change(it => it.resume_time())
+  _ = save.submit(:resume_time)
   if @tonight.is_over() { records.keep(@tonight.number, @tonight.takings()) }
   motion.play(@scene, :fall)
   motion.play(@scene, :react)
@@ -128,10 +127,10 @@ fn confirm_giving_up() -> Bool {
 // After the last course, what comes next is the receipt.
 pub fn next_course() {
   if @phase != :landed { return }
-  if @saved.change(it => it.next_course()) { spill_the_tray() } else { overlay.show(:receipt) }
+  if save.submit(:next_course) == :done { spill_the_tray() } else { overlay.show(:receipt) }
 }
 
 pub fn start_evening(number: EveningNumber) {
-  @saved.set(Evening(number))
+  save.start(number)
   spill_the_tray()
 }

@@ -76,6 +76,16 @@ test "a die is painted on its table as it was left, and is still there after a r
   expect painted_faces(tab, on_table, size: landed_size) == [4, 6, 2]
 }
 
+test "a turn's animation starts from the die as it was before that turn" {
+  tab = open_game()
+  tab.press("left")
+  wait(1s)
+  tab.press("left")
+  expect painted_faces(tab, die_d) == [5, 6, 4]
+  wait(1s)
+  expect painted_faces(tab, die_d) == [4, 6, 2]
+}
+
 test "with reduced motion, a die turns at once" {
   tab = open_game()
   tab.set_reduced_motion(true)

@@ -5,7 +5,7 @@ import ./deal { deal }
 import ./floor { Direction }
 import ./freeze { Freeze, Landing }
 import ./hint { Hint, suggest }
-import ./scene { Party, dice_count, first_then_rest }
+import ./scene { Party, dice_count, first_then_rest, stays_on_floor }
 
 pub type EveningNumber = Int where 1 <= it <= 9999, "Choose a number from 1 to 9999."
 
@@ -122,6 +122,32 @@ pub fn Evening.make(edit self, move: Direction) -> Bool {
   if @has_landed or not @freeze.make(move) { return false }
   proof first_then_rest(old @freeze.scene, @freeze.scene, @hint?.moves else [])
   @hint = @hint?.after(move)
+  true
+}
+
+// Makes all of these moves, or else none of them, and returns false.
+pub fn Evening.make_all(edit self, moves: [Direction]) -> Bool {
+  spec end = (old @freeze.scene).after_all(moves)
+  claim result
+    == (not old @has_landed and moves.size <= old @freeze.moments_left() and end is not none)
+  claim if not result { identical(self, old self) }
+  claim if result {
+    end == @freeze.scene
+      and @freeze.moves == old @freeze.moves + moves
+      and is_same_spill(old self, self)
+  }
+
+  if @has_landed or moves.size > @freeze.moments_left() { return false }
+  if @freeze.scene.after_all(moves) is none { return false }
+  for made, move in moves {
+    invariant is_same_spill(old self, self) and @number == old @number
+    invariant @freeze.moves == old @freeze.moves + moves[..made]
+    invariant (old @freeze.scene).after_all(moves[..made]) == @freeze.scene
+
+    proof stays_on_floor(old @freeze.scene, moves, made + 1)
+    _ = @make(move)
+  }
+
   true
 }
 

@@ -107,6 +107,14 @@ pub proof fn first_then_rest(start: Scene, next: Scene, moves: [Direction]) {
   }
 }
 
+// Moves that end on the floor were on it all the way.
+pub proof fn stays_on_floor(start: Scene, moves: [Direction], count: Size) {
+  require count <= moves.size and replayed(start, moves) is not none
+  claim replayed(start, moves[..count]) is not none
+
+  if count < moves.size { stays_on_floor(start, moves[..moves.size - 1], count) }
+}
+
 // The faces that would land on this party's table if time resumed now.
 pub fn Scene.tops(self, party: Party) -> List<Face> {
   @dice.filter(hanging => hanging.party == party).map(hanging => hanging.die.top)

@@ -1,0 +1,98 @@
+// All that the player can ask of an evening. The page has no other way to change one.
+import ./evening { Evening, keeps_what_landed }
+import ./floor { Direction, Tile }
+import ./hint { suggest }
+import ./route { moves_for }
+
+pub type Request = move(Direction) | go_to(Tile) | undo | hint | resume_time | next_course
+
+pub type Outcome =
+  | moved(List<Direction>)
+  | undone(Direction)
+  | done
+  | refused
+  | barred
+  | too_far(moments: Size)
+
+pub fn answer(edit evening: Evening, request: Request) -> Outcome {
+  spec was = old evening
+  claim keeps_what_landed(was, evening)
+  claim if result is :refused | :barred | :too_far(_) { identical(evening, was) }
+
+  // A request is only refused for one of these reasons.
+  claim (result == :refused) == match request {
+    :move(move) =>
+      was.has_landed or was.freeze.moments_left() == 0 or was.freeze.scene.after(move) is none
+    :go_to(_) => was.has_landed
+    :undo => was.has_landed or was.freeze.moves.is_empty()
+    :hint => was.has_landed or suggest(was.freeze) is none
+    :resume_time => false
+    :next_course => not was.has_landed or was.course == :dessert
+  }
+
+  // The waiter makes or takes back just the moves that were asked for.
+  claim match (request, result) {
+    (:move(move), :moved(moves)) =>
+      moves == [move] and evening.freeze.moves == was.freeze.moves + moves
+    (:go_to(tile), :moved(moves)) => moves_for(was.freeze.scene, tile) == moves
+      and evening.freeze.moves == was.freeze.moves + moves
+    (:undo, :undone(move)) => evening.freeze.moves + [move] == was.freeze.moves
+    (:next_course, :done) => evening.freeze.moves.is_empty()
+    else => evening.freeze == was.freeze
+  }
+
+  // Dice only land when time is resumed, and then just as they were left.
+  claim evening.bills()
+    == if request == :resume_time and not was.has_landed {
+      was.bills() + [was.bill()]
+    } else {
+      was.bills()
+    }
+
+  // Nobody pays for a hint that they didn't ask for.
+  claim if evening.is_hinted and not was.is_hinted { request == :hint and result == :done }
+
+  match request {
+    :move(move) => if evening.make(move) { :moved([move]) } else { :refused }
+    :go_to(tile) => go_to(edit evening, tile)
+    :undo => if evening.undo() is some(move) { :undone(move) } else { :refused }
+    :hint => if evening.ask_for_hint() { :done } else { :refused }
+    :resume_time => {
+      evening.resume_time()
+      :done
+    }
+    :next_course => if evening.next_course() { :done } else { :refused }
+  }
+}
+
+fn go_to(edit evening: Evening, tile: Tile) -> Outcome {
+  spec was = old evening.freeze
+
+  // A walk is taken whole or not at all, so a click can't strand the waiter halfway.
+  claim if result is :moved(moves) {
+    moves_for(was.scene, tile) == moves and evening.freeze.moves == was.moves + moves
+  } else {
+    identical(evening, old evening)
+  }
+
+  // It's taken whenever it's found and can be paid for.
+  claim if not evening.has_landed and moves_for(was.scene, tile) is some(moves) {
+    (result is :moved(_)) == (moves.size <= was.moments_left())
+  }
+
+  // Unless the click is on a die beside him, no die turns, and he ends on that tile or beside its
+  // die.
+  claim if result is :moved(_)
+      and not (was.scene.waiter.touches(tile) and was.scene.die_at(tile) is not none) {
+    evening.freeze.scene.dice == was.scene.dice
+      and (if was.scene.die_at(tile) is none {
+        evening.freeze.scene.waiter == tile
+      } else {
+        evening.freeze.scene.waiter.touches(tile)
+      })
+  }
+
+  if evening.has_landed { return :refused }
+  moves = moves_for(evening.freeze.scene, tile) else return :barred
+  if evening.make_all(moves) { :moved(moves) } else { :too_far(moves.size) }
+}
