@@ -2,25 +2,49 @@
 import random { Rng }
 import ./course { Course, clusters_in, shares_in }
 import ./die { orientations }
-import ./floor { Tile, all_tiles }
+import ./floor { Direction, Tile, all_tiles }
 import ./order { Order }
-import ./scene { Hanging, Party, Scene, dice_count }
+import ./scene { Hanging, Party, Scene, dice_count, replayed }
 import ./search
 import ./spill { Spill }
 
+// This is at least twice what any evening needs. slow/every_evening.stet deals them all, so run it
+// after any change to dealing or to the search.
+table max_drafts(course: Course) -> Size {
+  :drinks                   => 64_000
+  :soup                     => 2_600
+  :fish or :roast or :salad => 750
+  :cheese or :dessert       => 350
+}
+
 // The same evening and course always give the same spill.
 pub fn deal(evening: Int, course: Course) -> Spill {
+  claim terminates
+  claim result.tips(result.start) == 0 and can_be_served_in(result, course.par)
+
   var rng = random.stream(evening, Int(course))
-  loop {
+  for _ in 0..max_drafts(course) {
     if draft(edit rng, course) is some(spill) and is_worth_playing(spill, course.par) {
       return spill
     }
+  }
+
+  panic("every evening from 1 to 9999 has been dealt within the limit")
+}
+
+spec fn can_be_served_in(spill: Spill, par: Size) -> Bool {
+  any moves: List<Direction> {
+    moves.size == par
+      and replayed(spill.start, moves) is some(end)
+      and spill.tips(end) == spill.full_tips()
   }
 }
 
 // The tables want different things, none starts with its order, and serving all of them takes just
 // `par` moves.
 fn is_worth_playing(spill: Spill, par: Size) -> Bool {
+  claim if result { can_be_served_in(spill, par) }
+
   wishes = Set.of(spill.servings(spill.start).map(serving => (serving.order, serving.faces.size)))
   if wishes.size < Party.all.size or spill.tips(spill.start) > 0 { return false }
   moves = search.best_plan(spill, spill.start, par)

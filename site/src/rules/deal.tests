@@ -1,3 +1,6 @@
+import codec
+import json
+import sha256
 import ./freeze { Freeze }
 import ./hint { suggest }
 
@@ -27,4 +30,19 @@ test "no two tables ask for the same thing" {
   spill = deal(each(1..=12), each(Course.all))
   titles = spill.servings(spill.start).map(serving => serving.order.title(serving.faces.size))
   expect Set.of(titles).size == 3
+}
+
+// If this fails, shared evenings and records have changed, and slow/every_evening.stet has to be
+// run again.
+test "evenings have the spills that they've always had" {
+  spills = [1, 2, 5000, 9999].flat_map(evening => Course.all.map(course => deal(evening, course)))
+  expect codec.hex(sha256.sha256(spills.map(spill => json.encode(spill)).join("")))
+    == "49925074970e81583f0588ce6c1a496befeccdf93ee50fc3f7e4c00f3385e500"
+}
+
+test "the evening that needs the most drafts for each course is dealt within the limit" {
+  set_time_limit(120s)
+  course = each(Course.all)
+  evening = [5428, 5617, 5294, 1356, 6834, 5110, 9364][Int(course)]
+  expect suggest(Freeze(deal(evening, course), course.par))?.served == 3
 }

@@ -7,7 +7,9 @@ import ./freeze { Freeze, Landing }
 import ./hint { Hint, suggest }
 import ./scene { Party, dice_count, first_then_rest, stays_on_floor }
 
-pub type EveningNumber = Int where 1 <= it <= 9999, "Choose a number from 1 to 9999."
+pub const last_evening = 9999
+
+pub type EveningNumber = Int where 1 <= it <= last_evening, "Choose a number from 1 to 9999."
 
 // How a course turned out.
 pub type Bill {

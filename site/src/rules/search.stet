@@ -1,5 +1,5 @@
-// Looks for the best moves, breadth first. Nothing here is proved, so whoever uses a plan checks it
-// against the rules.
+// Looks for the best moves, breadth first. It's only proved to end, so whoever uses a plan checks
+// it against the rules.
 import ./die { Die, Face, orientations }
 import ./floor { Direction, Tile, all_tiles }
 import ./scene { Party, Scene, dice_count }
@@ -68,10 +68,16 @@ fn Tariff.tip_at(self, position: Position) -> Int {
 // A position that was reached by making `move` from the visit numbered `from`.
 type Visit { position: Position, depth: Int = 0, from: Int = 0, move: Direction = :north }
 
+spec fn leads_back(visits: [Visit]) -> Bool {
+  every i in 1..visits.size { 0 <= visits[i].from < i }
+}
+
 // The shortest way to the highest tips that `limit` moves can earn. It's empty if no moves do
 // better than standing still. If the search is cut short, it's the best among the plans that were
 // tried.
 pub fn best_plan(spill: Spill, scene: Scene, limit: Size) -> List<Direction> {
+  claim terminates
+
   effects = all_tiles.map(tile => Direction.all.map(move => effect_of(scene, tile, move)))
   tariffs = Party.all.map(party => Tariff(spill, party))
   full_tips = spill.full_tips()
@@ -82,8 +88,12 @@ pub fn best_plan(spill: Spill, scene: Scene, limit: Size) -> List<Direction> {
   while from < visits.size < max_positions
       and visits[from].depth < limit
       and best_tips < full_tips {
+    invariant leads_back(visits) and from >= 0
+
     (start, depth) = (visits[from].position, visits[from].depth + 1)
     for move in Direction.all {
+      invariant leads_back(visits)
+
       position = apply(effects[start % all_tiles.size][Int(move)], start, move)
       if seen.has(position) { continue }
       seen.add(position)
@@ -110,8 +120,12 @@ fn apply(effect: Effect, position: Position, move: Direction) -> Position {
 }
 
 fn moves_to(visits: [Visit], last: Int) -> List<Direction> {
+  proved require leads_back(visits)
+
   var moves = List<Direction>(), at = last
-  while at != 0 {
+  while at > 0 {
+    decreases at
+
     moves.push(visits[at].move)
     at = visits[at].from
   }
