@@ -12,6 +12,24 @@ test "every table can be served in par, and not in less" {
   expect suggest(Freeze(spill, course.par - 1))?.served != 3
 }
 
+// The test above asks the search that dealt the spill. This one tries every move on real scenes.
+test "par is the first move on which any scene serves all three tables" {
+  set_time_limit(120s)
+  course = each(Course.all)
+  spill = deal(each(1, 777, 9999), course)
+  var scenes = Set.of([spill.start])
+  for made in 1..=course.par {
+    var reached = Set<Scene>()
+    for scene in scenes {
+      for next in Direction.all.filter_map(move => scene.after(move)) { reached.add(next) }
+    }
+
+    scenes = reached
+    expect scenes.any(scene => spill.servings(scene).all(serving => serving.is_wanted()))
+      == (made == course.par)
+  }
+}
+
 test "a spill has its course's clusters, and no die is straight behind another" {
   (course, contacts) = each((Course.drinks, 1), (Course.salad, 3), (Course.dessert, 4))
   tiles = deal(each(1..=5), course).start.dice.map(hanging => hanging.tile)

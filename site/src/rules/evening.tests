@@ -16,6 +16,7 @@ test "playing at par serves all 21 tables, and leaves nine moments" {
   expect budgets == [8, 13, 17, 20, 22, 22, 21]
   expect evening.is_over() and evening.bills().sum(bill => bill.served()) == 21
   expect evening.takings() == evening.tips() + 9
+  expect evening.percent_earned() == 100
 }
 
 test "tips are only paid once the dice land" {

@@ -1,5 +1,7 @@
+import ./course { Course }
+import ./deal { deal }
 import ./order { Order }
-import ./samples { sample_scene, sample_spill }
+import ./samples { sample_scene, sample_spill, scattered_scene }
 import ./scene { Scene }
 import ./spill { Spill }
 
@@ -41,6 +43,16 @@ fn most_tips(spill: Spill, scene: Scene, limit: Int) -> Int {
 
 type SmallBudget = Int where 0 <= it <= 6
 
+fn expect_the_best_hint(spill: Spill, left: SmallBudget) {
+  most = most_tips(spill, spill.start, left)
+  if suggest(Freeze(spill, left)) is some(hint) {
+    expect spill.start.after_all(hint.moves).map(end => spill.tips(end)) == most
+    expect most_tips(spill, spill.start, hint.moves.size - 1) < most
+  } else {
+    expect spill.tips(spill.start) == most
+  }
+}
+
 test "a hint earns the most that any moves could, in the fewest" (
   orders: [Order; 3],
   wander: List<Direction>,
@@ -48,13 +60,14 @@ test "a hint earns the most that any moves could, in the fewest" (
 ) {
   var start = sample_scene()
   for move in wander { start = start.after(move) else continue }
-  spill = Spill { start, orders }
-  most = most_tips(spill, start, left)
+  expect_the_best_hint(Spill { start, orders }, left)
+}
 
-  if suggest(Freeze(spill, left)) is some(hint) {
-    expect start.after_all(hint.moves).map(end => spill.tips(end)) == most
-    expect most_tips(spill, start, hint.moves.size - 1) < most
-  } else {
-    expect spill.tips(start) == most
-  }
+test "a hint is the best wherever the dice hang" (seed: Int, left: SmallBudget) {
+  start = scattered_scene(seed)
+  expect_the_best_hint(Spill { start, orders: [:alike, :total(9), :run] }, left)
+}
+
+test "a hint is the best in each course, whose tables wait for one to five dice" {
+  expect_the_best_hint(deal(each(1..=3), each(Course.all)), 6)
 }

@@ -34,6 +34,10 @@ pub table tip_for(order: Order, dice: Size) -> Int {
   _           | _ => 22
 }
 
+pub proof fn every_tip_can_be_halved(order: Order, dice: Size) {
+  claim tip_for(order, dice) > 0 and tip_for(order, dice) % 2 == 0
+}
+
 // What the guests call it, when they're waiting for this many dice.
 pub fn Order.title(self, dice: Size) -> Text {
   match self {

@@ -20,6 +20,31 @@ test "each order is met by as many throws as counting says" {
   expect ways(:full_house, 5) == 300
 }
 
+// The orders as a guest would put them, by how many dice show each number.
+fn is_plainly_met(order: Order, faces: [Face]) -> Bool {
+  shown = [1, 2, 3, 4, 5, 6].filter(number => faces.any(face => face == number))
+  groups = shown.map(number => Int(faces.count(face => face == number)))
+  match order {
+    :total(sum) => faces.sum() == sum
+    :odds => shown.all(number => number is 1 | 3 | 5)
+    :evens => shown.all(number => number is 2 | 4 | 6)
+    :alike => shown.size == 1
+    :run => shown.size == faces.size and shown.last() == shown[0] + faces.size - 1
+    :two_pairs => groups is [2, 2]
+    :full_house => groups is [2, 3] | [3, 2]
+  }
+}
+
+test "every throw of up to five dice meets just the orders that it should" {
+  dice = each(1..=5)
+  for throw in 0..6.pow(dice) {
+    faces = List.filled_by(dice, i => Face(throw / 6.pow(i) % 6 + 1))
+    for order in [Order.total(3 * dice), :odds, :evens, :alike, :run, :two_pairs, :full_house] {
+      expect order.is_met_by(faces) == is_plainly_met(order, faces)
+    }
+  }
+}
+
 test "near misses aren't served" {
   expect Order.odds.is_met_by([5, 1, 5]) and not Order.odds.is_met_by([5, 1, 4])
   expect Order.evens.is_met_by([2, 6, 4]) and not Order.evens.is_met_by([2, 3, 4])

@@ -16,6 +16,10 @@ pub fn Serving.is_wanted(self) -> Bool { @order.is_met_by(@faces) }
 pub fn Serving.offer(self) -> Int { tip_for(@order, @faces.size) }
 
 pub fn Serving.tip(self) -> Int {
+  // A table tips if it gets its order, and not otherwise.
+  claim result == if @order.is_met_by(@faces) { tip_for(@order, @faces.size) } else { 0 }
+  claim (result > 0) == @is_wanted()
+
   if @is_wanted() { @offer() } else { 0 }
 }
 
