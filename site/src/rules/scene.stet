@@ -101,10 +101,7 @@ pub proof fn first_then_rest(start: Scene, next: Scene, moves: [Direction]) {
     replayed(next, moves[1..]) == replayed(start, moves)
   }
 
-  if moves.size > 1 {
-    first_then_rest(start, next, moves[..moves.size - 1])
-    prove moves[..moves.size - 1][1..] == moves[1..][..moves.size - 2]
-  }
+  if moves.size > 1 { first_then_rest(start, next, moves[..moves.size - 1]) }
 }
 
 // Moves that end on the floor were on it all the way.

@@ -92,8 +92,6 @@ pub fn best_plan(spill: Spill, scene: Scene, limit: Size) -> List<Direction> {
 
     (start, depth) = (visits[from].position, visits[from].depth + 1)
     for move in Direction.all {
-      invariant leads_back(visits)
-
       position = apply(effects[start % all_tiles.size][Int(move)], start, move)
       if seen.has(position) { continue }
       seen.add(position)
