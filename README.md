@@ -30,17 +30,31 @@ These are proved, in site/src/rules/.
 
 - **Every die is a true cube.** It has each number from one to six, its opposite faces total seven, and it never becomes its mirror image.
 - **A turn moves the pushed die and those that touch it,** each by the same quarter turn, and nothing else. A step turns nothing, and the waiter never shares a tile with a die.
-- **Dice land as they were left.** Each table is given exactly the top faces of its own dice, and no move or undo changes anything once time has resumed.
-- **The budget holds.** Each move costs one moment, the waiter is never in debt, and the next spill starts with exactly the unused moments plus its own allowance. Playing at par is always affordable.
-- **A hint fits the moments that are left,** for as long as it's on offer. When it's given, it stays on the floor, serves as many tables as it says, and ends with orders that are worth more, before its fee. The search that proposes hints isn't proved, so these are checked on every call, and the proof is that no hint gets past the check.
+- **Dice land as they were left,** and only when time is resumed. Each table is given exactly the top faces of its own dice. Nothing but starting an evening changes them afterward, on the tables or in the bills.
+- **The budget holds.** Each move costs one moment, and any move that stays on the floor is allowed while time is frozen and a moment is left. An undo takes back just the last move, and refunds it. The waiter is never in debt, and the next spill starts with exactly the unused moments plus its own allowance. Playing at par is always affordable.
+- **A hint fits the moments that are left,** stays on the floor, and serves as many tables as it says, for as long as it's on offer. When it's given, it ends with orders that are worth more, before its fee, and following it doesn't change where it ends. There's no fee unless a hint was asked for and given. The search that proposes hints is only proved to end, so its answer is checked on every call, and the proof is that no bad hint gets past the check.
+- **A click's walk turns no die, and is taken whole or not at all.** It ends on the chosen tile, or beside the die that's there. If a walk is found and can be paid for, it's taken.
+- **Dealing ends,** after a limited number of drafts, with a spill or else a panic. That a spill can earn its full tips in par moves is checked on every deal.
+
+Those proofs reach as far as `answer`, in rules/request.stet, which takes each of the player's requests. The compiler checks two claims in app.stet about every handler. Only four small functions write to storage: one passes a request to `answer`, one starts an evening, and two keep the records and the mute setting. And only the chooser and the receipt can start an evening.
 
 These are only tested.
 
+- That those four functions do just that, and that each key, button and click sends the right request.
 - That a hint is found when there is one, and is the shortest way to the best tips. The search is compared with one that tries every sequence of up to six moves. It stops after 400,000 positions, so from a badly scrambled room it can miss the best plan.
-- That a half-followed hint still leads where it promised, and that each spill's par is right.
-- Which faces meet an order, the sums of tips, and the walk that a click takes.
+- That a walk is found when there is one, and is the shortest.
+- That no spill can be served in less than par. Three evenings are compared with a plain search.
+- That every evening is dealt within the limit. slow/every_evening.stet deals all 9999, and is run by hand, as its first lines say. The ordinary tests deal the one that needs the most drafts for each course. The slowest is the drinks of evening 5428, whose 31,768 drafts hold up the page for about 2.5 s in Chromium. The slowest of the later courses takes about 0.5 s.
+- Which faces meet an order, for every throw of up to five dice. The proofs about hints and tips rely on this.
+- The sums of tips, and the size of the hint's fee.
 - What the page shows. Tests count the pips that are painted on the canvas, check that each animation ends where the rules do, and play a whole evening to its receipt.
-- Saving, including two tabs, full storage, and a saved game that has been tampered with.
+- Saving, including two tabs, full storage, a save from the first version, and the checks below.
+
+A saved game is checked each time that it's read. It's ignored if a die isn't a true cube, the dice don't follow from the moves, the budget doesn't add up, its hint doesn't fit or doesn't serve what it says, or a bill isn't what its moves led to. That doesn't stop someone from cheating in their own browser, since these edits aren't noticed:
+
+- A different spill, or different orders, if the rest of the save agrees with them. Checking would mean dealing the evening again at each load.
+- Other faces or orders in a bill that has no moves with it, which is how the first version saved them. Such a bill still needs seven dice on the three tables.
+- A fee that's removed once its hint has gone, or a change to the best takings.
 
 The scenery was only checked by eye, and nobody has listened to the sounds.
 
@@ -48,9 +62,10 @@ The scenery was only checked by eye, and nobody has listened to the sounds.
 
 | In site/src/ | What it has |
 |-|-|
-| rules/ | The game as plain values, with its claims. Read it in the order die, scene, freeze, evening |
+| rules/ | The game as plain values, with its claims. Read it in the order die, scene, freeze, evening, request |
 | picture/ | The isometric view, the animations and the painting |
-| game.stet | The saved game, and all that the player can do to it |
+| save.stet | The saved game, and the two ways to change it |
+| game.stet | All that the player can do, and the animations and messages that follow |
 | motion, pointer, keys, sound, overlay, records | The rest of the page's state |
 | views/ | The markup and its styles |
 
