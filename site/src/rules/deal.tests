@@ -50,6 +50,12 @@ test "no two tables ask for the same thing" {
   expect Set.of(titles).size == 3
 }
 
+test "a table of two dice and a table of three don't ask for the same total" {
+  (evening, course) = each((30, Course.fish), (132, Course.salad))
+  totals = deal(evening, course).orders.filter(order => order is :total(_))
+  expect Set.of(totals).size == totals.size
+}
+
 // If this fails, shared evenings and records have changed, and slow/every_evening.stet has to be
 // run again.
 test "evenings have the spills that they've always had" {
