@@ -21,6 +21,7 @@ table max_drafts(course: Course) -> Size {
 pub fn deal(evening: Int, course: Course) -> Spill {
   claim terminates
   claim result.tips(result.start) == 0 and can_be_served_in(result, course.par)
+  claim wants_different_things(result)
 
   var rng = random.stream(evening, Int(course))
   for _ in 0..max_drafts(course) {
@@ -37,6 +38,16 @@ spec fn can_be_served_in(spill: Spill, par: Size) -> Bool {
     moves.size == par
       and replayed(spill.start, moves) is some(end)
       and spill.tips(end) == spill.full_tips()
+  }
+}
+
+// No two tables ask for the same thing, in the words that the player sees.
+spec fn wants_different_things(spill: Spill) -> Bool {
+  every first in spill.servings(spill.start) {
+    every second in spill.servings(spill.start) {
+      first.party == second.party
+        or first.order.title(first.faces.size) != second.order.title(second.faces.size)
+    }
   }
 }
 
