@@ -11,10 +11,11 @@ import ./spill { Spill }
 // This is at least twice what any evening needs. slow/every_evening.stet deals them all, so run it
 // after any change to dealing or to the search.
 table max_drafts(course: Course) -> Size {
-  :drinks                   => 64_000
-  :soup                     => 2_600
-  :fish or :roast or :salad => 750
-  :cheese or :dessert       => 350
+  :drinks             => 64_000
+  :soup               => 2_600
+  :fish               => 1_200
+  :roast or :salad    => 750
+  :cheese or :dessert => 350
 }
 
 // The same evening and course always give the same spill.
@@ -54,10 +55,13 @@ spec fn wants_different_things(spill: Spill) -> Bool {
 // The tables want different things, none starts with its order, and serving all of them takes just
 // `par` moves.
 fn is_worth_playing(spill: Spill, par: Size) -> Bool {
-  claim if result { can_be_served_in(spill, par) }
+  claim if result {
+    wants_different_things(spill) and can_be_served_in(spill, par)
+  }
 
-  wishes = Set.of(spill.servings(spill.start).map(serving => (serving.order, serving.faces.size)))
-  if wishes.size < Party.all.size or spill.tips(spill.start) > 0 { return false }
+  wishes = spill.servings(spill.start).map(serving => serving.order.title(serving.faces.size))
+  if wishes[0] == wishes[1] or wishes[0] == wishes[2] or wishes[1] == wishes[2] { return false }
+  if spill.tips(spill.start) > 0 { return false }
   moves = search.best_plan(spill, spill.start, par)
   moves.size == par
     and spill.start.after_all(moves) is some(end)

@@ -58,15 +58,15 @@ test "a table of two dice and a table of three don't ask for the same total" {
 
 // If this fails, shared evenings and records have changed, and slow/every_evening.stet has to be
 // run again.
-test "evenings have the spills that they've always had" {
+test "evenings keep their spills from one version to the next" {
   spills = [1, 2, 5000, 9999].flat_map(evening => Course.all.map(course => deal(evening, course)))
   expect codec.hex(sha256.sha256(spills.map(spill => json.encode(spill)).join("")))
-    == "49925074970e81583f0588ce6c1a496befeccdf93ee50fc3f7e4c00f3385e500"
+    == "ca9ccde9d73e333713291ee297b26293bb48f05bbae6e6fd04bd07ad2cfb400d"
 }
 
 test "the evening that needs the most drafts for each course is dealt within the limit" {
   set_time_limit(120s)
   course = each(Course.all)
-  evening = [5428, 5617, 5294, 1356, 6834, 5110, 9364][Int(course)]
+  evening = [5428, 5617, 8032, 1356, 6834, 5110, 9364][Int(course)]
   expect suggest(Freeze(deal(evening, course), course.par))?.served == 3
 }
