@@ -1,5 +1,8 @@
+import json
 import test_tabs { BrowserTab, css, wait }
 import ./helpers { described, moments, open_game, play }
+import ./rules/evening { Evening }
+import ./rules/request { answer }
 
 with test_tabs
 
@@ -143,6 +146,33 @@ test "two tabs play one game, and a stale question doesn't drop the other's dice
   first.click("Let them fall")
   play(first, "n")
   expect moments(second) == "5 moments left" and described(first) == described(second)
+}
+
+// What a tab saves after these requests in evening 1.
+fn saved_after(requests: [Request]) -> Text {
+  var played = Evening(1)
+  for asked in requests { _ = answer(edit played, asked) }
+  json.encode(played)
+}
+
+const two_tables_ready: List<Request> = [:move(:east), :move(:east)]
+const on_to_the_soup: List<Request> = two_tables_ready + [:resume_time, :next_course]
+
+test "a tab that's behind doesn't drop the dice of a course that it hasn't shown" {
+  tab = open_game()
+  play(tab, "ee")
+  tab.store(:local, "evening", saved_after(on_to_the_soup), is_heard: false)
+  tab.press("t")
+  wait(5s)
+  expect moments(tab) == "15 moments left" and tab.is_visible("Resume time")
+}
+
+test "a tab that's behind doesn't close the evening after its first course" {
+  tab = open_game()
+  tab.store(:local, "evening", saved_after(two_tables_ready + [:resume_time]))
+  tab.store(:local, "evening", saved_after(on_to_the_soup), is_heard: false)
+  tab.click("Next course")
+  expect moments(tab) == "15 moments left" and not tab.is_visible(css(".receipt"))
 }
 
 test "the game can be played when nothing can be saved" {
