@@ -175,6 +175,24 @@ test "a tab that's behind doesn't close the evening after its first course" {
   expect moments(tab) == "15 moments left" and not tab.is_visible(css(".receipt"))
 }
 
+test "whatever a tab that's behind is asked to do, it only catches up" {
+  set_time_limit(180s)
+  tab = open_game()
+  landed = two_tables_ready + [:resume_time]
+  newest = saved_after(each(two_tables_ready + [:move(:south)], on_to_the_soup))
+  tab.store(:local, "evening", newest)
+  caught_up = tab.screen()
+  for control in ["Step south", "Undo", "Rewind", "Hint (½ tips)", "Resume time", "Next course"] {
+    shown = saved_after(if control == "Next course" { landed } else { two_tables_ready })
+    tab.store(:local, "evening", shown)
+    tab.store(:local, "evening", newest, is_heard: false)
+    tab.click(control)
+    wait(1s)
+    expect tab.stored(:local, "evening") == newest
+    expect tab.screen() == caught_up
+  }
+}
+
 test "the game can be played when nothing can be saved" {
   tab = open_game()
   tab.set_storage_full(true)
