@@ -65,7 +65,8 @@ pub fn go_to(tile: Tile) {
 
 fn move_waiter(request: Request) {
   ready_before = @tables_ready
-  match save.submit(request) {
+  outcome = save.submit(request) else return
+  match outcome {
     :moved(moves) => animate_last_moves(moves.size)
     :barred => @refusal = "The dice are in the way."
     :too_far(moments) => @refusal = "That takes {moments} moments, and you have {@moments_left}."
@@ -84,15 +85,19 @@ fn animate_last_moves(count: Size) {
   }
 }
 
-pub fn undo() {
-  :undone(move) = save.submit(:undo) else return
+// Returns false if no move was taken back.
+pub fn undo() -> ignorable Bool {
+  some(:undone(move)) = save.submit(:undo) else return false
   @facing = move
   motion.play(@scene, :undo(move))
+  true
 }
 
 pub fn rewind() {
   made = @tonight.freeze.moves.size
-  for _ in 0..made { undo() }
+  for _ in 0..made {
+    if not undo() { return }
+  }
 }
 
 pub fn ask_for_hint() {
@@ -113,7 +118,7 @@ pub action resume_time() {
   // Another tab may have played on while the question was open.
   if @tonight != asked_about { return }
 
-  _ = save.submit(:resume_time)
+  if save.submit(:resume_time) != :done { return }
   if @tonight.is_over() { records.keep(@tonight.number, @tonight.takings()) }
   motion.play(@scene, :fall)
   motion.play(@scene, :react)
@@ -127,7 +132,11 @@ fn confirm_giving_up() -> Bool {
 // After the last course, what comes next is the receipt.
 pub fn next_course() {
   if @phase != :landed { return }
-  if save.submit(:next_course) == :done { spill_the_tray() } else { overlay.show(:receipt) }
+  if @tonight.is_over() {
+    overlay.show(:receipt)
+  } else if save.submit(:next_course) == :done {
+    spill_the_tray()
+  }
 }
 
 pub fn start_evening(number: EveningNumber) {

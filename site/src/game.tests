@@ -199,3 +199,14 @@ test "the game can be played when nothing can be saved" {
   finish_course(tab, "eeww")
   expect tab.is_visible("Tips $44") and moments(tab) == "13 moments left"
 }
+
+test "moves that are made while storage is full are saved once there's room" {
+  tab = open_game()
+  play(tab, "e")
+  tab.set_storage_full(true)
+  play(tab, "eww")
+  tab.set_storage_full(false)
+  play(tab, "s")
+  tab.reload()
+  expect moments(tab) == "3 moments left"
+}

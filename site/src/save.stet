@@ -10,8 +10,12 @@ live saved = storage.slot("evening", Evening(1), on.outside_change: follow_other
 
 pub live tonight = @saved.value
 
-// Each request is answered from the newest save, and is saved whole.
-pub fn submit(request: Request) -> Outcome { @saved.change(it => answer(edit it, request)) }
+// A request is about the game that the player can see. If another tab has played on and this one
+// hasn't heard yet, it only catches up, and the outcome is none.
+pub fn submit(request: Request) -> Outcome? {
+  shown = copy @tonight
+  @saved.change(it => if it == shown { answer(edit it, request) } else { none })
+}
 
 pub fn start(number: EveningNumber) { @saved.set(Evening(number)) }
 
