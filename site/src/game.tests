@@ -1,8 +1,5 @@
-import json
 import test_tabs { BrowserTab, css, wait }
-import ./helpers { described, moments, open_game, play }
-import ./rules/evening { Evening }
-import ./rules/request { answer }
+import ./helpers { described, moments, open_game, play, saved_after }
 
 with test_tabs
 
@@ -146,13 +143,6 @@ test "two tabs play one game, and a stale question doesn't drop the other's dice
   first.click("Let them fall")
   play(first, "n")
   expect moments(second) == "5 moments left" and described(first) == described(second)
-}
-
-// What a tab saves after these requests in evening 1.
-fn saved_after(requests: [Request]) -> Text {
-  var played = Evening(1)
-  for asked in requests { _ = answer(edit played, asked) }
-  json.encode(played)
 }
 
 const two_tables_ready: List<Request> = [:move(:east), :move(:east)]

@@ -5,7 +5,10 @@
 //     . C . . .      The jade table wants odd numbers from E, F and G, which show 3, 3 and 2.
 //     E . . . .
 //     . . B . F
+import json
 import test_tabs { BrowserTab, css, open_tab, wait }
+import ./rules/evening { Evening }
+import ./rules/request { Request, answer }
 
 // Opens the page, and waits for time to freeze.
 pub fn open_game() -> BrowserTab {
@@ -31,4 +34,11 @@ pub fn play(tab: BrowserTab, moves: Str) {
       else => "left"
     })
   }
+}
+
+// What a tab saves after these requests in evening 1.
+pub fn saved_after(requests: [Request]) -> Text {
+  var played = Evening(1)
+  for asked in requests { _ = answer(edit played, asked) }
+  json.encode(played)
 }

@@ -1,7 +1,8 @@
 import test_tabs { BrowserTab, TestColor, css, wait }
-import ./helpers { coach, described, moments, open_game, play }
+import ./helpers { coach, described, moments, open_game, play, saved_after }
 import ./picture/seating { landed_size, table_of }
 import ./picture/space { Spot, up }
+import ./rules/request { Request }
 
 with test_tabs
 
@@ -108,6 +109,21 @@ test "a hint's walk and first turn are painted, and its list shows each face to 
   expect tab.count(css(".coach li circle")) == 5 + 4
   expect color_of(tab, Spot { x: 1.11, y: -0.11 }) == TestColor { r: 201, g: 237, b: 255, a: 255 }
   expect tagged_face(tab, die_d) == 5
+}
+
+// The requests that let the first six courses fall untouched.
+const on_to_dessert: List<Request> =
+  List.filled_by(12, i => if i % 2 == 0 { Request.resume_time } else { Request.next_course })
+
+test "pointing at a die shows what a click would do, though the hint tips it another way" {
+  tab = open_game()
+  tab.store(:local, "evening", saved_after(on_to_dessert + [:hint]))
+  (die_a, die_c) = (Spot { x: 4.0, y: 3.0, z: 0.56 }, Spot { x: 4.0, y: 2.0, z: 0.56 })
+  expect tagged_face(tab, die_c) == 5
+  aim_at(tab, die_a)
+  expect tagged_face(tab, die_c) == 6
+  click_on(tab, die_a)
+  expect described(tab)[3].starts_with("Jade die C is at column 5, row 3: 6 on top")
 }
 
 test "a table's bubble takes its color once its order is ready" {
