@@ -1,7 +1,10 @@
+import json
 import test_tabs { BrowserTab, TestColor, css, wait }
 import ./helpers { coach, described, moments, open_game, play, saved_after }
+import ./picture/pose { hanging_spot }
 import ./picture/seating { landed_size, table_of }
 import ./picture/space { Spot, up }
+import ./rules/evening { Evening }
 import ./rules/request { Request }
 
 with test_tabs
@@ -124,6 +127,29 @@ test "pointing at a die shows what a click would do, though the hint tips it ano
   expect tagged_face(tab, die_c) == 6
   click_on(tab, die_a)
   expect described(tab)[3].starts_with("Jade die C is at column 5, row 3: 6 on top")
+}
+
+test "at each stage of a hint, pointing at a die in reach tags every face that it would bring up" {
+  set_time_limit(180s)
+  tab = open_game()
+  var played = json.decode<Evening>(saved_after(each([], on_to_dessert) + [Request.hint]))
+  while played.hint?.moves[0] is some(hinted) {
+    tab.store(:local, "evening", json.encode(played))
+    room = copy played.freeze.scene
+    for move in Direction.all {
+      pushed = room.pushed_by(move) else continue
+      aim_at(tab, hanging_spot(room.dice[pushed].tile))
+      for i, hanging in (room.after(move) else panic("a die is on the floor")).dice {
+        if hanging == room.dice[i] { continue }
+
+        // A ruby die is dark wherever it has no pip.
+        dark = tagged_face(tab, hanging_spot(hanging.tile))
+        expect hanging.die.top == if hanging.party == :ruby { 9 - dark } else { dark }
+      }
+    }
+
+    expect played.make(hinted)
+  }
 }
 
 test "a table's bubble takes its color once its order is ready" {
