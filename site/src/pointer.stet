@@ -18,12 +18,21 @@ live aimed_moves: List<Direction> = match @target {
 
 pub live is_aiming = game.can_move and not @aimed_moves.is_empty()
 
-// A preview waits until the picture has caught up with the game. It shows the hint, if there is
-// one, so that the trail stays put while the player points along it.
+live aimed = Preview(game.scene, @aimed_moves)
+
+// A preview waits until the picture has caught up with the game. Unless a click would turn a die,
+// it shows the hint, if there is one, so that the trail stays put while the player points along it.
 pub live preview = match game.tonight.hint {
   _ if motion.is_playing or not game.can_move => Preview {}
-  some(hint) => Preview(game.scene, hint.moves)
-  none => Preview(game.scene, @aimed_moves)
+  some(hint) if @aimed.turned.is_empty() => Preview(game.scene, hint.moves)
+  else => @aimed
+}
+
+// A mouse that's resting on the die that it has just tipped shouldn't hide the hint's next move.
+task make_way_for_hint {
+  restart on game.tonight.hint
+
+  if game.tonight.hint is not none { leave() }
 }
 
 fn moves_at(point: Point) -> List<Direction>? {

@@ -152,6 +152,14 @@ test "at each stage of a hint, pointing at a die in reach tags every face that i
   }
 }
 
+test "once a hinted turn is clicked, the picture goes on to the hint's next move" {
+  tab = open_game()
+  tab.press("h")
+  for _ in 0..2 { click_on(tab, Spot { x: 2.0, z: 0.56 }) }
+  wait(2s)
+  expect tagged_face(tab, die_d) == 5
+}
+
 test "a table's bubble takes its color once its order is ready" {
   tab = open_game()
   bubble = table_of(:gold) + up * 2.13
