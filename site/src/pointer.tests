@@ -191,6 +191,15 @@ test "a walk that's too long is shown in red, and isn't begun" {
   expect moments(tab) == "0 moments left"
 }
 
+test "a walk that's refused doesn't take away the hint" {
+  tab = open_game()
+  play(tab, "snsn")
+  tab.press("h")
+  click_on(tab, Spot { x: 4.0, y: 2.0 })
+  expect coach(tab).starts_with("That takes 5 moments, and you have 4.")
+  expect tab.texts(css(".coach li")) == ["Tip G", "Tip G", "Tip D", "Tip D"]
+}
+
 test "a finger can tip a die, and a touch that's interrupted does nothing" {
   tab = open_game()
   pixel = pixel_of(tab, die_d)
