@@ -3,8 +3,9 @@ import test_tabs { BrowserTab, TestColor, css, wait }
 import ./helpers { coach, described, moments, open_game, play, saved_after }
 import ./picture/pose { hanging_spot }
 import ./picture/seating { landed_size, table_of }
-import ./picture/space { Spot, up }
+import ./picture/space { Spot, center_of, up }
 import ./rules/evening { Evening }
+import ./rules/floor { all_tiles }
 import ./rules/request { Request }
 
 with test_tabs
@@ -198,6 +199,18 @@ test "a walk that's refused doesn't take away the hint" {
   click_on(tab, Spot { x: 4.0, y: 2.0 })
   expect coach(tab).starts_with("That takes 5 moments, and you have 4.")
   expect tab.texts(css(".coach li")) == ["Tip G", "Tip G", "Tip D", "Tip D"]
+}
+
+test "wherever the player clicks, the moves that are listed are those of the hint on offer" {
+  set_time_limit(180s)
+  tab = open_game()
+  short_of_time = saved_after([:move(:south), :move(:north), :move(:south), :move(:north), :hint])
+  for tile in all_tiles {
+    tab.store(:local, "evening", short_of_time)
+    click_on(tab, center_of(tile))
+    played = json.decode<Evening>(tab.stored(:local, "evening") else panic("nothing was saved"))
+    expect tab.count(css(".coach li")) == (played.hint?.moves.size else 0)
+  }
 }
 
 test "a finger can tip a die, and a touch that's interrupted does nothing" {
