@@ -7,7 +7,7 @@ import ./move_label { MoveLabel }
 
 pub view Coach() {
   <div class="coach" role="status">
-    if game.tonight.hint is some(hint) and game.refusal is none {
+    if game.tonight.hint is some(hint) {
       <Whisper hint={hint}/>
     } else {
       <p>{advice()}</p>
@@ -18,7 +18,7 @@ pub view Coach() {
 view Whisper(hint: Hint) {
   live moments = hint.moves.size.with_noun("moment", "moments")
 
-  <p>"“Psst. You can serve {hint.served} of 3 tables, in {@moments}.”"</p>
+  <p>{game.refusal else "“Psst. You can serve {hint.served} of 3 tables, in {@moments}.”"}</p>
   <ol aria-label="Suggested moves">
     for i, move in hint.moves key i {
       scene = game.scene.after_all(hint.moves[..i]) else continue
