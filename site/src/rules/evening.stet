@@ -183,6 +183,7 @@ pub fn Evening.ask_for_hint(edit self) -> Bool {
 
   // Whatever the maître d' can suggest is offered, and leads to orders that are worth more.
   claim result == (not @has_landed and suggest(@freeze) is not none)
+  claim if result { @hint == suggest(@freeze) }
   claim if result {
     @hint is some(hint)
       and @freeze.scene.after_all(hint.moves) is some(end)

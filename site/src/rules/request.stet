@@ -30,15 +30,21 @@ pub fn answer(edit evening: Evening, request: Request) -> Outcome {
     :next_course => not was.has_landed or was.course == :dessert
   }
 
-  // The waiter makes or takes back just the moves that were asked for.
+  // Any other request does just what was asked, unless it's a walk that's barred or too long.
   claim match (request, result) {
     (:move(move), :moved(moves)) =>
       moves == [move] and evening.freeze.moves == was.freeze.moves + moves
     (:go_to(tile), :moved(moves)) => moves_for(was.freeze.scene, tile) == moves
       and evening.freeze.moves == was.freeze.moves + moves
+    (:go_to(tile), :barred) => moves_for(was.freeze.scene, tile) is none
+    (:go_to(tile), :too_far(moments)) =>
+      moves_for(was.freeze.scene, tile)?.size == moments and moments > was.freeze.moments_left()
     (:undo, :undone(move)) => evening.freeze.moves + [move] == was.freeze.moves
-    (:next_course, :done) => evening.freeze.moves.is_empty()
-    else => evening.freeze == was.freeze
+    (:hint, :done) => evening.freeze == was.freeze and evening.hint == suggest(was.freeze)
+    (:resume_time, :done) => evening.freeze == was.freeze and evening.has_landed
+    (:next_course, :done) =>
+      evening.freeze.moves.is_empty() and Int(evening.course) == Int(was.course) + 1
+    else => result == :refused
   }
 
   // Dice only land when time is resumed, and then just as they were left.
