@@ -29,6 +29,12 @@ pub Bill is Json
 
 // The maître d' keeps half of the tips for a course that he helped with.
 pub fn Bill.tips(self) -> Int {
+  // A waiter who took no hint keeps all that his tables offered for the orders that they got.
+  claim if not @is_hinted {
+    result
+      == @landing.servings.filter(serving => serving.is_wanted()).sum(serving => serving.offer())
+  }
+
   left_on_tables = @landing.servings.sum(serving => serving.tip())
   if @is_hinted { left_on_tables / 2 } else { left_on_tables }
 }
