@@ -38,7 +38,7 @@ spec fn can_be_served_in(spill: Spill, par: Size) -> Bool {
   any moves: List<Direction> {
     moves.size == par
       and replayed(spill.start, moves) is some(end)
-      and spill.tips(end) == spill.full_tips()
+      and every serving in spill.servings(end) { serving.is_wanted() }
   }
 }
 
@@ -65,7 +65,7 @@ fn is_worth_playing(spill: Spill, par: Size) -> Bool {
   moves = search.best_plan(spill, spill.start, par)
   moves.size == par
     and spill.start.after_all(moves) is some(end)
-    and spill.tips(end) == spill.full_tips()
+    and spill.servings(end).all(serving => serving.is_wanted())
 }
 
 fn draft(edit rng: Rng, course: Course) -> Spill? {
