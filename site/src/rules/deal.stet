@@ -22,7 +22,7 @@ table max_drafts(course: Course) -> Size {
 pub fn deal(evening: Int, course: Course) -> Spill {
   claim terminates
   claim result.tips(result.start) == 0 and can_be_served_in(result, course.par)
-  claim wants_different_things(result)
+  claim wants_different_things(result) and is_in_plain_view(result.start)
 
   var rng = random.stream(evening, Int(course))
   for _ in 0..max_drafts(course) {
@@ -52,6 +52,23 @@ spec fn wants_different_things(spill: Spill) -> Bool {
   }
 }
 
+// No die hangs straight behind another, where its faces would be covered.
+spec fn is_in_plain_view(scene: Scene) -> Bool {
+  every back in scene.dice {
+    every front in scene.dice { not is_behind(back.tile, front.tile) }
+  }
+}
+
+spec fn are_in_plain_view(tiles: [Tile]) -> Bool {
+  every back in tiles {
+    every front in tiles { not is_behind(back, front) }
+  }
+}
+
+spec fn is_behind(back: Tile, front: Tile) -> Bool {
+  front.x == back.x + 1 and front.y == back.y + 1
+}
+
 // The tables want different things, none starts with its order, and serving all of them takes just
 // `par` moves.
 fn is_worth_playing(spill: Spill, par: Size) -> Bool {
@@ -69,6 +86,8 @@ fn is_worth_playing(spill: Spill, par: Size) -> Bool {
 }
 
 fn draft(edit rng: Rng, course: Course) -> Spill? {
+  claim if result is some(spill) { is_in_plain_view(spill.start) }
+
   var tiles = try scatter(edit rng, clusters_in(course))
   var shares = shares_in(course)
   rng.shuffle(edit tiles)
@@ -76,9 +95,16 @@ fn draft(edit rng: Rng, course: Course) -> Spill? {
 
   var dice = List<Hanging>()
   var orders = [Order.odds; 3]
+  spec scattered = tiles
   for i, party in Party.all {
+    invariant every tile in tiles { scattered.has(tile) }
+    invariant every hanging in dice { scattered.has(hanging.tile) }
+
     orders[i] = try rng.choice(menu(edit rng, course, shares[i]))
     for _ in 0..shares[i] {
+      invariant every tile in tiles { scattered.has(tile) }
+      invariant every hanging in dice { scattered.has(hanging.tile) }
+
       dice.push(Hanging { tile: try tiles.pop(), party, die: try rng.choice(orientations) })
     }
   }
@@ -102,10 +128,16 @@ fn menu(edit rng: Rng, course: Course, dice: Size) -> List<Order> {
 
 // Tiles for the seven dice, in clusters of these sizes. It's none if they run out of room.
 fn scatter(edit rng: Rng, clusters: [Size]) -> List<Tile>? {
+  claim if result is some(tiles) { are_in_plain_view(tiles) }
+
   var placed = List<Tile>()
   for size in clusters + List.filled(dice_count - clusters.sum(), Size(1)) {
+    invariant are_in_plain_view(placed)
+
     var cluster = List<Tile>()
     for _ in 0..size {
+      invariant are_in_plain_view(placed + cluster)
+
       cluster.push(try rng.choice(all_tiles.filter(tile => can_join(tile, cluster, placed))))
     }
 
