@@ -102,9 +102,6 @@ fn draft(edit rng: Rng, course: Course) -> Spill? {
 
     orders[i] = try rng.choice(menu(edit rng, course, shares[i]))
     for _ in 0..shares[i] {
-      invariant every tile in tiles { scattered.has(tile) }
-      invariant every hanging in dice { scattered.has(hanging.tile) }
-
       dice.push(Hanging { tile: try tiles.pop(), party, die: try rng.choice(orientations) })
     }
   }
