@@ -19,7 +19,8 @@ pub fn Order.is_met_by(self, faces: [Face]) -> Bool {
   }
 }
 
-// In dollars. Rarer combinations pay more, and every tip is even, so that it can be halved.
+// In dollars. With three dice or more, sets and runs pay more than totals, odds and evens. Every
+// tip is even, so that it can be halved.
 pub table tip_for(order: Order, dice: Size) -> Int {
   :alike      | 3 => 28
   :alike      | 4 => 44

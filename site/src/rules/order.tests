@@ -54,7 +54,7 @@ test "near misses aren't served" {
   expect not Order.full_house.is_met_by([2, 2, 4, 6, 6])
 }
 
-test "a rarer order of the same size never pays less" {
+test "a run is rarer than odds and pays more, and dice alike are rarer and pay more again" {
   orders: List<Order> = [:odds, :run, :alike]
   dice = each(3, 4)
   for i in 1..orders.size {
