@@ -9,6 +9,17 @@ A puzzle game on a canvas. You're a waiter who has tripped on the cat, and time 
 
 It's written in Stet, whose pages are experimental. It needs Node 22.15 or later to build, and has only been tried in Chromium.
 
+## Questions for the owner
+
+The brief doesn't settle these, so each is left as it was built.
+
+1. **Should a hint ever leave the player poorer?** It can, since the fee also takes half of the tips that were already won. In evening 1, tip G twice and $36 is ready. Ask for a hint and follow it perfectly, and you earn $22. H asks at once, and Undo doesn't refund it. The fee could be half of just what the hint adds.
+2. **Should a turn pass on down a row of touching dice?** It reaches only the pushed die's neighbors. A chain would change the spills of the four courses that have rows.
+3. **Must a hint be the best plan?** It always fits the budget, but its search stops at 400,000 positions, which missed the best in 7 of 10,000 late-course rooms after some random moves. Two moves east in evening 90's dessert, it offers two tables when all three can be served. Rewinding and asking again finds all three. A higher limit would hold up the page for longer.
+4. **Should starting an evening ask first?** The chooser warns in words, but it opens on the current number, so pressing Enter twice wipes the evening in progress. A save that can't be read is also replaced without a word, though its text is kept under `evening.unread`.
+5. **Do scores have to be trusted?** A save can be forged, as described below, which only a server could stop. A player can also note the hints, and replay the evening with no fee.
+6. **Are two pauses acceptable?** Dealing holds up the page for about 2.5 s at worst, and could move to a worker. And clicks on the room are ignored for the 1.5 s that the tray flies, even with reduced motion, when it already looks still. Keys and the move buttons work then.
+
 ## Playing
 
 Click a tile to walk there, or a die beside you to tip it. The four buttons and the arrow keys do the same. A die tips away from you, so the face toward you comes up, and pointing at it shows which that is. Press **Resume time** when you like what's on top.
@@ -32,28 +43,28 @@ These are proved, in site/src/rules/.
 - **A turn moves the pushed die and those that touch it,** each by the same quarter turn, and nothing else. A step turns nothing, and the waiter never shares a tile with a die.
 - **Dice land as they were left,** and only when time is resumed. Each table is given exactly the top faces of its own dice. Nothing but starting an evening changes them afterward, on the tables or in the bills.
 - **The budget holds.** Each move costs one moment, and any move that stays on the floor is allowed while time is frozen and a moment is left. An undo takes back just the last move, and refunds it. The waiter is never in debt, and the next spill starts with exactly the unused moments plus its own allowance. Playing at par is always affordable.
-- **A hint fits the moments that are left,** stays on the floor, and serves as many tables as it says, for as long as it's on offer. When it's given, it ends with orders that are worth more, before its fee, and following it doesn't change where it ends. There's no fee unless a hint was asked for and given. The search that proposes hints is only proved to end, so its answer is checked on every call, and the proof is that no bad hint gets past the check.
+- **A hint fits the moments that are left,** stays on the floor, and serves as many tables as it says, for as long as it's on offer. When it's given, it ends with orders that are worth more, before its fee, and following it doesn't change where it ends. Unless a hint was asked for and given, a course pays all that its served tables offered. The search that proposes hints is only proved to end, so its answer is checked on every call, and the proof is that no bad hint gets past the check.
 - **A click's walk turns no die, and is taken whole or not at all.** It ends on the chosen tile, or beside the die that's there. If a walk is found and can be paid for, it's taken.
-- **Dealing ends,** after a limited number of drafts, with a spill or else a panic. That a spill can earn its full tips in par moves is checked on every deal.
+- **Dealing ends,** after a limited number of drafts, with a spill or else a panic. No die in it hangs straight behind another. That no two tables' orders read the same, and that all three can be served in par moves, is checked on every deal.
 
 Those proofs reach as far as `answer`, in rules/request.stet, which takes each of the player's requests. The compiler checks two claims in app.stet about every handler. Only four small functions write to storage: one passes a request to `answer`, one starts an evening, and two keep the records and the mute setting. And only the chooser and the receipt can start an evening.
 
 These are only tested.
 
 - That those four functions do just that, and that each key, button and click sends the right request.
-- That a hint is found when there is one, and is the shortest way to the best tips. The search is compared with one that tries every sequence of up to six moves. It stops after 400,000 positions, so from a badly scrambled room it can miss the best plan.
+- That a hint is found when there is one, and is the shortest way to the best tips. The search is compared with one that tries every sequence of up to six moves. It stops after 400,000 positions, so it can miss a best plan that's long (question 3).
 - That a walk is found when there is one, and is the shortest.
 - That no spill can be served in less than par. Three evenings are compared with a plain search.
 - That every evening is dealt within the limit. slow/every_evening.stet deals all 9999, and is run by hand, as its first lines say. The ordinary tests deal the one that needs the most drafts for each course. The slowest is the drinks of evening 5428, whose 31,768 drafts hold up the page for about 2.5 s in Chromium. The slowest of the later courses takes about 0.5 s.
 - Which faces meet an order, for every throw of up to five dice. The proofs about hints and tips rely on this.
-- The sums of tips, and the size of the hint's fee.
-- What the page shows. Tests count the pips that are painted on the canvas, check that each animation ends where the rules do, and play a whole evening to its receipt.
-- Saving, including two tabs, full storage, a save from the first version, and the checks below.
+- The evening's totals, and the size of the hint's fee.
+- What the page shows. Tests count the pips that are painted on the dice and on their previews, check that each animation ends where the rules do, and play a whole evening to its receipt.
+- Saving, including two tabs, full storage, a save from the first version, and the checks below. A tab that hasn't yet heard of another's moves answers a request just by catching up.
 
 A saved game is checked each time that it's read. It's ignored if a die isn't a true cube, the dice don't follow from the moves, the budget doesn't add up, its hint doesn't fit or doesn't serve what it says, or a bill isn't what its moves led to. That doesn't stop someone from cheating in their own browser, since these edits aren't noticed:
 
 - A different spill, or different orders, if the rest of the save agrees with them. Checking would mean dealing the evening again at each load.
-- Other faces or orders in a bill that has no moves with it, which is how the first version saved them. Such a bill still needs seven dice on the three tables.
+- Other faces, orders or moments spent in a bill that has no moves with it, which is how the first version saved them. Such a bill still needs seven dice on the three tables.
 - A fee that's removed once its hint has gone, or a change to the best takings.
 
 The scenery was only checked by eye, and nobody has listened to the sounds.
