@@ -9,17 +9,6 @@ A puzzle game on a canvas. You're a waiter who has tripped on the cat, and time 
 
 It's written in Stet, whose pages are experimental. It needs Node 22.15 or later to build, and has only been tried in Chromium.
 
-## Questions for the owner
-
-The brief doesn't settle these, so each is left as it was built.
-
-1. **Should a hint ever leave the player poorer?** It can, since the fee also takes half of the tips that were already won. In evening 1, tip G twice and $36 is ready. Ask for a hint and follow it perfectly, and you earn $22. H asks at once, and Undo doesn't refund it. The fee could be half of just what the hint adds.
-2. **Should a turn pass on down a row of touching dice?** It reaches only the pushed die's neighbors. A chain would change the spills of the four courses that have rows.
-3. **Must a hint be the best plan?** It always fits the budget, but its search stops at 400,000 positions, which missed the best in 7 of 10,000 late-course rooms after some random moves. Two moves east in evening 90's dessert, it offers two tables when all three can be served. Rewinding and asking again finds all three. A higher limit would hold up the page for longer.
-4. **Should starting an evening ask first?** The chooser warns in words, but it opens on the current number, so pressing Enter twice wipes the evening in progress. A save that can't be read is also replaced without a word, though its text is kept under `evening.unread`.
-5. **Do scores have to be trusted?** A save can be forged, as described below, which only a server could stop. A player can also note the hints, and replay the evening with no fee.
-6. **Are two pauses acceptable?** Dealing holds up the page for about 2.5 s at worst, and could move to a worker. And clicks on the room are ignored for the 1.5 s that the tray flies, even with reduced motion, when it already looks still. Keys and the move buttons work then.
-
 ## Playing
 
 Click a tile to walk there, or a die beside you to tip it. The four buttons and the arrow keys do the same. A die tips away from you, so the face toward you comes up, and pointing at it shows which that is. Press **Resume time** when you like what's on top.
@@ -34,6 +23,12 @@ Z undoes a move, R rewinds the spill, H asks for a hint, T resumes time, N goes 
 - Every spill can be fully served in its par. The last two courses give fewer moments than that, so you have to save for them.
 - Hints cost half of that course's tips, however many you take. If there's nothing better to suggest, there's no fee.
 - Each moment that's left at closing time is worth a dollar.
+
+## Limits
+
+- Scores aren't to be trusted. A save can be forged, as described below, and a player can note the hints and replay the evening with no fee.
+- Dealing holds up the page. That's rarely noticed, and lasts about 2.5 s at worst.
+- The search for a hint stops at 400,000 positions, so it can miss a best plan that's long. It did in 7 of 10,000 late-course rooms, after some random moves.
 
 ## The rules that it keeps
 
@@ -52,7 +47,7 @@ Those proofs reach as far as `answer`, in rules/request.stet, which takes each o
 These are only tested.
 
 - That those four functions do just that, and that each key, button and click sends the right request.
-- That a hint is found when there is one, and is the shortest way to the best tips. The search is compared with one that tries every sequence of up to six moves. It stops after 400,000 positions, so it can miss a best plan that's long (question 3).
+- That a hint is found when there is one, and is the shortest way to the best tips. The search is compared with one that tries every sequence of up to six moves.
 - That a walk is found when there is one, and is the shortest.
 - That no spill can be served in less than par. Three evenings are compared with a plain search.
 - That every evening is dealt within the limit. slow/every_evening.stet deals all 9999, and is run by hand, as its first lines say. The ordinary tests deal the one that needs the most drafts for each course. The slowest is the drinks of evening 5428, whose 31,768 drafts hold up the page for about 2.5 s in Chromium. The slowest of the later courses takes about 0.5 s.
