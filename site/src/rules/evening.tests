@@ -48,6 +48,15 @@ test "hints halve the tips of their own course, however many are asked for" {
 
 const first_evening = Evening(1)
 
+test "a hint takes half of only what it adds to the $36 that was ready" {
+  (followed, paid) = each((0, 36), (2, 40))
+  var evening = first_evening
+  expect evening.make_all([:east, :east]) and evening.ask_for_hint()
+  for _ in 0..followed { expect evening.make(:west) }
+  evening.resume_time()
+  expect evening.tips() == paid
+}
+
 test "an undo takes back just the last move" {
   var evening = first_evening
   expect evening.make(:east) and evening.make(:south)
