@@ -202,6 +202,21 @@ pub fn Evening.ask_for_hint(edit self) -> Bool {
   true
 }
 
+// Following a hint to its end pays more than resuming time would have paid just before asking.
+pub proof fn a_hint_is_worth_its_fee(evening: Evening) {
+  claim if after_following_a_hint(evening) is some(end) {
+    end.bill().tips() > evening.bill().tips()
+  }
+}
+
+// Only the claim above calls this. It isn't a spec function, since those can't rely on edits.
+fn after_following_a_hint(take evening: Evening) -> Evening? {
+  if not evening.ask_for_hint() { return none }
+  moves = evening.hint?.moves else []
+  _ = evening.make_all(moves)
+  evening
+}
+
 pub fn Evening.resume_time(edit self) {
   claim identical(self, Evening { ..old self, has_landed: true, hint: none })
 

@@ -108,6 +108,37 @@ test "whatever the player has done, a hint that's on offer can be followed to it
 
 fn reloaded(evening: Evening) -> Evening? { json.try_decode<Evening>(json.encode(evening)) }
 
+// `think` makes the next move of the best plan, without asking for it.
+type Play = move(Direction) | think | undo | ask | reload | go_on
+
+test "a course pays in full up to the most that was ready before its first hint, and half above" (
+  plays: List<Play>,
+) {
+  var evening = first_evening
+  var found_alone = 0, has_had_hint = false
+  for play in plays {
+    match play {
+      :move(move) => _ = evening.make(move)
+      :think => if suggest(evening.freeze) is some(hint) { expect evening.make(hint.moves[0]) }
+      :undo => _ = evening.undo()
+      :ask => if evening.ask_for_hint() { has_had_hint = true }
+      :reload => evening = reloaded(evening) else panic("an honest save was refused")
+      :go_on => if evening.course == :drinks {
+        evening.resume_time()
+        expect evening.next_course()
+        (found_alone, has_had_hint) = (0, false)
+      }
+    }
+
+    ready = evening.freeze.spill.tips(evening.freeze.scene)
+    if not has_had_hint { found_alone = max(found_alone, ready) }
+    var resumed = copy evening
+    resumed.resume_time()
+    expect resumed.tips() - evening.tips()
+      == if ready <= found_alone { ready } else { (found_alone + ready) / 2 }
+  }
+}
+
 test "an honest save is read back at every point of an evening" {
   var evening = Evening(2)
   loop {
