@@ -21,7 +21,9 @@ Z undoes a move, R rewinds the spill, H asks for a hint, T resumes time, N goes 
 - Dice touch if their tiles share a side. A turn reaches the dice that touch the pushed one, and doesn't pass on down a row.
 - A step and a quarter turn each cost one moment. Undoing is free until time resumes.
 - Every spill can be fully served in its par. The last two courses give fewer moments than that, so you have to save for them.
-- Hints cost half of that course's tips, however many you take. If there's nothing better to suggest, there's no fee.
+- A course's *own tips* are the most that you had ready at one time before its first hint, even if you then undid those moves. They start at $0 in each course, outlast a reload, and don't change after that hint.
+- A hinted course pays in full whatever lands up to its own tips, and half of anything above them, however many hints you take. Asking when there's nothing better to suggest doesn't count as a hint.
+- In a save from before own tips were counted, a hinted course has none, and so pays half. An unhinted one in progress has the most that its saved moves had ready.
 - Each moment that's left at closing time is worth a dollar.
 
 ## Limits
@@ -38,7 +40,9 @@ These are proved, in site/src/rules/.
 - **A turn moves the pushed die and those that touch it,** each by the same quarter turn, and nothing else. A step turns nothing, and the waiter never shares a tile with a die.
 - **Dice land as they were left,** and only when time is resumed. Each table is given exactly the top faces of its own dice. Nothing but starting an evening changes them afterward, on the tables or in the bills.
 - **The budget holds.** Each move costs one moment, and any move that stays on the floor is allowed while time is frozen and a moment is left. An undo takes back just the last move, and refunds it. The waiter is never in debt, and the next spill starts with exactly the unused moments plus its own allowance. Playing at par is always affordable.
-- **A hint fits the moments that are left,** stays on the floor, and serves as many tables as it says, for as long as it's on offer. When it's given, it ends with orders that are worth more, before its fee, and following it doesn't change where it ends. Unless a hint was asked for and given, a course pays all that its served tables offered. The search that proposes hints is only proved to end, so its answer is checked on every call, and the proof is that no bad hint gets past the check.
+- **A hint fits the moments that are left,** stays on the floor, and serves as many tables as it says, for as long as it's on offer. When it's given, it ends with orders that are worth more, before its fee, and following it doesn't change where it ends. The search that proposes hints is only proved to end, so its answer is checked on every call, and the proof is that no bad hint gets past the check.
+- **A hint never takes tips that you found alone.** Own tips start each course at $0, rise to whatever is ready until a hint is given, and never change otherwise. A course pays at least the lesser of what landed and its own tips, and never more than landed. It pays half of the rest if a hint was asked for and given, and otherwise all of it.
+- **Following a hint to its end pays more,** after its fee, than resuming time would have paid just before asking.
 - **A click's walk turns no die, and is taken whole or not at all.** It ends on the chosen tile, or beside the die that's there. If a walk is found and can be paid for, it's taken.
 - **Dealing ends,** after a limited number of drafts, with a spill or else a panic. No die in it hangs straight behind another. That no two tables' orders read the same, and that all three can be served in par moves, is checked on every deal.
 
@@ -52,9 +56,9 @@ These are only tested.
 - That no spill can be served in less than par. Three evenings are compared with a plain search.
 - That every evening is dealt within the limit. slow/every_evening.stet deals all 9999, and is run by hand, as its first lines say. The ordinary tests deal the one that needs the most drafts for each course. The slowest is the drinks of evening 5428, whose 31,768 drafts hold up the page for about 2.5 s in Chromium. The slowest of the later courses takes about 0.5 s.
 - Which faces meet an order, for every throw of up to five dice. The proofs about hints and tips rely on this.
-- The evening's totals, and the size of the hint's fee.
+- The evening's totals.
 - What the page shows. Tests count the pips that are painted on the dice and on their previews, check that each animation ends where the rules do, and play a whole evening to its receipt.
-- Saving, including two tabs, full storage, a save from the first version, and the checks below. A tab that hasn't yet heard of another's moves answers a request just by catching up.
+- Saving, including two tabs, full storage, saves from earlier versions, and the checks below. A tab that hasn't yet heard of another's moves answers a request just by catching up.
 
 A saved game is checked each time that it's read. It's ignored if a die isn't a true cube, the dice don't follow from the moves, the budget doesn't add up, its hint doesn't fit or doesn't serve what it says, or a bill isn't what its moves led to. That doesn't stop someone from cheating in their own browser, since these edits aren't noticed:
 

@@ -11,11 +11,15 @@ pub const last_evening = 9999
 
 pub type EveningNumber = Int where 1 <= it <= last_evening, "Choose a number from 1 to 9999."
 
+pub type Dollars = Int where it >= 0
+
 // How a course turned out.
 pub type Bill {
   pub readonly key course: Course,
   pub readonly landing: Landing,
   pub readonly is_hinted: Bool,
+  // A bill that was saved before own tips were counted has none, so a hint halves all of it.
+  pub readonly own_tips: Dollars = 0,
   // The spill and the moves that led to the landing. The game's first version didn't save them.
   played: Freeze? = none,
 }
@@ -27,17 +31,28 @@ pub type Bill {
 
 pub Bill is Json
 
-// The maître d' keeps half of the tips for a course that he helped with.
+// What the course pays the waiter.
 pub fn Bill.tips(self) -> Int {
-  // A waiter who took no hint keeps all that his tables offered for the orders that they got.
-  claim if not @is_hinted {
-    result
-      == @landing.servings.filter(serving => serving.is_wanted()).sum(serving => serving.offer())
-  }
+  spec landed =
+    @landing.servings.filter(serving => serving.is_wanted()).sum(serving => serving.offer())
 
-  left_on_tables = @landing.servings.sum(serving => serving.tip())
-  if @is_hinted { left_on_tables / 2 } else { left_on_tables }
+  // A waiter who took no hint keeps all that his tables offered for the orders that they got.
+  claim if not @is_hinted { result == landed }
+
+  // One who took a hint keeps half of anything above his own tips.
+  claim if @is_hinted and landed > @own_tips { result == @own_tips + (landed - @own_tips) / 2 }
+
+  // A hint never takes tips that he found alone, and never adds to what landed.
+  claim min(landed, @own_tips) <= result <= landed
+
+  left = @left_on_tables()
+  if @is_hinted and left > @own_tips { (left + @own_tips) / 2 } else { left }
 }
+
+// What the maître d' keeps.
+pub fn Bill.fee(self) -> Int { @left_on_tables() - @tips() }
+
+fn Bill.left_on_tables(self) -> Int { @landing.servings.sum(serving => serving.tip()) }
 
 pub fn Bill.served(self) -> Size { @landing.servings.count(serving => serving.is_wanted()) }
 
@@ -49,6 +64,8 @@ pub type Evening {
   pub readonly hint: Hint? = none,
   pub readonly is_hinted: Bool = false,
   pub readonly has_landed: Bool = false,
+  // The own tips as of the last undo or hint, after which the moves alone can't tell them.
+  noted_tips: Dollars = 0,
   earlier: List<Bill> = [],
 }
   claim @earlier.size == Int(@course)
@@ -72,8 +89,8 @@ pub spec fn keeps_what_landed(was: Evening, now: Evening) -> Bool {
     and (if was.has_landed and now.course == was.course { now.freeze == was.freeze } else { true })
 }
 
-// Whether these are the same spill, with the same budget, fee and bills, and differ only in what
-// the waiter has done there.
+// Whether these are the same spill, with the same budget and bills, and differ only in the moves
+// that the waiter has tried there.
 spec fn is_same_spill(was: Evening, now: Evening) -> Bool {
   now.course == was.course
     and now.freeze.spill == was.freeze.spill
@@ -83,12 +100,19 @@ spec fn is_same_spill(was: Evening, now: Evening) -> Bool {
     and now.earlier == was.earlier
 }
 
+// Within a course, own tips rise to whatever is ready until a hint fixes them, and never fall.
+pub spec fn counts_own_tips(was: Evening, now: Evening) -> Bool {
+  ready = now.freeze.spill.tips(now.freeze.scene)
+  now.own_tips() == if was.is_hinted { was.own_tips() } else { max(was.own_tips(), ready) }
+}
+
 // Whether this course's tray has only just been spilled.
 spec fn is_freshly_spilled(evening: Evening) -> Bool {
   evening.freeze.spill == deal(evening.number, evening.course)
     and evening.freeze.moves.is_empty()
     and evening.hint is none
     and not evening.is_hinted
+    and evening.own_tips() == 0
     and not evening.has_landed
 }
 
@@ -117,6 +141,8 @@ pub fn Evening.make(edit self, move: Direction) -> Bool {
 
   claim @freeze.moments_left() == old @freeze.moments_left() - (if result { 1 } else { 0 })
 
+  claim counts_own_tips(old self, self)
+
   // A hint stays on offer while it's followed, and leads to the same end.
   claim if result and old @hint is some(hint) and hint.moves.size > 1 and hint.moves[0] == move {
     @hint is some(rest) and rest.moves == hint.moves[1..]
@@ -143,12 +169,14 @@ pub fn Evening.make_all(edit self, moves: [Direction]) -> Bool {
     end == @freeze.scene
       and @freeze.moves == old @freeze.moves + moves
       and is_same_spill(old self, self)
+      and @noted_tips == old @noted_tips
   }
 
   if @has_landed or moves.size > @freeze.moments_left() { return false }
   if @freeze.scene.after_all(moves) is none { return false }
   for made, move in moves {
     invariant is_same_spill(old self, self) and @number == old @number
+    invariant @noted_tips == old @noted_tips
     invariant @freeze.moves == old @freeze.moves + moves[..made]
     invariant (old @freeze.scene).after_all(moves[..made]) == @freeze.scene
 
@@ -173,8 +201,11 @@ pub fn Evening.undo(edit self) -> Direction? {
       and @freeze.scene.after(move) == old @freeze.scene
   }
 
+  claim counts_own_tips(old self, self)
+
   if @has_landed { return none }
   last = try @freeze.moves.last()
+  @noted_tips = @own_tips()
   @freeze.rewind_to(@freeze.moves.size - 1)
   @hint = none
   last
@@ -186,6 +217,7 @@ pub fn Evening.ask_for_hint(edit self) -> Bool {
   claim @freeze == old @freeze and @is_hinted == (old @is_hinted or result)
   claim if not result { identical(self, old self) }
   claim @course == old @course and @has_landed == old @has_landed
+  claim counts_own_tips(old self, self)
 
   // Whatever the maître d' can suggest is offered, and leads to orders that are worth more.
   claim result == (not @has_landed and suggest(@freeze) is not none)
@@ -197,7 +229,9 @@ pub fn Evening.ask_for_hint(edit self) -> Bool {
   }
 
   if @has_landed { return false }
-  @hint = suggest(@freeze) else return false
+  hint = suggest(@freeze) else return false
+  @noted_tips = @own_tips()
+  @hint = hint
   @is_hinted = true
   true
 }
@@ -207,10 +241,30 @@ pub proof fn a_hint_is_worth_its_fee(evening: Evening) {
   claim if after_following_a_hint(evening) is some(end) {
     end.bill().tips() > evening.bill().tips()
   }
+
+  halving_is_exact(evening)
+  if after_following_a_hint(evening) is some(end) { halving_is_exact(end) }
+}
+
+// Tips are even, so no gain is small enough to be lost in halving it.
+proof fn halving_is_exact(evening: Evening) {
+  spec ready = evening.freeze.spill.tips(evening.freeze.scene)
+  spec own = evening.own_tips()
+  claim ready % 2 == 0
+  claim evening.bill().tips() == if ready > own { (ready + own) / 2 } else { ready }
+
+  servings = evening.freeze.spill.servings(evening.freeze.scene)
+  prove every serving in servings { serving.tip() % 2 == 0 }
+  prove ready == servings[0].tip() + servings[1].tip() + servings[2].tip()
 }
 
 // Only the claim above calls this. It isn't a spec function, since those can't rely on edits.
 fn after_following_a_hint(take evening: Evening) -> Evening? {
+  claim if result is some(end) {
+    end.own_tips() == evening.own_tips()
+      and end.freeze.spill.tips(end.freeze.scene) > evening.freeze.spill.tips(evening.freeze.scene)
+  }
+
   if not evening.ask_for_hint() { return none }
   moves = evening.hint?.moves else []
   _ = evening.make_all(moves)
@@ -241,16 +295,29 @@ pub fn Evening.next_course(edit self) -> Bool {
   if not @has_landed { return false }
   course = Course.all.get(Int(@course) + 1) else return false
   freeze = Freeze(deal(@number, course), @freeze.moments_left() + course.allowance)
-  self = Evening { number: @number, course, freeze, earlier: @earlier + [@bill()] }
+  self = Evening { number: @number, course, freeze, noted_tips: 0, earlier: @earlier + [@bill()] }
   true
+}
+
+// The most that the player had ready at one time before this course's first hint, even if those
+// moves were then undone.
+pub fn Evening.own_tips(self) -> Dollars {
+  if @is_hinted { @noted_tips } else { max(@noted_tips, @freeze.most_ready()) }
 }
 
 // The bill for this course, as the dice lie now.
 pub fn Evening.bill(self) -> Bill {
   claim result.landing == @freeze.land() and result.played == @freeze
   claim result.course == @course and result.is_hinted == @is_hinted
+  claim result.own_tips == @own_tips()
 
-  Bill { course: @course, landing: @freeze.land(), is_hinted: @is_hinted, played: @freeze }
+  Bill {
+    course: @course,
+    landing: @freeze.land(),
+    is_hinted: @is_hinted,
+    own_tips: @own_tips(),
+    played: @freeze,
+  }
 }
 
 // The bills for the courses that have landed.

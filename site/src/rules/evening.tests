@@ -36,7 +36,7 @@ test "landed dice can't be turned, taken back or hinted at" {
   expect evening.undo() is none and not evening.ask_for_hint()
 }
 
-test "hints halve the tips of their own course, however many are asked for" {
+test "hints before any move halve the tips of their own course, however many are asked for" {
   var evening = Evening(1)
   expect evening.ask_for_hint() and evening.ask_for_hint()
   play_at_par(edit evening)
@@ -161,6 +161,26 @@ test "a save from the first version can be played on" {
   expect evening.tips() == 36 and evening.hint?.moves.size == 5
   play_at_par(edit evening)
   expect evening.next_course() and reloaded(evening)?.tips() == 56
+}
+
+// These were saved in evening 1's drinks, when a hint cost half of all the tips. One landed after
+// east, east, a hint, west, west. The other went east three times, and took no hint.
+const half_fee_hinted_save: Str = embed "golden/half_fee_hinted.json"
+const half_fee_unhinted_save: Str = embed "golden/half_fee_unhinted.json"
+
+test "a course that was hinted under the old fee still pays half, as does its bill" {
+  var evening = json.decode<Evening>(half_fee_hinted_save)
+  expect evening.tips() == 22 and evening.next_course()
+  text = json.encode(evening)
+  expect text.contains(`"own_tips":0,`)
+  expect json.decode<Evening>(text.replace(`"own_tips":0,`, "")).tips() == 22
+}
+
+test "in an old save with no hint, the own tips are the most that its moves had ready" {
+  var evening = json.decode<Evening>(half_fee_unhinted_save)
+  expect evening.bill().tips() == 16 and evening.own_tips() == 36
+  for _ in 0..3 { expect evening.undo() == :east }
+  expect reloaded(evening)?.own_tips() == 36
 }
 
 test "even without its moves, a bill needs three tables, seven dice and its true cost" {

@@ -1,7 +1,7 @@
 // A frozen second, in which the waiter spends a budget of moments, and the landing that ends it.
 import json { Json }
 import ./floor { Direction }
-import ./scene { Party, Scene, dice_count }
+import ./scene { Party, Scene, dice_count, replayed, stays_on_floor }
 import ./spill { Serving, Spill }
 
 pub type Freeze {
@@ -49,6 +49,31 @@ pub fn Freeze.rewind_to(edit self, count: Size) {
 
   @moves.truncate(count)
   @scene = @spill.start.after_all(@moves) else panic("a move that was made can be made again")
+}
+
+// The most tips that were ready at one time, along the moves that still stand.
+pub fn Freeze.most_ready(self) -> Int {
+  claim result == most_ready_along(@spill, @moves)
+  claim result >= @spill.tips(@scene)
+
+  var scene = copy @spill.start
+  var most = @spill.tips(scene)
+  for made, move in @moves {
+    invariant replayed(@spill.start, @moves[..made]) == scene
+    invariant most == most_ready_along(@spill, @moves[..made])
+
+    proof stays_on_floor(@spill.start, @moves, made + 1)
+    scene = scene.after(move) else panic("a move that was made can be made again")
+    most = max(most, @spill.tips(scene))
+  }
+
+  most
+}
+
+pub spec fn most_ready_along(spill: Spill, moves: [Direction]) -> Int {
+  end = replayed(spill.start, moves) else return 0
+  if moves.is_empty() { return spill.tips(end) }
+  max(spill.tips(end), most_ready_along(spill, moves[..moves.size - 1]))
 }
 
 pub data Landing { servings: List<Serving>, spent: Size, unused: Size }

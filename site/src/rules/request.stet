@@ -1,8 +1,10 @@
 // All that the player can ask of an evening. The page has no other way to change one.
-import ./evening { Evening, keeps_what_landed }
+import ./evening { Evening, counts_own_tips, keeps_what_landed }
 import ./floor { Direction, Tile }
+import ./freeze { Freeze, most_ready_along }
 import ./hint { suggest }
-import ./route { moves_for }
+import ./route { is_walk, moves_for }
+import ./scene { replayed }
 
 pub type Request = move(Direction) | go_to(Tile) | undo | hint | resume_time | next_course
 
@@ -58,6 +60,13 @@ pub fn answer(edit evening: Evening, request: Request) -> Outcome {
   // Nobody pays for a hint that they didn't ask for.
   claim if evening.is_hinted and not was.is_hinted { request == :hint and result == :done }
 
+  // Own tips start at nothing, and are the most that has been ready until a hint fixes them.
+  claim if evening.course == was.course {
+    counts_own_tips(was, evening)
+  } else {
+    evening.own_tips() == 0
+  }
+
   match request {
     :move(move) => if evening.make(move) { :moved([move]) } else { :refused }
     :go_to(tile) => go_to(edit evening, tile)
@@ -98,7 +107,25 @@ fn go_to(edit evening: Evening, tile: Tile) -> Outcome {
       })
   }
 
+  claim counts_own_tips(old evening, evening)
+
   if evening.has_landed { return :refused }
   moves = moves_for(evening.freeze.scene, tile) else return :barred
+  proof walk_readies_nothing(was, moves, was.scene.after_all(moves)?.waiter else tile)
   if evening.make_all(moves) { :moved(moves) } else { :too_far(moves.size) }
+}
+
+// A walk turns no die, so no more is ready along the way than was at its start.
+proof fn walk_readies_nothing(freeze: Freeze, steps: [Direction], tile: Tile) {
+  claim if is_walk(freeze.scene, steps, tile) {
+    replayed(freeze.spill.start, freeze.moves + steps) is some(end)
+      and end.waiter == tile
+      and end.dice == freeze.scene.dice
+      and most_ready_along(freeze.spill, freeze.moves + steps)
+        == most_ready_along(freeze.spill, freeze.moves)
+  }
+
+  if steps.last() is some(last) and tile.toward(last.opposite()) is some(previous) {
+    walk_readies_nothing(freeze, steps[..steps.size - 1], previous)
+  }
 }

@@ -25,7 +25,7 @@ pub view Help(on.close) {
         </p>
         <p>
           <strong>"Ask the maître d’. "</strong>
-          "His hints fit the moments that you have left. He keeps half of that course's tips, however often you ask."
+          "His hints fit the moments that you have left. The most that you had ready before a course's first hint, even if you undid it, is your own. Whatever lands is paid in full up to that, and he keeps half of anything above it, however often you ask."
         </p>
       </div>
       <shortcuts.Sheet class="wide-only" commands={keys.commands}/>
