@@ -13,6 +13,8 @@ It's written in Stet, whose pages are experimental. It needs Node 22.15 or later
 
 Click a tile to walk there, or a die beside you to tip it. The four buttons and the arrow keys do the same. A die tips away from you, so the face toward you comes up, and pointing at it shows which that is. Press **Resume time** when you like what's on top.
 
+The Hint button gives its price. Once you've taken a hint, a line under the orders shows what the course would pay, and the fee.
+
 Z undoes a move, R rewinds the spill, H asks for a hint, T resumes time, N goes on, and ? opens the help. The game is saved in the browser as you play. Each numbered evening has the same spills for everyone.
 
 ## Where the brief was silent

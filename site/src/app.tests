@@ -1,5 +1,5 @@
 import test_tabs { BrowserTab, css, wait }
-import ./helpers { coach, described, moments, open_game }
+import ./helpers { coach, described, moments, open_game, play }
 
 with test_tabs
 
@@ -115,6 +115,72 @@ test "a hint counts down as it's followed, does what it promised, and costs half
   expect tab.is_visible("Tips $22")
 }
 
+fn pay(tab: BrowserTab) -> Text { tab.texts(css(".pay")).join("") }
+
+fn land(tab: BrowserTab) {
+  tab.press("t")
+  wait(8s)
+}
+
+test "the button gives a hint's price, and then the page shows the pay and the fee" {
+  tab = open_game()
+  play(tab, "ee")
+  expect pay(tab) == ""
+  tab.click("Hint (½ above $36)")
+  expect pay(tab) == "Resuming now would pay $36, after a fee of $0."
+  play(tab, "ww")
+  expect pay(tab) == "Resuming now would pay $40, after a fee of $4."
+  land(tab)
+  expect tab.is_visible("Tips $40") and pay(tab) == "This course pays $40, after a fee of $4."
+  expect coach(tab).contains("earned $40 after paying for the hint.")
+}
+
+test "a hint that isn't used costs nothing" {
+  tab = open_game()
+  play(tab, "ee")
+  tab.press("h")
+  land(tab)
+  expect tab.is_visible("Tips $36") and coach(tab).contains("earned $36.")
+}
+
+test "own tips outlast a rewind and a reload, but not the course" {
+  (moves, paid) = each(("eeww", 40), ("ww", 8))
+  tab = open_game()
+  play(tab, "ee")
+  tab.click("Rewind")
+  tab.reload()
+  wait(2s)
+  tab.click("Hint (½ above $36)")
+  play(tab, moves)
+  land(tab)
+  expect tab.is_visible("Tips ${paid}")
+  tab.click("Next course")
+  expect tab.is_visible("Hint (½ tips)") and pay(tab) == ""
+}
+
+test "what's found after the first hint isn't the player's own" {
+  tab = open_game()
+  tab.press("h")
+  play(tab, "ees")
+  tab.click("Hint")
+  play(tab, "nww")
+  land(tab)
+  expect tab.is_visible("Tips $22")
+}
+
+const half_fee_hinted_save: Str = embed "rules/golden/half_fee_hinted.json"
+const half_fee_unhinted_save: Str = embed "rules/golden/half_fee_unhinted.json"
+
+test "games that were saved under the old fee still open" {
+  tab = open_game()
+  tab.store(:local, "evening", half_fee_hinted_save)
+  tab.reload()
+  expect tab.is_visible("Tips $22")
+  tab.store(:local, "evening", half_fee_unhinted_save)
+  tab.reload()
+  expect tips(tab) == ["$20", "$8", "Ready, $16"] and tab.is_visible("Hint (½ above $36)")
+}
+
 test "a hint goes when the waiter strays or undoes, and the next one fits what's left" {
   tab = open_game()
   tab.press("h")
@@ -132,7 +198,7 @@ test "when nothing better fits, there's no hint and no fee" {
   for key in ["right", "right", "down", "up", "down", "up", "down"] { tab.press(key) }
   tab.press("h")
   expect coach(tab).starts_with("The maître d’ sees nothing better in 1 moment,")
-  expect tab.is_visible("Hint (½ tips)")
+  expect tab.is_visible("Hint (½ above $36)")
 }
 
 test "the sound stays muted after a reload" {
@@ -157,6 +223,10 @@ test "the page fits a phone" {
   tab = open_game()
   tab.resize(each(320, 390), 800)
   expect not tab.overflows_horizontally(css("html"))
+  for key in ["right", "right", "h"] {
+    tab.press(key)
+    expect not tab.overflows_horizontally(css("html"))
+  }
 }
 
 test "random clicks and keys don't break the page" {

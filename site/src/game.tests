@@ -43,6 +43,25 @@ test "a whole evening ends with a receipt that adds up" {
     and moments(tab) == "8 moments left"
 }
 
+test "the receipt, the rank and the best takings all count own tips in full" {
+  set_time_limit(180s)
+  tab = open_game()
+
+  // The evening offers $322. Earning $132 is just enough for this rank, and $114 wouldn't be.
+  play(tab, "ee")
+  tab.press("h")
+  for moves in ["ww", "esewse", "ssswnwn"] { finish_course(tab, moves) }
+  for _ in 0..4 {
+    tab.press("t")
+    tab.click("Let them fall")
+    finish_course(tab, "")
+  }
+
+  expect tab.texts(css(".receipt td"))[..4] == ["Drinks (hint)", "3 of 3", "4 (4)", "$40"]
+  expect tab.texts(css(".receipt dd")) == ["$132", "$48", "$180", "$180"]
+  expect tab.is_visible("Promising Trainee")
+}
+
 test "another evening is chosen by a number, and a wrong or canceled one changes nothing" {
   tab = open_game()
   start = described(tab)
@@ -172,7 +191,9 @@ test "whatever a tab that's behind is asked to do, it only catches up" {
   newest = saved_after(each(two_tables_ready + [:move(:south)], on_to_the_soup))
   tab.store(:local, "evening", newest)
   caught_up = tab.screen()
-  for control in ["Step south", "Undo", "Rewind", "Hint (½ tips)", "Resume time", "Next course"] {
+  for control in [
+    "Step south", "Undo", "Rewind", "Hint (½ above $36)", "Resume time", "Next course",
+  ] {
     shown = saved_after(if control == "Next course" { landed } else { two_tables_ready })
     tab.store(:local, "evening", shown)
     tab.store(:local, "evening", newest, is_heard: false)

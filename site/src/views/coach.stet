@@ -41,7 +41,7 @@ fn advice() -> Text {
 }
 
 fn outcome(bill: Bill) -> Text {
-  fee = if bill.is_hinted { " after paying for the hint" } else { "" }
+  fee = if bill.fee() > 0 { " after paying for the hint" } else { "" }
   served = "You served {bill.served()} of 3 tables, and earned ${bill.tips()}{fee}."
   if bill.course == :dessert { return served }
   "{served} You carry {bill.landing.unused.with_noun("moment", "moments")} over to the next spill."

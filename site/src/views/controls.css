@@ -6,13 +6,18 @@
 .key :global(kbd kbd) { border: 1px solid #ffffff40; background: var(--night); }
 
 .tools { display: flex; gap: 0.4rem; }
-.tools button { flex: auto; }
+.tools button { flex: auto; padding-inline: 0.4rem; }
 button { touch-action: manipulation; }
 .primary { min-height: 2.9rem; font-size: 1rem; font-weight: 700; }
 
 @media (width < 52rem) {
   .reminder, .key { display: none; }
   .pad button, .primary { min-height: 2.5rem; }
+}
+
+/* The icons make way for the hint's price. */
+@media (width < 24rem) {
+  .tools :global(svg) { display: none; }
 }
 
 @media (height < 46rem) {

@@ -11,6 +11,9 @@ import ./move_label { MoveLabel, verb_for }
 const pad_order: List<Direction> = [:west, :north, :south, :east]
 
 pub view Controls() {
+  live own_tips = game.tonight.own_tips()
+  live hint_price = if @own_tips == 0 { "½ tips" } else { "½ above ${@own_tips}" }
+
   <p class="reminder">
     "Click a tile to walk there, or a die beside you to tip it. Each step or turn costs one moment."
   </p>
@@ -26,7 +29,7 @@ pub view Controls() {
     </button>
     <button disabled={not game.can_ask} on.click={game.ask_for_hint()}>
       <Icon name={icons.lightbulb}/>
-      if game.tonight.is_hinted { "Hint" } else { "Hint " <small>"(½ tips)"</small> }
+      if game.tonight.is_hinted { "Hint" } else { "Hint " <small>"({@hint_price})"</small> }
     </button>
   </div>
   <MainButton/>

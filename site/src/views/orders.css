@@ -20,6 +20,9 @@ li:not(.met) .tip { color: var(--muted-foreground); }
 .dice { grid-area: dice; display: flex; flex-wrap: wrap; gap: 0.2rem; justify-content: end; }
 .dice span { display: grid; justify-items: center; font-size: 0.7rem; font-weight: 700; }
 
+.pay { color: var(--muted-foreground); font-size: 0.85rem; text-align: center; }
+.pay strong { color: var(--brass); }
+
 @media (width < 52rem) {
   .orders { --face-size: 1.4rem; display: flex; gap: 0.35rem; }
   li { flex: auto; grid-template: "title" "dice" "tip"; justify-items: center; gap: 0.15rem; padding: 0.35rem 0.25rem 0.2rem; }

@@ -6,9 +6,17 @@ import ../rules/spill { Serving }
 import ./face { FaceIcon }
 
 pub view Orders() {
+  live bill = game.tonight.bill()
+  live pays = if game.tonight.has_landed { "This course pays" } else { "Resuming now would pay" }
+
   <ul class="orders" aria-label="Orders">
     for serving in game.servings { <OrderRow serving={serving}/> }
   </ul>
+  if @bill.is_hinted {
+    <p class="pay" aria-live="polite">
+      "{@pays} " <strong>"${@bill.tips()}"</strong> ", after a fee of ${@bill.fee()}."
+    </p>
+  }
 }
 
 view OrderRow(serving: Serving) {
