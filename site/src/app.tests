@@ -1,5 +1,5 @@
 import test_tabs { BrowserTab, css, wait }
-import ./helpers { coach, described, moments, open_game, play }
+import ./helpers { coach, described, moments, open_game, play, requests_for, saved_after }
 
 with test_tabs
 
@@ -197,8 +197,48 @@ test "when nothing better fits, there's no hint and no fee" {
   tab = open_game()
   for key in ["right", "right", "down", "up", "down", "up", "down"] { tab.press(key) }
   tab.press("h")
-  expect coach(tab).starts_with("The maître d’ sees nothing better in 1 moment,")
+  expect coach(tab) == "The maître d’ sees nothing better in 1 moment, and asks no fee."
   expect tab.is_visible("Hint (½ above $36)")
+  land(tab)
+  expect tab.is_visible("Tips $36")
+}
+
+// The search can reach its limit in this evening's dessert.
+fn open_evening_90(courses: Str) -> BrowserTab {
+  tab = open_game()
+  tab.store(:local, "evening", saved_after(requests_for(courses), number: 90))
+  tab
+}
+
+const six_courses_at_par = "ssne sssnww wseeess esnnewww wnnwwnnnn nenwwnenes"
+const doubt = "There may be a better plan, so it's worth rewinding and asking again."
+
+test "a hint says that there may be a better plan, if the search gave up" {
+  set_time_limit(120s)
+  tab = open_evening_90("{six_courses_at_par} ee")
+  tab.press("h")
+  expect coach(tab).starts_with("“Psst. You can serve 2 of 3 tables, in 7 moments. {doubt}”")
+  play(tab, "n")
+  tab.reload()
+  expect coach(tab).starts_with("“Psst. You can serve 2 of 3 tables, in 6 moments. {doubt}”")
+  tab.click("Rewind")
+  tab.press("h")
+  expect coach(tab).starts_with("“Psst. You can serve 3 of 3 tables, in 12 moments.”")
+}
+
+test "he says so too if he gave up without seeing anything better" {
+  set_time_limit(120s)
+  tab = open_evening_90(" ".repeat(6) + "eennnnwww")
+  tab.press("h")
+  expect coach(tab) == "The maître d’ sees nothing better in 56 moments, and asks no fee. {doubt}"
+}
+
+test "he doesn't say that he asks no fee in a course that has had a hint" {
+  tab = open_game()
+  tab.press("h")
+  play(tab, "eesnsns")
+  tab.press("h")
+  expect coach(tab) == "The maître d’ sees nothing better in 1 moment."
 }
 
 test "the sound stays muted after a reload" {

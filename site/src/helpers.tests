@@ -7,7 +7,7 @@
 //     . . B . F
 import json
 import test_tabs { BrowserTab, css, open_tab, wait }
-import ./rules/evening { Evening }
+import ./rules/evening { Evening, EveningNumber }
 import ./rules/request { Request, answer }
 
 // Opens the page, and waits for time to freeze.
@@ -36,9 +36,25 @@ pub fn play(tab: BrowserTab, moves: Str) {
   }
 }
 
-// What a tab saves after these requests in evening 1.
-pub fn saved_after(requests: [Request]) -> Text {
-  var played = Evening(1)
+// A move for each letter. At each space, time resumes and the next course begins.
+pub fn requests_for(courses: Str) -> List<Request> {
+  var requests = List<Request>()
+  for letter in courses.chars {
+    match letter {
+      'n' => requests.push(:move(:north))
+      'e' => requests.push(:move(:east))
+      's' => requests.push(:move(:south))
+      'w' => requests.push(:move(:west))
+      else => requests.extend([:resume_time, :next_course])
+    }
+  }
+
+  requests
+}
+
+// What a tab saves after these requests.
+pub fn saved_after(requests: [Request], number: EveningNumber = 1) -> Text {
+  var played = Evening(number)
   for asked in requests { _ = answer(edit played, asked) }
   json.encode(played)
 }
