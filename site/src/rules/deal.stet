@@ -79,7 +79,7 @@ fn is_worth_playing(spill: Spill, par: Size) -> Bool {
   wishes = spill.servings(spill.start).map(serving => serving.order.title(serving.faces.size))
   if wishes[0] == wishes[1] or wishes[0] == wishes[2] or wishes[1] == wishes[2] { return false }
   if spill.tips(spill.start) > 0 { return false }
-  moves = search.best_plan(spill, spill.start, par)
+  moves = search.best_plan(spill, spill.start, par).moves
   moves.size == par
     and spill.start.after_all(moves) is some(end)
     and spill.servings(end).all(serving => serving.is_wanted())

@@ -31,7 +31,7 @@ pub fn suggest(freeze: Freeze) -> Hint? {
     hint.served == freeze.spill.servings(end).count(serving => serving.is_wanted())
   }
 
-  moves = search.best_plan(freeze.spill, freeze.scene, freeze.moments_left())
+  moves = search.best_plan(freeze.spill, freeze.scene, freeze.moments_left()).moves
   end = try freeze.scene.after_all(moves)
   if not (1 <= moves.size <= freeze.moments_left()) { return none }
   if freeze.spill.tips(end) <= freeze.spill.tips(freeze.scene) { return none }

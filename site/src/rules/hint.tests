@@ -71,3 +71,35 @@ test "a hint is the best wherever the dice hang" (seed: Int, left: SmallBudget) 
 test "a hint is the best in each course, whose tables wait for one to five dice" {
   expect_the_best_hint(deal(each(1..=3), each(Course.all)), 6)
 }
+
+// How many different scenes these many moves, or fewer, can lead to.
+fn scenes_within(start: Scene, limit: Size) -> Size {
+  var scenes = Set.of([start])
+  for _ in 0..limit {
+    for scene in copy scenes {
+      for next in Direction.all.filter_map(move => scene.after(move)) { scenes.add(next) }
+    }
+  }
+
+  scenes.size
+}
+
+type FewPositions = Int where 1 <= it <= 300
+
+const drinks = deal(1, :drinks)
+
+test "a plan is the best there is, unless the search says that it stopped at its limit" (
+  seed: Int,
+  left: SmallBudget,
+  positions: FewPositions,
+) {
+  for spill in [drinks, Spill { start: scattered_scene(seed), orders: [:alike, :total(9), :run] }] {
+    plan = search.best_plan(spill, spill.start, left, positions: positions)
+    tips = spill.tips(spill.start.after_all(plan.moves) else panic("the plan leaves the floor"))
+    if plan.is_cut_short {
+      expect tips < spill.full_tips() and scenes_within(spill.start, left) >= positions
+    } else {
+      expect tips == most_tips(spill, spill.start, left)
+    }
+  }
+}

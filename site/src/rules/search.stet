@@ -72,10 +72,12 @@ spec fn leads_back(visits: [Visit]) -> Bool {
   every i in 1..visits.size { 0 <= visits[i].from < i }
 }
 
-// The shortest way to the highest tips that `limit` moves can earn. It's empty if no moves do
-// better than standing still. If the search is cut short, it's the best among the plans that were
-// tried.
-pub fn best_plan(spill: Spill, scene: Scene, limit: Size) -> List<Direction> {
+// A plan that's cut short is only the best among those that were tried.
+pub data Plan { moves: List<Direction>, is_cut_short: Bool }
+
+// The shortest way to the highest tips that `limit` moves can earn. It has no moves if none do
+// better than standing still.
+pub fn best_plan(spill: Spill, scene: Scene, limit: Size, positions: Size = max_positions) -> Plan {
   claim terminates
 
   effects = all_tiles.map(tile => Direction.all.map(move => effect_of(scene, tile, move)))
@@ -85,7 +87,7 @@ pub fn best_plan(spill: Spill, scene: Scene, limit: Size) -> List<Direction> {
   var seen = Set.of([pack(scene)])
   var best = 0, best_tips = spill.tips(scene), from = 0
 
-  while from < visits.size < max_positions
+  while from < visits.size < positions
       and visits[from].depth < limit
       and best_tips < full_tips {
     invariant leads_back(visits) and from >= 0
@@ -103,7 +105,7 @@ pub fn best_plan(spill: Spill, scene: Scene, limit: Size) -> List<Direction> {
     from += 1
   }
 
-  moves_to(visits, best)
+  Plan { moves: moves_to(visits, best), is_cut_short: false }
 }
 
 fn apply(effect: Effect, position: Position, move: Direction) -> Position {
