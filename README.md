@@ -24,7 +24,7 @@ Z undoes a move, R rewinds the spill, H asks for a hint, T resumes time, N goes 
 - A step and a quarter turn each cost one moment. Undoing is free until time resumes.
 - Every spill can be fully served in its par. The last two courses give fewer moments than that, so you have to save for them.
 - A course's *own tips* are the most that you had ready at one time before its first hint, even if you then undid those moves. They start at $0 in each course, outlast a reload, and don't change after that hint.
-- A hinted course pays in full whatever lands up to its own tips, and half of anything above them, however many hints you take. Asking when there's nothing better to suggest doesn't count as a hint.
+- A hinted course pays in full whatever lands up to its own tips, and half of anything above them, however many hints you take. Asking when there's nothing better to suggest doesn't count as a hint, and the maître d' says that he asks no fee unless the course has had one.
 - In a save from before own tips were counted, a hinted course has none, and so pays half. An unhinted one in progress has the most that its saved moves had ready.
 - Each moment that's left at closing time is worth a dollar.
 
@@ -32,7 +32,7 @@ Z undoes a move, R rewinds the spill, H asks for a hint, T resumes time, N goes 
 
 - Scores aren't to be trusted. A save can be forged, as described below, and a player can note the hints and replay the evening with no fee.
 - Dealing holds up the page. That's rarely noticed, and lasts about 2.5 s at worst.
-- The search for a hint stops at 400,000 positions, so it can miss a best plan that's long. It did in 7 of 10,000 late-course rooms, after some random moves.
+- The search for a hint stops at 400,000 positions, so it can miss a best plan that's long. It did in 7 of 10,000 late-course rooms, after some random moves. If it stops there without a way to serve all three tables, the maître d' says that there may be a better plan, and to rewind and ask again.
 
 ## The rules that it keeps
 
@@ -54,6 +54,7 @@ These are only tested.
 
 - That those four functions do just that, and that each key, button and click sends the right request.
 - That a hint is found when there is one, and is the shortest way to the best tips. The search is compared with one that tries every sequence of up to six moves.
+- That the maître d' admits it when his search was cut short, and only then. That's compared in the same way, under small limits, and read from the page at the real one.
 - That a walk is found when there is one, and is the shortest.
 - That no spill can be served in less than par. Three evenings are compared with a plain search.
 - That every evening is dealt within the limit. slow/every_evening.stet deals all 9999, and is run by hand, as its first lines say. The ordinary tests deal the one that needs the most drafts for each course. The slowest is the drinks of evening 5428, whose 31,768 drafts hold up the page for about 2.5 s in Chromium. The slowest of the later courses takes about 0.5 s.

@@ -102,9 +102,18 @@ pub fn rewind() {
 
 pub fn ask_for_hint() {
   if not @can_ask { return }
-  if save.submit(:hint) == :refused {
-    moments = @moments_left.with_noun("moment", "moments")
-    @refusal = "The maître d’ sees nothing better in {moments}, and asks no fee."
+  some(:nothing_better(is_cut_short)) = save.submit(:hint) else return
+  moments = @moments_left.with_noun("moment", "moments")
+  fee = if @tonight.is_hinted { "" } else { ", and asks no fee" }
+  @refusal = "The maître d’ sees nothing better in {moments}{fee}.{doubt(is_cut_short)}"
+}
+
+// What the maître d' adds to his advice, if he gave up before he had tried everything.
+pub fn doubt(is_cut_short: Bool) -> Str {
+  if is_cut_short {
+    " There may be a better plan, so it's worth rewinding and asking again."
+  } else {
+    ""
   }
 }
 

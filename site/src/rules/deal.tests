@@ -8,8 +8,8 @@ test "every table can be served in par, and not in less" {
   course = each(Course.all)
   spill = deal(each(1..=12), course)
   expect spill.tips(spill.start) == 0
-  expect suggest(Freeze(spill, course.par))?.served == 3
-  expect suggest(Freeze(spill, course.par - 1))?.served != 3
+  expect suggest(Freeze(spill, course.par)).as_hint()?.served == 3
+  expect suggest(Freeze(spill, course.par - 1)).as_hint()?.served != 3
 }
 
 // The test above asks the search that dealt the spill. This one tries every move on real scenes.
@@ -68,5 +68,5 @@ test "the evening that needs the most drafts for each course is dealt within the
   set_time_limit(120s)
   course = each(Course.all)
   evening = [5428, 5617, 8032, 1356, 6834, 5110, 9364][Int(course)]
-  expect suggest(Freeze(deal(evening, course), course.par))?.served == 3
+  expect suggest(Freeze(deal(evening, course), course.par)).as_hint()?.served == 3
 }

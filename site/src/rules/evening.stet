@@ -4,7 +4,7 @@ import ./course { Course }
 import ./deal { deal }
 import ./floor { Direction }
 import ./freeze { Freeze, Landing }
-import ./hint { Hint, suggest }
+import ./hint { Advice, Hint, suggest }
 import ./scene { Party, dice_count, first_then_rest, stays_on_floor }
 
 pub const last_evening = 9999
@@ -211,29 +211,31 @@ pub fn Evening.undo(edit self) -> Direction? {
   last
 }
 
-// Returns false if there's nothing better to suggest.
-pub fn Evening.ask_for_hint(edit self) -> Bool {
-  // Asking costs no moments, and costs no tips unless there's an answer.
-  claim @freeze == old @freeze and @is_hinted == (old @is_hinted or result)
-  claim if not result { identical(self, old self) }
+// Returns none if the dice have landed.
+pub fn Evening.ask_for_hint(edit self) -> Advice? {
+  // Asking costs no moments, and costs no tips unless there's a hint.
+  claim @freeze == old @freeze and @is_hinted == (old @is_hinted or result is some(:hint(_)))
+  claim if result is not some(:hint(_)) { identical(self, old self) }
   claim @course == old @course and @has_landed == old @has_landed
   claim counts_own_tips(old self, self)
 
   // Whatever the maître d' can suggest is offered, and leads to orders that are worth more.
-  claim result == (not @has_landed and suggest(@freeze) is not none)
-  claim if result { @hint == suggest(@freeze) }
-  claim if result {
-    @hint is some(hint)
+  claim if @has_landed { result is none } else { result == suggest(@freeze) }
+  claim if result is some(:hint(hint)) {
+    @hint == hint
       and @freeze.scene.after_all(hint.moves) is some(end)
       and @freeze.spill.tips(end) > @freeze.spill.tips(@freeze.scene)
   }
 
-  if @has_landed { return false }
-  hint = suggest(@freeze) else return false
-  @noted_tips = @own_tips()
-  @hint = hint
-  @is_hinted = true
-  true
+  if @has_landed { return none }
+  advice = suggest(@freeze)
+  if advice is :hint(hint) {
+    @noted_tips = @own_tips()
+    @hint = hint
+    @is_hinted = true
+  }
+
+  advice
 }
 
 // Following a hint to its end pays more than resuming time would have paid just before asking.
@@ -265,9 +267,8 @@ fn after_following_a_hint(take evening: Evening) -> Evening? {
       and end.freeze.spill.tips(end.freeze.scene) > evening.freeze.spill.tips(evening.freeze.scene)
   }
 
-  if not evening.ask_for_hint() { return none }
-  moves = evening.hint?.moves else []
-  _ = evening.make_all(moves)
+  some(:hint(hint)) = evening.ask_for_hint() else return none
+  _ = evening.make_all(hint.moves)
   evening
 }
 

@@ -1,5 +1,7 @@
+fn gets_a_hint(edit evening: Evening) -> Bool { evening.ask_for_hint() is some(:hint(_)) }
+
 fn play_at_par(edit evening: Evening) {
-  hint = suggest(evening.freeze) else panic("no plan was found")
+  hint = suggest(evening.freeze).as_hint() else panic("no plan was found")
   for move in hint.moves { expect evening.make(move) }
   evening.resume_time()
 }
@@ -21,7 +23,7 @@ test "playing at par serves all 21 tables, and leaves nine moments" {
 
 test "tips are only paid once the dice land" {
   var evening = Evening(1)
-  for move in suggest(evening.freeze)?.moves else [] { expect evening.make(move) }
+  for move in suggest(evening.freeze).as_hint()?.moves else [] { expect evening.make(move) }
   expect evening.takings() == 0 and not evening.next_course()
   evening.resume_time()
   evening.resume_time()
@@ -33,12 +35,12 @@ test "landed dice can't be turned, taken back or hinted at" {
   expect evening.make(:north) or evening.make(:south)
   evening.resume_time()
   expect not evening.make(each(Direction.all))
-  expect evening.undo() is none and not evening.ask_for_hint()
+  expect evening.undo() is none and evening.ask_for_hint() is none
 }
 
 test "hints before any move halve the tips of their own course, however many are asked for" {
   var evening = Evening(1)
-  expect evening.ask_for_hint() and evening.ask_for_hint()
+  expect gets_a_hint(edit evening) and gets_a_hint(edit evening)
   play_at_par(edit evening)
   first = evening.freeze.spill.full_tips()
   expect evening.next_course()
@@ -51,7 +53,7 @@ const first_evening = Evening(1)
 test "a hint takes half of only what it adds to the $36 that was ready" {
   (followed, paid) = each((0, 36), (2, 40))
   var evening = first_evening
-  expect evening.make_all([:east, :east]) and evening.ask_for_hint()
+  expect evening.make_all([:east, :east]) and gets_a_hint(edit evening)
   for _ in 0..followed { expect evening.make(:west) }
   evening.resume_time()
   expect evening.tips() == paid
@@ -119,9 +121,11 @@ test "a course pays in full up to the most that was ready before its first hint,
   for play in plays {
     match play {
       :move(move) => _ = evening.make(move)
-      :think => if suggest(evening.freeze) is some(hint) { expect evening.make(hint.moves[0]) }
+      :think => if suggest(evening.freeze).as_hint() is some(hint) {
+        expect evening.make(hint.moves[0])
+      }
       :undo => _ = evening.undo()
-      :ask => if evening.ask_for_hint() { has_had_hint = true }
+      :ask => if gets_a_hint(edit evening) { has_had_hint = true }
       :reload => evening = reloaded(evening) else panic("an honest save was refused")
       :go_on => if evening.course == :drinks {
         evening.resume_time()
@@ -142,7 +146,7 @@ test "a course pays in full up to the most that was ready before its first hint,
 test "an honest save is read back at every point of an evening" {
   var evening = Evening(2)
   loop {
-    expect reloaded(evening) == evening and evening.ask_for_hint()
+    expect reloaded(evening) == evening and gets_a_hint(edit evening)
     while evening.hint?.moves[0] is some(move) {
       expect reloaded(evening) == evening and evening.make(move)
     }
@@ -198,7 +202,7 @@ test "a save is refused if its bill isn't what was played, or its hint isn't tru
   var evening = first_evening
   expect evening.make(:east) and evening.make(:east)
   evening.resume_time()
-  expect evening.next_course() and evening.ask_for_hint()
+  expect evening.next_course() and gets_a_hint(edit evening)
   text = json.encode(evening)
   (honest, forged) = each(
     (`"faces":[3]`, `"faces":[4]`),

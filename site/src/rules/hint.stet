@@ -2,11 +2,18 @@
 import json { Json }
 import ./floor { Direction }
 import ./freeze { Freeze }
-import ./search
+import ./search { Plan }
 
-// `served` is the number of tables that have their orders once the moves are made.
-pub data Hint { moves: List<Direction>, served: Size }
+// `served` is the number of tables that have their orders once the moves are made. If the search
+// was cut short, there may be a better plan.
+pub data Hint { moves: List<Direction>, served: Size, is_cut_short: Bool = false }
 pub Hint is Json
+
+pub type Advice = hint(Hint) | nothing_better(is_cut_short: Bool)
+
+pub fn Advice.as_hint(self) -> Hint? {
+  if self is :hint(hint) { hint } else { none }
+}
 
 // The hint fits the moments that are left, stays on the floor, and serves as many tables as it
 // says.
@@ -16,30 +23,34 @@ pub spec fn Hint.is_true_of(self, freeze: Freeze) -> Bool {
     and @served == freeze.spill.servings(end).count(serving => serving.is_wanted())
 }
 
-pub fn suggest(freeze: Freeze) -> Hint? {
+pub fn suggest(freeze: Freeze) -> Advice {
   // A hint fits the moments that are left.
-  claim if result is some(hint) { 1 <= hint.moves.size <= freeze.budget - freeze.moves.size }
+  claim if result is :hint(hint) { 1 <= hint.moves.size <= freeze.budget - freeze.moves.size }
 
   // Whoever follows it stays on the floor, and ends with orders that are worth more.
-  claim if result is some(hint) {
+  claim if result is :hint(hint) {
     freeze.scene.after_all(hint.moves) is some(end)
       and freeze.spill.tips(end) > freeze.spill.tips(freeze.scene)
   }
 
   // It serves as many tables as it says.
-  claim if result is some(hint) and freeze.scene.after_all(hint.moves) is some(end) {
+  claim if result is :hint(hint) and freeze.scene.after_all(hint.moves) is some(end) {
     hint.served == freeze.spill.servings(end).count(serving => serving.is_wanted())
   }
 
-  moves = search.best_plan(freeze.spill, freeze.scene, freeze.moments_left()).moves
-  end = try freeze.scene.after_all(moves)
-  if not (1 <= moves.size <= freeze.moments_left()) { return none }
-  if freeze.spill.tips(end) <= freeze.spill.tips(freeze.scene) { return none }
-  Hint { moves, served: freeze.spill.servings(end).count(serving => serving.is_wanted()) }
+  Plan { moves, is_cut_short } = search.best_plan(freeze.spill, freeze.scene, freeze.moments_left())
+  if 1 <= moves.size <= freeze.moments_left()
+      and freeze.scene.after_all(moves) is some(end)
+      and freeze.spill.tips(end) > freeze.spill.tips(freeze.scene) {
+    served = freeze.spill.servings(end).count(serving => serving.is_wanted())
+    :hint(Hint { moves, served, is_cut_short })
+  } else {
+    :nothing_better(is_cut_short)
+  }
 }
 
 // The rest of the hint. It's none if this move finishes it, or strays from it.
 pub fn Hint.after(self, move: Direction) -> Hint? {
   if @moves.size < 2 or @moves[0] != move { return none }
-  Hint { moves: @moves[1..], served: @served }
+  Hint { ..self, moves: @moves[1..] }
 }

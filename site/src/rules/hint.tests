@@ -6,28 +6,29 @@ import ./scene { Scene }
 import ./spill { Spill }
 
 test "a hint does as much as the budget allows" {
-  expect suggest(Freeze(sample_spill(), 0)) is none
-  expect suggest(Freeze(sample_spill(), 2)) == Hint { moves: [:north], served: 1 }
+  expect suggest(Freeze(sample_spill(), 0)).as_hint() is none
+  expect suggest(Freeze(sample_spill(), 2)).as_hint() == Hint { moves: [:north], served: 1 }
 
   // The jade table is further off than the ruby one, and tips more.
-  expect suggest(Freeze(sample_spill(), 3)) == Hint { moves: [:east, :south, :south], served: 1 }
-  expect suggest(Freeze(sample_spill(), 4))
+  expect suggest(Freeze(sample_spill(), 3)).as_hint()
+    == Hint { moves: [:east, :south, :south], served: 1 }
+  expect suggest(Freeze(sample_spill(), 4)).as_hint()
     == Hint { moves: [:north, :east, :south, :south], served: 2 }
-  expect suggest(Freeze(sample_spill(), 500))?.served == 3
+  expect suggest(Freeze(sample_spill(), 500)).as_hint()?.served == 3
 }
 
 test "a hint counts the moments that were already spent" {
   var freeze = Freeze(sample_spill(), 5)
   expect freeze.make(:south) and freeze.make(:north)
-  expect suggest(freeze)?.served == 1
+  expect suggest(freeze).as_hint()?.served == 1
 }
 
 test "there's no hint once every table is served" {
   var freeze = Freeze(sample_spill(), 20)
-  hint = suggest(freeze) else panic("no hint")
+  hint = suggest(freeze).as_hint() else panic("no hint")
   for move in hint.moves { expect freeze.make(move) }
   expect freeze.spill.tips(freeze.scene) == 40
-  expect suggest(freeze) is none
+  expect suggest(freeze).as_hint() is none
 }
 
 // A slow model of the search, which tries every sequence of moves on real scenes.
@@ -45,7 +46,7 @@ type SmallBudget = Int where 0 <= it <= 6
 
 fn expect_the_best_hint(spill: Spill, left: SmallBudget) {
   most = most_tips(spill, spill.start, left)
-  if suggest(Freeze(spill, left)) is some(hint) {
+  if suggest(Freeze(spill, left)).as_hint() is some(hint) {
     expect spill.start.after_all(hint.moves).map(end => spill.tips(end)) == most
     expect most_tips(spill, spill.start, hint.moves.size - 1) < most
   } else {

@@ -15,24 +15,27 @@ pub type Outcome =
   | refused
   | barred
   | too_far(moments: Size)
+  | nothing_better(is_cut_short: Bool)
 
 pub fn answer(edit evening: Evening, request: Request) -> Outcome {
   spec was = old evening
   claim keeps_what_landed(was, evening)
-  claim if result is :refused | :barred | :too_far(_) { identical(evening, was) }
+  claim if result is :refused | :barred | :too_far(_) | :nothing_better(_) {
+    identical(evening, was)
+  }
 
   // A request is only refused for one of these reasons.
   claim (result == :refused) == match request {
     :move(move) =>
       was.has_landed or was.freeze.moments_left() == 0 or was.freeze.scene.after(move) is none
-    :go_to(_) => was.has_landed
+    :go_to(_) | :hint => was.has_landed
     :undo => was.has_landed or was.freeze.moves.is_empty()
-    :hint => was.has_landed or suggest(was.freeze) is none
     :resume_time => false
     :next_course => not was.has_landed or was.course == :dessert
   }
 
-  // Any other request does just what was asked, unless it's a walk that's barred or too long.
+  // Any other request does just what was asked, unless it's a walk that's barred or too long, or
+  // there's no hint to give.
   claim match (request, result) {
     (:move(move), :moved(moves)) =>
       moves == [move] and evening.freeze.moves == was.freeze.moves + moves
@@ -42,7 +45,9 @@ pub fn answer(edit evening: Evening, request: Request) -> Outcome {
     (:go_to(tile), :too_far(moments)) =>
       moves_for(was.freeze.scene, tile)?.size == moments and moments > was.freeze.moments_left()
     (:undo, :undone(move)) => evening.freeze.moves + [move] == was.freeze.moves
-    (:hint, :done) => evening.freeze == was.freeze and evening.hint == suggest(was.freeze)
+    (:hint, :done) =>
+      evening.freeze == was.freeze and suggest(was.freeze) is :hint(hint) and evening.hint == hint
+    (:hint, :nothing_better(is_cut_short)) => suggest(was.freeze) == :nothing_better(is_cut_short)
     (:resume_time, :done) => evening.freeze == was.freeze and evening.has_landed
     (:next_course, :done) =>
       evening.freeze.moves.is_empty() and Int(evening.course) == Int(was.course) + 1
@@ -71,7 +76,11 @@ pub fn answer(edit evening: Evening, request: Request) -> Outcome {
     :move(move) => if evening.make(move) { :moved([move]) } else { :refused }
     :go_to(tile) => go_to(edit evening, tile)
     :undo => if evening.undo() is some(move) { :undone(move) } else { :refused }
-    :hint => if evening.ask_for_hint() { :done } else { :refused }
+    :hint => match evening.ask_for_hint() {
+      some(:hint(_)) => :done
+      some(:nothing_better(is_cut_short)) => :nothing_better(is_cut_short)
+      none => :refused
+    }
     :resume_time => {
       evening.resume_time()
       :done

@@ -87,9 +87,7 @@ pub fn best_plan(spill: Spill, scene: Scene, limit: Size, positions: Size = max_
   var seen = Set.of([pack(scene)])
   var best = 0, best_tips = spill.tips(scene), from = 0
 
-  while from < visits.size < positions
-      and visits[from].depth < limit
-      and best_tips < full_tips {
+  while from < visits.size < positions and visits[from].depth < limit and best_tips < full_tips {
     invariant leads_back(visits) and from >= 0
 
     (start, depth) = (visits[from].position, visits[from].depth + 1)
@@ -105,7 +103,8 @@ pub fn best_plan(spill: Spill, scene: Scene, limit: Size, positions: Size = max_
     from += 1
   }
 
-  Plan { moves: moves_to(visits, best), is_cut_short: false }
+  has_more_to_try = from < visits.size and visits[from].depth < limit
+  Plan { moves: moves_to(visits, best), is_cut_short: has_more_to_try and best_tips < full_tips }
 }
 
 fn apply(effect: Effect, position: Position, move: Direction) -> Position {

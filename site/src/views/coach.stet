@@ -17,8 +17,11 @@ pub view Coach() {
 
 view Whisper(hint: Hint) {
   live moments = hint.moves.size.with_noun("moment", "moments")
+  live doubt = game.doubt(hint.is_cut_short)
 
-  <p>{game.refusal else "“Psst. You can serve {hint.served} of 3 tables, in {@moments}.”"}</p>
+  <p>
+    {game.refusal else "“Psst. You can serve {hint.served} of 3 tables, in {@moments}.{@doubt}”"}
+  </p>
   <ol aria-label="Suggested moves">
     for i, move in hint.moves key i {
       scene = game.scene.after_all(hint.moves[..i]) else continue
