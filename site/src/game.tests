@@ -11,6 +11,12 @@ fn finish_course(tab: BrowserTab, moves: Str) {
   wait(2s)
 }
 
+fn choose(tab: BrowserTab, number: Int) {
+  tab.click(css("header button:not(.icon)"))
+  tab.type("Number", "{number}")
+  tab.click("Start")
+}
+
 test "a whole evening ends with a receipt that adds up" {
   set_time_limit(180s)
   tab = open_game()
@@ -80,6 +86,26 @@ test "another evening is chosen by a number, and a wrong or canceled one changes
   expect tab.is_visible("Evening 42")
     and moments(tab) == "8 moments left"
     and described(tab) != start
+}
+
+test "starting an evening asks before it ends one in progress, and Enter and Escape keep that" {
+  tab = open_game()
+  finish_course(tab, "eeww")
+  soup = tab.screen()
+  for key in ["enter", "escape"] {
+    tab.click("Evening 1")
+    tab.press("enter")
+    expect tab.is_visible("Give up evening 1?")
+    expect tab.is_visible("It isn't finished. You'd lose it, and its $44 in tips so far.")
+    tab.press(key)
+    expect tab.screen() == soup and tab.is_visible("Tips $44") and tab.is_focused("Evening 1")
+  }
+
+  choose(tab, 42)
+  tab.click("Give it up")
+  expect tab.is_visible("Evening 42") and moments(tab) == "8 moments left"
+  choose(tab, 7)
+  expect tab.is_visible("Evening 7") and not tab.is_visible(css("dialog"))
 }
 
 test "a worse evening leaves the best one on record, and can be played again" {
