@@ -1,5 +1,5 @@
 import test_tabs { BrowserTab, css, wait }
-import ./helpers { described, moments, open_game, play, saved_after }
+import ./helpers { described, moments, open_game, play, requests_for, saved_after }
 
 with test_tabs
 
@@ -228,6 +228,63 @@ test "whatever a tab that's behind is asked to do, it only catches up" {
     expect tab.stored(:local, "evening") == newest
     expect tab.screen() == caught_up
   }
+}
+
+const at_dessert = requests_for("ee" + " ".repeat(6))
+const at_closing_time: List<Request> = at_dessert + [:resume_time]
+
+test "every way to start an evening asks if one is in progress, even in a tab that's behind" {
+  set_time_limit(180s)
+  (shown, control) = each(
+    (requests_for(""), "Start"),
+    (at_closing_time, "Play it again"),
+    (at_closing_time, "Next evening"),
+  )
+  in_progress: List<(List<Request>, Int)> = [
+    ([:move(:south)], 0),
+    ([:hint, :move(:south), :undo], 0),
+    ([:resume_time], 0),
+    (two_tables_ready + [:resume_time], 36),
+    (on_to_the_soup, 36),
+    (at_dessert, 36),
+  ]
+  tab = open_game()
+  stale = saved_after(shown)
+  for (requests, tips) in in_progress {
+    tab.store(:local, "evening", stale)
+    if control != "Start" { tab.click("Count your tips") }
+    newest = saved_after(requests)
+    tab.store(:local, "evening", newest, is_heard: false)
+    if control == "Start" { choose(tab, 42) } else { tab.click(control) }
+    expect tab.stored(:local, "evening") == newest
+    expect tab.is_visible("Give up evening 1?") and tab.has_text(css("dialog"), "its ${tips} in")
+    tab.press("enter")
+    expect tab.stored(:local, "evening") == newest and not tab.is_visible(css("dialog"))
+  }
+}
+
+test "an untouched or finished evening is replaced with no question" {
+  tab = open_game()
+  tab.store(
+    :local,
+    "evening",
+    saved_after(each(two_tables_ready + [:undo, :undo], at_closing_time)),
+  )
+  choose(tab, 42)
+  expect tab.is_visible("Evening 42") and not tab.is_visible(css("dialog"))
+}
+
+test "agreeing to lose an evening doesn't cover what another tab has played since" {
+  tab = open_game()
+  play(tab, "s")
+  choose(tab, 42)
+  newest = saved_after([:hint], number: 7)
+  tab.store(:local, "evening", newest, is_heard: each(true, false))
+  tab.click("Give it up")
+  expect tab.stored(:local, "evening") == newest and tab.is_visible("Give up evening 7?")
+  wait(1s)
+  tab.click("Give it up")
+  expect tab.is_visible("Evening 42")
 }
 
 test "the game can be played when nothing can be saved" {
