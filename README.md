@@ -27,6 +27,7 @@ Z undoes a move, R rewinds the spill, H asks for a hint, T resumes time, N goes 
 - A hinted course pays in full whatever lands up to its own tips, and half of anything above them, however many hints you take. Asking when there's nothing better to suggest doesn't count as a hint, and the maître d' says that he asks no fee unless the course has had one.
 - In a save from before own tips were counted, a hinted course has none, and so pays half. An unhinted one in progress has the most that its saved moves had ready.
 - Each moment that's left at closing time is worth a dollar.
+- An evening is *in progress* if it's unfinished, and has a move standing, a hint taken or a course landed. Starting an evening then asks first, and names the one that would be lost and its tips. Enter and Escape both keep the game. If another tab plays on while the question is open, a yes brings it up again.
 
 ## Limits
 
@@ -46,13 +47,15 @@ These are proved, in site/src/rules/.
 - **A hint never takes tips that you found alone.** Own tips start each course at $0, rise to whatever is ready until a hint is given, and never change otherwise. A course pays at least the lesser of what landed and its own tips, and never more than landed. It pays half of the rest if a hint was asked for and given, and otherwise all of it.
 - **Following a hint to its end pays more,** after its fee, than resuming time would have paid just before asking.
 - **A click's walk turns no die, and is taken whole or not at all.** It ends on the chosen tile, or beside the die that's there. If a walk is found and can be paid for, it's taken.
+- **Starting an evening replaces one in progress only if the player was asked, and agreed** to lose it just as it stands. An untouched or finished one is always replaced.
 - **Dealing ends,** after a limited number of drafts, with a spill or else a panic. No die in it hangs straight behind another. That no two tables' orders read the same, and that all three can be served in par moves, is checked on every deal.
 
-Those proofs reach as far as `answer`, in rules/request.stet, which takes each of the player's requests. The compiler checks two claims in app.stet about every handler. Only four small functions write to storage: one passes a request to `answer`, one starts an evening, and two keep the records and the mute setting. And only the chooser and the receipt can start an evening.
+Those proofs reach as far as `answer` and `start_over`, in rules/request.stet, which take each of the player's requests. Three claims in app.stet cover every handler. Only four small functions write to storage: one passes a request to `answer`, one calls `start_over`, and two keep the records and the mute setting. Only the chooser and the receipt can start an evening. And an evening only counts as given up after a yes to a question about it.
 
 These are only tested.
 
 - That those four functions do just that, and that each key, button and click sends the right request.
+- What the question about losing an evening says, and which keys decline it.
 - That a hint is found when there is one, and is the shortest way to the best tips. The search is compared with one that tries every sequence of up to six moves.
 - That the maître d' admits it when his search was cut short, and only then. That's compared in the same way, under small limits, and read from the page at the real one.
 - That a walk is found when there is one, and is the shortest.
@@ -61,7 +64,7 @@ These are only tested.
 - Which faces meet an order, for every throw of up to five dice. The proofs about hints and tips rely on this.
 - The evening's totals.
 - What the page shows. Tests count the pips that are painted on the dice and on their previews, check that each animation ends where the rules do, and play a whole evening to its receipt.
-- Saving, including two tabs, full storage, saves from earlier versions, and the checks below. A tab that hasn't yet heard of another's moves answers a request just by catching up.
+- Saving, including two tabs, full storage, saves from earlier versions, and the checks below. A tab that hasn't yet heard of another's moves answers a request just by catching up, and asks before it starts an evening over them.
 
 A saved game is checked each time that it's read. It's ignored if a die isn't a true cube, the dice don't follow from the moves, the budget doesn't add up, its hint doesn't fit or doesn't serve what it says, or a bill isn't what its moves led to. That doesn't stop someone from cheating in their own browser, since these edits aren't noticed:
 

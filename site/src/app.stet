@@ -2,6 +2,7 @@
 // game.stet joins them to the views.
 import widgets/dialog
 import widgets/tooltips
+import ./game
 import ./keys
 import ./overlay
 import ./records
@@ -21,6 +22,11 @@ import ./views/stage { Stage }
 // request, and no handler can write the game in another way, or start an evening by itself.
 claim never uses Storage.set except [save.submit, save.start, records.keep, sound.toggle]
 claim never uses save.start except [Chooser, Receipt]
+
+// An evening only counts as given up if the player was asked about that very one, and agreed.
+claim before save.start(_, given_up) {
+  if given_up is some(evening) { game.confirm_losing(evening) returned true }
+}
 
 view Page() {
   <main class="dark" on.pointerup={sound.wake()} on.keydown={keys.press(event)}>

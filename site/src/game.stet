@@ -4,7 +4,7 @@ import ./motion
 import ./overlay
 import ./picture/frame { Frame }
 import ./records
-import ./rules/evening { EveningNumber }
+import ./rules/evening { Evening, EveningNumber }
 import ./rules/floor { Direction, Tile }
 import ./rules/request { Request }
 import ./save
@@ -148,7 +148,28 @@ pub fn next_course() {
   }
 }
 
-pub fn start_evening(number: EveningNumber) {
-  save.start(number)
+pub action start_evening(number: EveningNumber) {
+  skip if running
+
+  // If another tab plays on while the question is open, it's asked again.
+  var has_started = save.start(number, none)
+  while not has_started {
+    at_stake = copy @tonight
+    if not await confirm_losing(at_stake) { return }
+    has_started = save.start(number, at_stake)
+  }
+
   spill_the_tray()
+}
+
+fn confirm_losing(at_stake: Evening) -> Bool {
+  claim if result { dialog.confirm returned true }
+
+  await dialog.confirm(
+    "Give up evening {at_stake.number}?",
+    detail: "It isn't finished. You'd lose it, and its ${at_stake.tips()} in tips so far.",
+    accept: "Give it up",
+    decline: "Keep playing",
+    is_destructive: true,
+  )
 }

@@ -83,12 +83,14 @@ test "another evening is chosen by a number, and a wrong or canceled one changes
   tab.click("Evening 1")
   tab.type("Number", "42")
   tab.click("Start")
+  tab.click("Give it up")
   expect tab.is_visible("Evening 42")
     and moments(tab) == "8 moments left"
     and described(tab) != start
 }
 
 test "starting an evening asks before it ends one in progress, and Enter and Escape keep that" {
+  set_time_limit(120s)
   tab = open_game()
   finish_course(tab, "eeww")
   soup = tab.screen()

@@ -4,7 +4,7 @@ import storage
 import ./motion
 import ./overlay
 import ./rules/evening { Evening, EveningNumber }
-import ./rules/request { Outcome, Request, answer }
+import ./rules/request { Outcome, Request, answer, start_over }
 
 live saved = storage.slot("evening", Evening(1), on.outside_change: follow_other_tab())
 
@@ -17,7 +17,10 @@ pub fn submit(request: Request) -> Outcome? {
   @saved.change(it => if it == shown { answer(edit it, request) } else { none })
 }
 
-pub fn start(number: EveningNumber) { @saved.set(Evening(number)) }
+// Returns false if the newest save is an evening in progress, and isn't the one that was given up.
+pub fn start(number: EveningNumber, given_up: Evening?) -> Bool {
+  @saved.change(it => start_over(edit it, number, given_up))
+}
 
 // A change in another tab cancels what this one was showing.
 fn follow_other_tab() {

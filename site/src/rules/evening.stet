@@ -333,6 +333,10 @@ pub fn Evening.carried_over(self) -> Int { @freeze.budget - @course.allowance }
 
 pub fn Evening.is_over(self) -> Bool { @has_landed and @course == :dessert }
 
+pub fn Evening.is_in_progress(self) -> Bool {
+  not @is_over() and (not @freeze.moves.is_empty() or @is_hinted or not @bills().is_empty())
+}
+
 pub fn Evening.tips(self) -> Int { @bills().sum(bill => bill.tips()) }
 
 // At closing time, each moment that's left is worth a dollar.

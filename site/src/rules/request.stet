@@ -1,5 +1,5 @@
 // All that the player can ask of an evening. The page has no other way to change one.
-import ./evening { Evening, counts_own_tips, keeps_what_landed }
+import ./evening { Evening, EveningNumber, counts_own_tips, keeps_what_landed }
 import ./floor { Direction, Tile }
 import ./freeze { Freeze, most_ready_along }
 import ./hint { suggest }
@@ -87,6 +87,22 @@ pub fn answer(edit evening: Evening, request: Request) -> Outcome {
     }
     :next_course => if evening.next_course() { :done } else { :refused }
   }
+}
+
+// Starts an evening in place of this one. `given_up` is the one that the player has agreed to lose,
+// if any. Returns false if they have to be asked first.
+pub fn start_over(edit evening: Evening, number: EveningNumber, given_up: Evening?) -> Bool {
+  spec was = old evening
+  spec is_finished = was.course == :dessert and was.has_landed
+  spec is_untouched = was.course == :drinks and was.freeze.moves.is_empty() and not was.is_hinted and not was.has_landed
+
+  // An evening in progress is only replaced if the player has given it up, just as it now stands.
+  claim result == (is_untouched or is_finished or given_up == was)
+  claim if result { evening == Evening(number) } else { identical(evening, was) }
+
+  if evening.is_in_progress() and given_up != evening { return false }
+  evening = Evening(number)
+  true
 }
 
 fn go_to(edit evening: Evening, tile: Tile) -> Outcome {
