@@ -1,5 +1,5 @@
 import test_tabs { BrowserTab, css, wait }
-import ./helpers { described, moments, open_game, play, requests_for, saved_after }
+import ./helpers { coach, described, moments, open_game, play, requests_for, saved_after }
 
 with test_tabs
 
@@ -156,6 +156,22 @@ test "a saved game that breaks the rules is ignored" {
   tab.reload()
   expect moments(tab) == "8 moments left"
     and described(tab)[0] == "The waiter is at column 2, row 1."
+}
+
+const unread_notice = "Your saved game couldn't be read, so this is a new evening."
+
+test "the player is told that a save couldn't be read, until the first move" {
+  tab = open_game()
+  expect coach(tab).starts_with("You tripped") and not tab.is_visible(unread_notice)
+  tab.store(:local, "evening", "nonsense")
+  tab.reload()
+  expect tab.is_visible("Evening 1") and coach(tab).starts_with(unread_notice)
+  play(tab, "s")
+  expect not tab.is_visible(unread_notice)
+  tab.press("z")
+  expect not tab.is_visible(unread_notice)
+  tab.reload()
+  expect not tab.is_visible(unread_notice)
 }
 
 test "a saved game whose hint isn't true is ignored" {
