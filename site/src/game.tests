@@ -174,6 +174,47 @@ test "the player is told that a save couldn't be read, until the first move" {
   expect not tab.is_visible(unread_notice)
 }
 
+test "however a save is damaged, the notice outlasts all that isn't a move" {
+  set_time_limit(180s)
+  tab = open_game()
+  honest = saved_after(on_to_the_soup)
+  damaged: List<Text> = [
+    "",
+    "null",
+    `{}`,
+    honest.first_bytes(999),
+    honest.replace(`"budget":15`, `"budget":16`),
+  ]
+  for text in damaged {
+    tab.store(:local, "evening", text)
+    tab.reload()
+    wait(2s)
+    for key in ["up", "z", "h", "t"] {
+      tab.press(key)
+      expect coach(tab).starts_with(unread_notice)
+    }
+
+    tab.click("Let them fall")
+    wait(2s)
+    tab.press("n")
+    expect coach(tab).starts_with(unread_notice) and moments(tab) == "17 moments left"
+    play(tab, "s")
+    expect not tab.is_visible(unread_notice)
+  }
+}
+
+test "a save that's damaged while the page is open doesn't end its evening" {
+  tab = open_game()
+  play(tab, "ee")
+  tab.store(:local, "evening", "nonsense", is_heard: each(true, false))
+  expect moments(tab) == "6 moments left" and not tab.is_visible(unread_notice)
+  choose(tab, 42)
+  tab.click("Keep playing")
+  play(tab, "s")
+  tab.reload()
+  expect moments(tab) == "5 moments left"
+}
+
 test "a saved game whose hint isn't true is ignored" {
   tab = open_game()
   tab.press("h")
