@@ -28,6 +28,7 @@ Z undoes a move, R rewinds the spill, H asks for a hint, T resumes time, N goes 
 - In a save from before own tips were counted, a hinted course has none, and so pays half. An unhinted one in progress has the most that its saved moves had ready.
 - Each moment that's left at closing time is worth a dollar.
 - An evening is *in progress* if it's unfinished, and has a move standing, a hint taken or a course landed. Starting an evening then asks first, and names the one that would be lost and its tips. Enter and Escape both keep the game. If another tab plays on while the question is open, a yes brings it up again.
+- If the page opens on a save that can't be read, evening 1 starts, and the line under the picture says why until the first move. The save's text is kept under `evening.unread`. A page that's already open keeps its game.
 
 ## Limits
 
@@ -56,6 +57,7 @@ These are only tested.
 
 - That those four functions do just that, and that each key, button and click sends the right request.
 - What the question about losing an evening says, and which keys decline it.
+- That the player is told of a save that couldn't be read.
 - That a hint is found when there is one, and is the shortest way to the best tips. The search is compared with one that tries every sequence of up to six moves.
 - That the maître d' admits it when his search was cut short, and only then. That's compared in the same way, under small limits, and read from the page at the real one.
 - That a walk is found when there is one, and is the shortest.

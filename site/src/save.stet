@@ -10,6 +10,16 @@ live saved = storage.slot("evening", Evening(1), on.outside_change: follow_other
 
 pub live tonight = @saved.value
 
+// Whether the page opened on a save that it couldn't read, and no move has been made since. The
+// slot forgets that at its next write, which may only be a hint's.
+pub var was_unreadable = @saved.is_unreadable
+
+task forget_unreadable {
+  run while not @tonight.freeze.moves.is_empty()
+
+  @was_unreadable = false
+}
+
 // A request is about the game that the player can see. If another tab has played on and this one
 // hasn't heard yet, it only catches up, and the outcome is none.
 pub fn submit(request: Request) -> Outcome? {

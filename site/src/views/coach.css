@@ -8,6 +8,7 @@
 }
 
 p { margin: 0; font: 1.1rem/1.35 var(--font-heading); text-align: center; text-wrap: balance; }
+.notice { color: var(--brass); }
 
 ol {
   --face-size: 1.1rem;

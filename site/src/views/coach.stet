@@ -3,10 +3,14 @@ import ../game
 import ../rules/course { Course }
 import ../rules/evening { Bill }
 import ../rules/hint { Hint }
+import ../save
 import ./move_label { MoveLabel }
 
 pub view Coach() {
   <div class="coach" role="status">
+    if save.was_unreadable {
+      <p class="notice">"Your saved game couldn't be read, so this is a new evening."</p>
+    }
     if game.tonight.hint is some(hint) {
       <Whisper hint={hint}/>
     } else {
