@@ -98,6 +98,17 @@ test "with reduced motion, a die turns at once" {
   expect painted_faces(tab, die_d) == [5, 6, 4]
 }
 
+test "with reduced motion, the first click is taken at once" {
+  tab = open_game()
+  tab.store(:local, "evening", "nonsense")
+  tab.set_reduced_motion(true)
+  tab.reload()
+  expect tab.is_visible("Evening 1") and coach(tab).contains("couldn't be read")
+  click_on(tab, Spot { x: 1.0, y: 1.0 })
+  expect described(tab)[0] == "The waiter is at column 2, row 2."
+  expect moments(tab) == "7 moments left" and not coach(tab).contains("couldn't be read")
+}
+
 test "pointing at a die shows the face that would come up" {
   tab = open_game()
   aim_at(tab, die_d)
