@@ -6,6 +6,7 @@ import ./picture/seating { landed_size, table_of }
 import ./picture/space { Spot, center_of, up }
 import ./rules/evening { Evening }
 import ./rules/floor { all_tiles }
+import ./rules/freeze { Freeze }
 import ./rules/request { Request }
 
 with test_tabs
@@ -107,6 +108,53 @@ test "with reduced motion, the first click is taken at once" {
   click_on(tab, Spot { x: 1.0, y: 1.0 })
   expect described(tab)[0] == "The waiter is at column 2, row 2."
   expect moments(tab) == "7 moments left" and not coach(tab).contains("couldn't be read")
+}
+
+type WayToSpill = reload | next_course | chooser | receipt
+
+// Each button is double clicked, which must do no more than a click. This returns the new spill.
+fn spill_by(tab: BrowserTab, way: WayToSpill) -> Freeze {
+  tab.store(:local, "evening", saved_after(match way {
+    :reload => []
+    :next_course | :chooser => [:resume_time]
+    :receipt => on_to_dessert + [:resume_time]
+  }))
+
+  match way {
+    :reload => tab.reload()
+    :next_course => tab.double_click("Next course")
+    :chooser => {
+      tab.click("Evening 1")
+      tab.press("enter")
+      tab.double_click("Give it up")
+    }
+    :receipt => {
+      tab.click("Count your tips")
+      tab.double_click("Play it again")
+    }
+  }
+
+  json.decode<Evening>(tab.stored(:local, "evening") else panic("nothing was saved")).freeze
+}
+
+test "however a tray is spilled, the room answers the pointer just when it looks still" {
+  set_time_limit(180s)
+  is_still = each(true, false)
+  tab = open_game()
+  tab.set_reduced_motion(is_still)
+  for way in WayToSpill.all {
+    spilled = spill_by(tab, way)
+    expect spilled.moves.is_empty() and not tab.is_visible(css("dialog"))
+
+    move = if way == :next_course { Direction.north } else { Direction.west }
+    hanging = spilled.scene.dice[spilled.scene.pushed_by(move) else panic("a die hangs there")]
+    spot = hanging_spot(hanging.tile)
+    click_on(tab, spot)
+    expect moments(tab) == "{spilled.budget - (if is_still { 1 } else { 0 })} moments left"
+    if is_still {
+      expect tagged_face(tab, spot) == hanging.die.tipped(move).tipped(move).top
+    }
+  }
 }
 
 test "pointing at a die shows the face that would come up" {
