@@ -29,6 +29,7 @@ Z undoes a move, R rewinds the spill, H asks for a hint, T resumes time, N goes 
 - Each moment that's left at closing time is worth a dollar.
 - An evening is *in progress* if it's unfinished, and has a move standing, a hint taken or a course landed. Starting an evening then asks first, and names the one that would be lost and its tips. Enter and Escape both keep the game. If another tab plays on while the question is open, a yes brings it up again.
 - If the page opens on a save that can't be read, evening 1 starts, and the line under the picture says why until the first move. The save's text is kept under `evening.unread`. A page that's already open keeps its game.
+- Clicks on the room are ignored while the tray is seen to fly, and with reduced motion they're taken at once. Resume time waits for those 1.5 s either way, so that a double click on Next course is harmless.
 
 ## Limits
 

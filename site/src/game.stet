@@ -60,7 +60,8 @@ fn spill_the_tray() {
 pub fn make(move: Direction) { move_waiter(:move(move)) }
 
 pub fn go_to(tile: Tile) {
-  if @can_move and @phase != :flying { move_waiter(:go_to(tile)) }
+  is_tumbling = @phase == :flying and motion.is_moving
+  if @can_move and not is_tumbling { move_waiter(:go_to(tile)) }
 }
 
 fn move_waiter(request: Request) {

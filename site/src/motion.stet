@@ -7,7 +7,10 @@ import ./sound
 var queue = Playback {}
 var wants_stillness = false
 
-pub live is_playing = not @queue.beats.is_empty()
+live is_playing = not @queue.beats.is_empty()
+
+// Whether anything is seen to move. With reduced motion, the picture is never behind the game.
+pub live is_moving = @is_playing and not @wants_stillness
 
 // This is none once the picture has caught up with the game. For someone who has asked for less
 // motion it's always none, though the beats still take their time and make their sounds.

@@ -23,7 +23,7 @@ live aimed = Preview(game.scene, @aimed_moves)
 // A preview waits until the picture has caught up with the game. Unless a click would turn a die,
 // it shows the hint, if there is one, so that the trail stays put while the player points along it.
 pub live preview = match game.tonight.hint {
-  _ if motion.is_playing or not game.can_move => Preview {}
+  _ if motion.is_moving or not game.can_move => Preview {}
   some(hint) if @aimed.turned.is_empty() => Preview(game.scene, hint.moves)
   else => @aimed
 }
