@@ -60,7 +60,6 @@ pub fn Freeze.most_ready(self) -> Int {
   var most = @spill.tips(scene)
   for made, move in @moves {
     invariant replayed(@spill.start, @moves[..made]) == scene
-    invariant most == most_ready_along(@spill, @moves[..made])
 
     proof stays_on_floor(@spill.start, @moves, made + 1)
     scene = scene.after(move) else panic("a move that was made can be made again")

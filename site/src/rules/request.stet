@@ -94,7 +94,8 @@ pub fn answer(edit evening: Evening, request: Request) -> Outcome {
 pub fn start_over(edit evening: Evening, number: EveningNumber, given_up: Evening?) -> Bool {
   spec was = old evening
   spec is_finished = was.course == :dessert and was.has_landed
-  spec is_untouched = was.course == :drinks and was.freeze.moves.is_empty() and not was.is_hinted and not was.has_landed
+  spec is_untouched =
+    was.course == :drinks and was.freeze.moves.is_empty() and not (was.is_hinted or was.has_landed)
 
   // An evening in progress is only replaced if the player has given it up, just as it now stands.
   claim result == (is_untouched or is_finished or given_up == was)
