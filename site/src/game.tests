@@ -333,6 +333,18 @@ test "an untouched or finished evening is replaced with no question" {
   expect tab.is_visible("Evening 42") and not tab.is_visible(css("dialog"))
 }
 
+test "a double click on Start doesn't answer the question, and full storage doesn't skip it" {
+  tab = open_game()
+  tab.set_storage_full(each(false, true))
+  play(tab, "s")
+  tab.click("Evening 1")
+  tab.double_click("Start")
+  expect tab.is_visible("Give up evening 1?")
+  wait(1s)
+  tab.click("Give it up")
+  expect moments(tab) == "8 moments left" and not tab.is_visible(css("dialog"))
+}
+
 test "agreeing to lose an evening doesn't cover what another tab has played since" {
   tab = open_game()
   play(tab, "s")
