@@ -35,7 +35,7 @@ Z undoes a move, R rewinds the spill, H asks for a hint, T resumes time, N goes 
 
 - Scores aren't to be trusted. A save can be forged, as described below, and a player can note the hints and replay the evening with no fee.
 - Dealing holds up the page. That's rarely noticed, and lasts about 2.5 s at worst.
-- The search for a hint stops at 400,000 positions, so it can miss a best plan that's long. It did in 7 of 10,000 late-course rooms, after some random moves. If it stops there without a way to serve all three tables, the maître d' says that there may be a better plan, and to rewind and ask again.
+- The search for a hint stops at 400,000 positions, so it can miss a best plan that's long. It did in 7 of 10,000 late-course rooms, after some random moves. If it stops there without a way to serve all three tables, the maître d' says that there may be a better plan, and to rewind and ask again. A hint that an earlier version saved has no such warning.
 
 ## The rules that it keeps
 
@@ -65,7 +65,7 @@ These are only tested.
 - That no spill can be served in less than par. Three evenings are compared with a plain search.
 - That every evening is dealt within the limit. slow/every_evening.stet deals all 9999, and is run by hand, as its first lines say. The ordinary tests deal the one that needs the most drafts for each course. The slowest is the drinks of evening 5428, whose 31,768 drafts hold up the page for about 2.5 s in Chromium. The slowest of the later courses takes about 0.5 s.
 - Which faces meet an order, for every throw of up to five dice. The proofs about hints and tips rely on this.
-- The evening's totals.
+- The evening's totals, and the fee that's shown beside a course's pay.
 - What the page shows. Tests count the pips that are painted on the dice and on their previews, check that each animation ends where the rules do, and play a whole evening to its receipt.
 - Saving, including two tabs, full storage, saves from earlier versions, and the checks below. A tab that hasn't yet heard of another's moves answers a request just by catching up, and asks before it starts an evening over them.
 
@@ -73,7 +73,7 @@ A saved game is checked each time that it's read. It's ignored if a die isn't a 
 
 - A different spill, or different orders, if the rest of the save agrees with them. Checking would mean dealing the evening again at each load.
 - Other faces, orders or moments spent in a bill that has no moves with it, which is how the first version saved them. Such a bill still needs seven dice on the three tables.
-- A fee that's removed once its hint has gone, or a change to the best takings.
+- A fee that's removed once its hint has gone, or a change to a course's own tips or to the best takings.
 
 The scenery was only checked by eye, and nobody has listened to the sounds.
 
