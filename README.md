@@ -17,6 +17,21 @@ The Hint button gives its price. Once you've taken a hint, a line under the orde
 
 Z undoes a move, R rewinds the spill, H asks for a hint, T resumes time, N goes on, and ? opens the help. The game is saved in the browser as you play. Each numbered evening has the same spills for everyone.
 
+## Looking back
+
+Once a course's dice are seen to land, you can look back at it, until another evening starts. Click its name in the header, or its row on the receipt. L opens the latest landed course, as does the **Look back** button after each landing. A course that was saved without its moves says so instead.
+
+A look back shows that course's room in sepia, with the moments that the course began with. If those were fewer than par, it lends the difference. It has two tracks:
+
+- **Yours** is the moves that stood when time resumed. A look back opens at its start.
+- **Par** serves all three tables in exactly par, and begins with as many of your moves as any such way can.
+
+Choosing a track shows its start. Click a move in its list to jump to just after it. The comma and period keys step back and forward, and P plays and pauses, as the buttons beside the tracks do. The line under the picture says whether you played at par, stopped short on the way to it, or left it, and the move that left it is marked in Yours.
+
+Making a move or taking a hint starts **Practice** from the position shown, in place of any earlier practice. The moves that led there count as spent, and can be undone. It's played like the game, but hints are free, and time never resumes, so T and N do nothing. When all three orders are ready, the line says how many moments that took, beside par.
+
+Escape or **Back to the evening** returns to the game, or to the receipt if you came from there. Nothing in a look back changes the evening, its save or the best takings. It isn't saved, so reloading, starting an evening, or a change to the evening in another tab ends it too.
+
 ## Where the brief was silent
 
 - Each die is falling toward the table of its color. Dice turn in place, and never change tiles or tables.
@@ -30,6 +45,11 @@ Z undoes a move, R rewinds the spill, H asks for a hint, T resumes time, N goes 
 - An evening is *in progress* if it's unfinished, and has a move standing, a hint taken or a course landed. Starting an evening then asks first, and names the one that would be lost and its tips. Enter and Escape both keep the game. If another tab plays on while the question is open, a yes brings it up again.
 - If the page opens on a save that can't be read, evening 1 starts, and the line under the picture says why until the first move. The save's text is kept under `evening.unread`. A page that's already open keeps its game.
 - Clicks on the room are ignored while the tray is seen to fly, and with reduced motion they're taken at once. Resume time waits for those 1.5 s either way, so that a double click on Next course is harmless.
+- On Yours and Par, Undo and Rewind only step back along the track. Neither starts a practice, and nor does a refused move, or asking when there's nothing better. Any of them pauses the track.
+- Practice stays beside the two tracks, and choosing it returns to its last move. It can be stepped through and played as they are. Play starts over if it's pressed at the end.
+- An earlier course can be opened while a later one's dice fly or fall, which skips the rest of that animation. Going from one look back to another doesn't change where Escape leads.
+- At 844 by 390 and at 375 by 667, the floor, the orders, the moments and the buttons all show without scrolling the page. The four move buttons give way on such screens.
+- The numbers on a trail are never hidden by the waiter or a die, and never cover a pip.
 
 ## Limits
 
