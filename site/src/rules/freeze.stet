@@ -51,6 +51,10 @@ pub fn Freeze.rewind_to(edit self, count: Size) {
   @scene = @spill.start.after_all(@moves) else panic("a move that was made can be made again")
 }
 
+pub fn Freeze.serves_everyone(self) -> Bool {
+  @spill.servings(@scene).all(serving => serving.is_wanted())
+}
+
 // The most tips that were ready at one time, along the moves that still stand.
 pub fn Freeze.most_ready(self) -> Int {
   claim result == most_ready_along(@spill, @moves)

@@ -1,7 +1,7 @@
 // A small room that the rules' tests share, in which the answers can be worked out by hand.
 import random
 import ./die { Die, orientations }
-import ./floor { Tile, all_tiles }
+import ./floor { Direction, Tile, all_tiles }
 import ./scene { Hanging, Party, Scene }
 import ./spill { Spill }
 
@@ -41,4 +41,11 @@ pub fn scattered_scene(seed: Int) -> Scene {
   }
 
   Scene.arrange(tiles[7], dice) else panic("the tiles all differ")
+}
+
+// A move for each letter, which is the first of a direction's name.
+pub fn spelled(letters: Str) -> List<Direction> {
+  letters.bytes.map(letter => {
+    Direction.all.first_where(move => move.name[0] == letter) else panic("no such direction")
+  })
 }
