@@ -21,7 +21,7 @@ pub type Bill {
   // A bill that was saved before own tips were counted has none, so a hint halves all of it.
   pub readonly own_tips: Dollars = 0,
   // The spill and the moves that led to the landing. The game's first version didn't save them.
-  played: Freeze? = none,
+  pub readonly played: Freeze? = none,
 }
   // Seven dice landed, on the three tables.
   claim @landing.servings.map(serving => serving.party) == Party.all

@@ -51,6 +51,11 @@ pub fn Freeze.rewind_to(edit self, count: Size) {
   @scene = @spill.start.after_all(@moves) else panic("a move that was made can be made again")
 }
 
+// The same moves, with a budget of at least this many moments.
+pub fn Freeze.topped_up_to(self, moments: Size) -> Freeze {
+  Freeze { ..self, budget: max(@budget, moments) }
+}
+
 pub fn Freeze.serves_everyone(self) -> Bool {
   @spill.servings(@scene).all(serving => serving.is_wanted())
 }
