@@ -4,10 +4,12 @@ import widgets/dialog
 import widgets/tooltips
 import ./game
 import ./keys
+import ./looking
 import ./overlay
 import ./records
 import ./save
 import ./sound
+import ./views/banner { Banner }
 import ./views/chooser { Chooser }
 import ./views/coach { Coach }
 import ./views/controls { Controls }
@@ -31,6 +33,7 @@ claim before save.start(_, given_up) {
 view Page() {
   <main class="dark" on.pointerup={sound.wake()} on.keydown={keys.press(event)}>
     <Heading/>
+    if looking.back is some(look) { <Banner course={look.course}/> }
     <Stage/>
     <Coach/>
     <aside>

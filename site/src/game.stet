@@ -1,12 +1,14 @@
 // The game that's being played on this page, and all that the player can do to it.
 import widgets/dialog
+import ./looking
 import ./motion
 import ./overlay
 import ./picture/frame { Frame }
 import ./records
 import ./rules/evening { Evening, EveningNumber }
 import ./rules/floor { Direction, Tile }
-import ./rules/request { Request }
+import ./rules/hint { Hint }
+import ./rules/request { Outcome, Request }
 import ./save
 import ./sound
 
@@ -19,11 +21,18 @@ var facing = Direction.east
 // Why the player's last request came to nothing.
 pub var refusal: Text? = none
 
-pub live scene = @tonight.freeze.scene
-pub live moments_left = @tonight.freeze.moments_left()
-pub live servings = @tonight.bill().landing.servings
-live tables_ready = @tonight.bill().served()
+// The room that's shown is the look back's if one is open, and otherwise the evening's.
+pub live course = looking.back?.course else @tonight.course
+pub live freeze = looking.back?.shown else @tonight.freeze
+pub live hint: Hint? = if looking.is_open { none } else { @tonight.hint }
+live is_frozen = looking.is_open or not @tonight.has_landed
 
+pub live scene = @freeze.scene
+pub live moments_left = @freeze.moments_left()
+pub live servings = @freeze.land().servings
+live tables_ready = @servings.count(serving => serving.is_wanted())
+
+// This is always the evening's.
 pub live phase: Phase = if @tonight.has_landed {
   if motion.is_due(:fall) { :falling } else { :landed }
 } else {
@@ -34,21 +43,35 @@ pub live phase: Phase = if @tonight.has_landed {
 pub live paid_bills =
   @tonight.bills().filter(bill => bill.course != @tonight.course or @phase == :landed)
 
-live at_rest = if @tonight.has_landed { Frame.landed(@scene) } else { Frame.still(@scene, @facing) }
+live at_rest = if @is_frozen { Frame.still(@scene, @facing) } else { Frame.landed(@scene) }
 pub live picture = motion.current else @at_rest
 
-pub live can_move = not @tonight.has_landed and @moments_left > 0
-pub live can_ask = @can_move and @tonight.hint is none and @tables_ready < 3
-pub live can_undo = not @tonight.has_landed and not @tonight.freeze.moves.is_empty()
+pub live can_move = @is_frozen and @moments_left > 0
+pub live can_ask = @can_move and @hint is none and @tables_ready < 3
+pub live can_undo = @is_frozen and not @freeze.moves.is_empty()
 
 task open_the_doors {
   if not @tonight.has_landed { spill_the_tray() }
 }
 
 task forget_refusal {
-  restart on @tonight
+  restart on @tonight, @paid_bills.size, looking.back
 
   @refusal = none
+}
+
+pub fn refuse(reason: Str) { @refusal = reason }
+
+// Shows the room as it now is, with no animation.
+pub fn cut() {
+  @facing = @freeze.moves.last() else :east
+  @refusal = none
+  motion.clear()
+}
+
+// A request goes to the room that's shown.
+fn submit(request: Request) -> Outcome? {
+  if looking.is_open { :refused } else { save.submit(request) }
 }
 
 fn spill_the_tray() {
@@ -66,7 +89,7 @@ pub fn go_to(tile: Tile) {
 
 fn move_waiter(request: Request) {
   ready_before = @tables_ready
-  outcome = save.submit(request) else return
+  outcome = submit(request) else return
   match outcome {
     :moved(moves) => animate_last_moves(moves.size)
     :barred => @refusal = "The dice are in the way."
@@ -78,24 +101,24 @@ fn move_waiter(request: Request) {
 }
 
 fn animate_last_moves(count: Size) {
-  freeze = copy @tonight.freeze
-  for i in freeze.moves.size - count..freeze.moves.size {
-    before = freeze.spill.start.after_all(freeze.moves[..i]) else panic("these moves were made")
-    @facing = freeze.moves[i]
+  moves = copy @freeze.moves
+  for i in moves.size - count..moves.size {
+    before = @freeze.spill.start.after_all(moves[..i]) else panic("these moves were made")
+    @facing = moves[i]
     motion.play(before, :move(@facing))
   }
 }
 
 // Returns false if no move was taken back.
 pub fn undo() -> ignorable Bool {
-  some(:undone(move)) = save.submit(:undo) else return false
+  some(:undone(move)) = submit(:undo) else return false
   @facing = move
   motion.play(@scene, :undo(move))
   true
 }
 
 pub fn rewind() {
-  made = @tonight.freeze.moves.size
+  made = @freeze.moves.size
   for _ in 0..made {
     if not undo() { return }
   }
@@ -103,7 +126,7 @@ pub fn rewind() {
 
 pub fn ask_for_hint() {
   if not @can_ask { return }
-  some(:nothing_better(is_cut_short)) = save.submit(:hint) else return
+  some(:nothing_better(is_cut_short)) = submit(:hint) else return
   moments = @moments_left.with_noun("moment", "moments")
   fee = if @tonight.is_hinted { "" } else { ", and asks no fee" }
   @refusal = "The maître d’ sees nothing better in {moments}{fee}.{doubt(is_cut_short)}"
@@ -121,14 +144,14 @@ pub fn doubt(is_cut_short: Bool) -> Str {
 pub action resume_time() {
   skip if running
 
-  if @phase != :frozen { return }
+  if @phase != :frozen or looking.is_open { return }
   asked_about = copy @tonight
   if @tables_ready == 0 and not await confirm_giving_up() { return }
 
   // Another tab may have played on while the question was open.
   if @tonight != asked_about { return }
 
-  if save.submit(:resume_time) != :done { return }
+  if submit(:resume_time) != :done { return }
   if @tonight.is_over() { records.keep(@tonight.number, @tonight.takings()) }
   motion.play(@scene, :fall)
   motion.play(@scene, :react)
@@ -141,10 +164,10 @@ fn confirm_giving_up() -> Bool {
 
 // After the last course, what comes next is the receipt.
 pub fn next_course() {
-  if @phase != :landed { return }
+  if @phase != :landed or looking.is_open { return }
   if @tonight.is_over() {
     overlay.show(:receipt)
-  } else if save.submit(:next_course) == :done {
+  } else if submit(:next_course) == :done {
     spill_the_tray()
   }
 }

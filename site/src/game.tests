@@ -12,7 +12,7 @@ fn finish_course(tab: BrowserTab, moves: Str) {
 }
 
 fn choose(tab: BrowserTab, number: Int) {
-  tab.click(css("header button:not(.icon)"))
+  tab.click(css("header > button:not(.icon)"))
   tab.type("Number", "{number}")
   tab.click("Start")
 }

@@ -1,12 +1,13 @@
 // The keyboard's shortcuts.
 import widgets/shortcuts { Command }
 import ./game
+import ./looking
 import ./overlay
 import ./pointer
 import ./rules/floor { Direction }
 import ./sound
 
-pub type Shortcut = move(Direction) | undo | rewind | hint | resume_time | next_course | help
+pub type Shortcut = move(Direction) | undo | rewind | hint | resume_time | next_course | look_back | leave | help
 
 pub const commands: List<Command<Shortcut>> = [
   Command { id: :move(:north), label: "Up and right (north)", keys: "up" },
@@ -18,6 +19,8 @@ pub const commands: List<Command<Shortcut>> = [
   Command { id: :hint, label: "Hint", keys: "h" },
   Command { id: :resume_time, label: "Resume time", keys: "t" },
   Command { id: :next_course, label: "Next course", keys: "n" },
+  Command { id: :look_back, label: "Look back", keys: "l" },
+  Command { id: :leave, label: "Back to the evening", keys: "escape" },
   Command { id: :help, label: "Help", keys: "?" },
 ]
 
@@ -40,6 +43,8 @@ pub fn press(event: KeyEvent) {
     :hint => game.ask_for_hint()
     :resume_time => game.resume_time()
     :next_course => game.next_course()
+    :look_back => looking.open_latest()
+    :leave => looking.leave()
     :help => overlay.show(:help)
   }
 }

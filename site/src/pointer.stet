@@ -22,7 +22,7 @@ live aimed = Preview(game.scene, @aimed_moves)
 
 // A preview waits until the picture has caught up with the game. Unless a click would turn a die,
 // it shows the hint, if there is one, so that the trail stays put while the player points along it.
-pub live preview = match game.tonight.hint {
+pub live preview = match game.hint {
   _ if motion.is_moving or not game.can_move => Preview {}
   some(hint) if @aimed.turned.is_empty() => Preview(game.scene, hint.moves)
   else => @aimed
@@ -30,9 +30,9 @@ pub live preview = match game.tonight.hint {
 
 // A mouse that's resting on the die that it has just tipped shouldn't hide the hint's next move.
 task make_way_for_hint {
-  restart on game.tonight.hint
+  restart on game.hint
 
-  if game.tonight.hint is not none { leave() }
+  if game.hint is not none { leave() }
 }
 
 fn moves_at(point: Point) -> List<Direction>? {

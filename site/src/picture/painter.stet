@@ -15,6 +15,9 @@ import ./room { draw_room }
 import ./space { Camera, Spot }
 import ./waiter { draw_waiter }
 
+const blue = "#33558a"
+const sepia = "#7a6a52"
+
 // Gives the canvas as many pixels as it covers on the screen, and fits the room into it.
 pub fn brush_for(canvas: HTMLCanvasElement) -> Brush? {
   pen = try canvas.get_context("2d")
@@ -27,7 +30,7 @@ pub fn brush_for(canvas: HTMLCanvasElement) -> Brush? {
   Brush { pen }
 }
 
-pub fn paint(brush: Brush, frame: Frame, freeze: Freeze, preview: Preview) {
+pub fn paint(brush: Brush, frame: Frame, freeze: Freeze, preview: Preview, is_past: Bool) {
   servings = freeze.land().servings
   draw_room(brush)
   for serving in servings {
@@ -35,7 +38,7 @@ pub fn paint(brush: Brush, frame: Frame, freeze: Freeze, preview: Preview) {
   }
 
   draw_mishap(brush, frame.time)
-  draw_frost(brush, frame.frost())
+  draw_frost(brush, frame.frost(), if is_past { sepia } else { blue })
   for serving in servings {
     draw_table(brush, serving.party)
     draw_bubble(brush, serving, frame.reaction)
@@ -70,12 +73,12 @@ fn mood_of(serving: Serving, frame: Frame) -> Mood {
   }
 }
 
-// Turns all that has been painted so far blue, so that only what matters keeps its color.
-fn draw_frost(brush: Brush, frost: F64) {
+// Tints all that has been painted so far, so that only what matters keeps its color.
+fn draw_frost(brush: Brush, frost: F64, tint: Str) {
   brush.faded(0.85 * frost, () => {
     brush.pen.reset_transform()
     brush.pen.global_composite_operation = :color
-    brush.box("#33558a", 0, 0, F64(brush.pen.canvas.width), F64(brush.pen.canvas.height))
+    brush.box(tint, 0, 0, F64(brush.pen.canvas.width), F64(brush.pen.canvas.height))
   })
 }
 

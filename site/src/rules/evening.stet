@@ -329,8 +329,6 @@ pub fn Evening.bills(self) -> List<Bill> {
   if @has_landed { @earlier + [@bill()] } else { @earlier }
 }
 
-pub fn Evening.carried_over(self) -> Int { @freeze.budget - @course.allowance }
-
 pub fn Evening.is_over(self) -> Bool { @has_landed and @course == :dessert }
 
 pub fn Evening.is_in_progress(self) -> Bool {

@@ -1,8 +1,10 @@
 // The line under the picture, which says what has happened and what to do next.
 import ../game
+import ../looking
 import ../rules/course { Course }
 import ../rules/evening { Bill }
 import ../rules/hint { Hint }
+import ../rules/look_back { LookBack }
 import ../save
 import ./move_label { MoveLabel }
 
@@ -11,7 +13,7 @@ pub view Coach() {
     if save.was_unreadable {
       <p class="notice">"Your saved game couldn't be read, so this is a new evening."</p>
     }
-    if game.tonight.hint is some(hint) {
+    if game.hint is some(hint) {
       <Whisper hint={hint}/>
     } else {
       <p>{advice()}</p>
@@ -36,6 +38,7 @@ view Whisper(hint: Hint) {
 
 fn advice() -> Text {
   if game.refusal is some(refusal) { return refusal }
+  if looking.back is some(look) { return verdict(look) }
   bill = game.tonight.bill()
   match game.phase {
     :landed => outcome(bill)
@@ -44,6 +47,14 @@ fn advice() -> Text {
     _ if game.moments_left == 0 =>
       "You're out of moments. Undo some moves, or resume time as things are."
     else => introduction(bill.course)
+  }
+}
+
+fn verdict(look: LookBack) -> Text {
+  match look.verdict() {
+    :at_par => "You played at par."
+    :stopped_short(moves) => "You stopped {moves.with_noun("move", "moves")} short, on the way to par."
+    :left_par(move) => "You left par at move {move}."
   }
 }
 

@@ -7,6 +7,8 @@
 
 .tools { display: flex; gap: 0.4rem; }
 .tools button { flex: auto; padding-inline: 0.4rem; }
+.onward { display: flex; gap: 0.4rem; }
+.onward .primary { flex: 1; }
 button { touch-action: manipulation; }
 .primary { min-height: 2.9rem; font-size: 1rem; font-weight: 700; }
 

@@ -3,6 +3,7 @@ import icons { Icon }
 import widgets/shortcuts { KeyCaps }
 import ../game
 import ../keys
+import ../looking
 import ../pointer
 import ../rules/floor { Direction }
 import ./move_label { MoveLabel, verb_for }
@@ -32,7 +33,14 @@ pub view Controls() {
       if game.tonight.is_hinted { "Hint" } else { "Hint " <small>"({@hint_price})"</small> }
     </button>
   </div>
-  <MainButton/>
+  if not looking.is_open {
+    <div class="onward">
+      <MainButton/>
+      if game.phase == :landed {
+        <button on.click={looking.open_latest()}><Icon name={icons.history}/>"Look back"</button>
+      }
+    </div>
+  }
 }
 
 // This stays one button, and is never truly disabled, so that it keeps the keyboard's focus from

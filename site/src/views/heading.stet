@@ -1,6 +1,7 @@
 // The bar along the top of the page.
 import icons { Icon }
 import ../game
+import ../looking
 import ../overlay
 import ../rules/course { Course }
 import ../sound
@@ -36,17 +37,21 @@ pub view Heading() {
   </header>
 }
 
-// A course's name, over a dot for each table, which lights up if that table was served.
+// A course's name, over a dot for each table, which lights up if that table was served. Once
+// the course has landed, it's a button that looks back at it.
 view CourseMark(course: Course) {
   <li aria-current={if course == game.tonight.course { "step" } else { "false" }}>
-    {course.title}
     if game.paid_bills.get(Int(course)) is some(bill) {
+      <button class="plain" class.open={looking.back?.course == course} on.click={looking.open(course)}>
+        {course.title}
+      </button>
       <span role="img" aria-label="{bill.served()} of 3 served">
         for serving in bill.landing.servings {
           <i class="party-{serving.party.name}" class.served={serving.is_wanted()}></i>
         }
       </span>
     } else {
+      {course.title}
       <span><i></i><i></i><i></i></span>
     }
   </li>

@@ -1,6 +1,7 @@
 // What each table wants, beside the faces that it would get now.
 import icons { Icon }
 import ../game
+import ../looking
 import ../rules/scene { letter }
 import ../rules/spill { Serving }
 import ./face { FaceIcon }
@@ -12,7 +13,7 @@ pub view Orders() {
   <ul class="orders" aria-label="Orders">
     for serving in game.servings { <OrderRow serving={serving}/> }
   </ul>
-  if @bill.is_hinted {
+  if @bill.is_hinted and not looking.is_open {
     <p class="pay" aria-live="polite">
       "{@pays} " <strong>"${@bill.tips()}"</strong> ", after a fee of ${@bill.fee()}."
     </p>

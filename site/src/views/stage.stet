@@ -1,6 +1,7 @@
 // The canvas. Time is usually frozen, so it's only painted when something has changed.
 import browser
 import ../game
+import ../looking
 import ../picture/painter { brush_for, paint }
 import ../pointer
 import ./words
@@ -10,10 +11,10 @@ pub view Stage() {
   var resizes = 0
 
   task repaint {
-    restart on game.picture, game.tonight.freeze, pointer.preview, @resizes
+    restart on game.picture, game.freeze, pointer.preview, looking.is_open, @resizes
 
     brush = brush_for(@canvas else return) else return
-    paint(brush, game.picture, game.tonight.freeze, pointer.preview)
+    paint(brush, game.picture, game.freeze, pointer.preview, is_past: looking.is_open)
   }
 
   // All that a click does here can also be done with the move buttons, or the arrow keys.
