@@ -1,5 +1,8 @@
+import json
 import test_tabs { BrowserTab, css, wait }
 import ./helpers { coach, described, moments, open_game, play, requests_for, saved_after }
+import ./rules/evening { Evening }
+import ./rules/request
 
 with test_tabs
 
@@ -121,4 +124,52 @@ test "a course that was saved without its moves says so, and the game goes on" {
   expect looked_at(tab) == "Soup" and coach(tab) == "You played at par."
   tab.click("Drinks")
   expect looked_at(tab) == "Soup" and coach(tab) == no_moves
+}
+
+test "the receipt says so too, since it covers the line under the picture" {
+  var evening = json.decode<Evening>(first_version_save)
+  for asked in requests_for(" ".repeat(6)) { _ = request.answer(edit evening, asked) }
+  tab = open_game()
+  tab.store(:local, "evening", json.encode(evening))
+  tab.click("Count your tips")
+  tab.click(css(".receipt button", text: "Drinks"))
+  expect tab.has_text(css(".receipt"), no_moves) and looked_at(tab) == ""
+}
+
+// Five courses fall untouched, and all 56 moments go on the cheese.
+const spent_before_dessert = " ".repeat(5) + "ew".repeat(28) + " "
+
+test "a dessert that began short of par is lent the rest, and the receipt doesn't pay for that" {
+  tab = open_during(spent_before_dessert)
+  tab.press("t")
+  tab.click("Let them fall")
+  wait(4s)
+  tab.click("Count your tips")
+  sums = tab.texts(css(".receipt dd"))
+  records = tab.stored(:local, "records")
+  expect sums == ["$0", "$9", "$9", "$9"]
+  tab.click(css(".receipt button", text: "Dessert"))
+  expect looked_at(tab) == "Dessert" and not tab.is_visible(css(".receipt"))
+  expect moments(tab) == "12 moments left" and tab.is_visible("3 lent · Par 12")
+  expect coach(tab) == "You stopped 12 moves short, on the way to par."
+  tab.press("escape")
+  expect tab.texts(css(".receipt dd")) == sums and tab.stored(:local, "records") == records
+
+  // One that's opened from the game doesn't return to the receipt.
+  for key in ["escape", "l", "escape"] { tab.press(key) }
+  expect looked_at(tab) == "" and not tab.is_visible(css(".receipt"))
+}
+
+test "the whole of a receipt's row opens its course" {
+  tab = open_after(spent_before_dessert)
+  tab.click("Count your tips")
+  wait(1s)
+  receipt = tab.bounding_box(css(".receipt"))
+  row = tab.bounding_box(css(".receipt tr", showing: "Fish"))
+  tab.point_at(css(".receipt"), row.x + row.width - 20.0 - receipt.x, row.y + 10.0 - receipt.y)
+  tab.pointer_down()
+  tab.pointer_up()
+  expect looked_at(tab) == "Fish"
+  tab.click("Back to the evening")
+  expect tab.is_visible(css(".receipt"))
 }

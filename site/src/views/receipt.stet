@@ -3,15 +3,18 @@ import fields { Fields }
 import extra/data_table { Table, column }
 import widgets/dialog { Dialog }
 import ../game
+import ../looking
 import ../records
+import ../rules/course { Course }
 import ../rules/evening { Bill, EveningNumber }
 
-data Line { course: Text, served: Text, moments: Text, tips: Text }
+data Line { course: Course, title: Text, served: Text, moments: Text, tips: Text }
 Line is Fields
 
 fn line_for(bill: Bill) -> Line {
   Line {
-    course: if bill.is_hinted { "{bill.course.title} (hint)" } else { bill.course.title },
+    course: bill.course,
+    title: if bill.is_hinted { "{bill.course.title} (hint)" } else { bill.course.title },
     served: "{bill.served()} of 3",
     moments: "{bill.landing.spent} ({bill.course.par})",
     tips: "${bill.tips()}",
@@ -29,14 +32,14 @@ table rank_for(percent: Int) -> Str {
 
 pub view Receipt(on.close) {
   live columns = [
-    column("course", "Course", sortable: false),
+    column("title", "Course", sortable: false),
     column("served", "Tables", sortable: false, numeric: true),
     column("moments", "Spent (par)", sortable: false, numeric: true),
     column("tips", "Tips", sortable: false, numeric: true),
   ]
   live lines = data_table.table(
     game.tonight.bills().map(line_for),
-    line => line.course,
+    line => line.title,
     @columns,
     is_paged: false,
   )
@@ -49,7 +52,18 @@ pub view Receipt(on.close) {
   <Dialog class="receipt" aria-label="Closing time" on.close={on.close()}>
     <p class="muted">"Closing time, evening {game.tonight.number}"</p>
     <h2 tabindex="-1" autofocus>{rank_for(game.tonight.percent_earned())}</h2>
-    <Table table={@lines} label="The evening's courses" cards={false}/>
+    <Table table={@lines} label="The evening's courses" cards={false}>
+      view cell(line, field) {
+        if field == "title" {
+          <button type="button" class="link row-link" on.click={looking.open(line.course)}>
+            {line.title}
+          </button>
+        } else {
+          {@lines.cell_text(line, field)}
+        }
+      }
+    </Table>
+    <p class="muted note" role="status">{game.refusal else "Choose a course to look back at it."}</p>
     <dl>
       <div><dt>"Tips"</dt><dd>"${game.tonight.tips()}"</dd></div>
       <div><dt>"Spare moments, at $1 each"</dt><dd>"${game.tonight.freeze.moments_left()}"</dd></div>
