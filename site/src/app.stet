@@ -19,6 +19,7 @@ import ./views/moments { Moments }
 import ./views/orders { Orders }
 import ./views/receipt { Receipt }
 import ./views/stage { Stage }
+import ./views/tracks { Tracks }
 
 // Nothing but starting an evening changes dice that have landed. `answer` proves that of each
 // request, and no handler can write the game in another way, or start an evening by itself.
@@ -39,6 +40,7 @@ view Page() {
     <aside>
       <Moments/>
       <Orders/>
+      if looking.back is some(look) { <Tracks look={look}/> }
       <Controls/>
     </aside>
     match overlay.shown {

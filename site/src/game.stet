@@ -7,8 +7,10 @@ import ./picture/frame { Frame }
 import ./records
 import ./rules/evening { Evening, EveningNumber }
 import ./rules/floor { Direction, Tile }
+import ./rules/freeze { Freeze }
 import ./rules/hint { Hint }
 import ./rules/request { Outcome, Request }
+import ./rules/scene { Scene }
 import ./save
 import ./sound
 
@@ -30,7 +32,7 @@ live is_frozen = looking.is_open or not @tonight.has_landed
 pub live scene = @freeze.scene
 pub live moments_left = @freeze.moments_left()
 pub live servings = @freeze.land().servings
-live tables_ready = @servings.count(serving => serving.is_wanted())
+live tables_ready = @freeze.tables_ready()
 
 // This is always the evening's.
 pub live phase: Phase = if @tonight.has_landed {
@@ -88,32 +90,43 @@ pub fn go_to(tile: Tile) {
 }
 
 fn move_waiter(request: Request) {
-  ready_before = @tables_ready
+  before = copy @freeze
   outcome = submit(request) else return
   match outcome {
-    :moved(moves) => animate_last_moves(moves.size)
+    :moved(_) => animate_from(before)
     :barred => @refusal = "The dice are in the way."
     :too_far(moments) => @refusal = "That takes {moments} moments, and you have {@moments_left}."
     else => {}
   }
-
-  if @tables_ready > ready_before { sound.chime(@tables_ready) }
 }
 
-fn animate_last_moves(count: Size) {
-  moves = copy @freeze.moves
-  for i in moves.size - count..moves.size {
-    before = @freeze.spill.start.after_all(moves[..i]) else panic("these moves were made")
-    @facing = moves[i]
-    motion.play(before, :move(@facing))
+// Plays the moves that have been made since then, or those that have been taken back.
+pub fn animate_from(before: Freeze) {
+  now = copy @freeze
+  for i in reverse now.moves.size..before.moves.size {
+    @facing = before.moves[i]
+    motion.play(scene_before(before, i), :undo(@facing))
   }
+
+  for i in before.moves.size..now.moves.size {
+    @facing = now.moves[i]
+    motion.play(scene_before(now, i), :move(@facing))
+  }
+
+  if now.moves.size > before.moves.size and @tables_ready > before.tables_ready() {
+    sound.chime(@tables_ready)
+  }
+}
+
+fn scene_before(played: Freeze, move: Size) -> Scene {
+  played.spill.start.after_all(played.moves[..move]) else panic("these moves were made")
 }
 
 // Returns false if no move was taken back.
 pub fn undo() -> ignorable Bool {
-  some(:undone(move)) = submit(:undo) else return false
-  @facing = move
-  motion.play(@scene, :undo(move))
+  before = copy @freeze
+  if submit(:undo) is not some(:undone(_)) { return false }
+  animate_from(before)
   true
 }
 

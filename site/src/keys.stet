@@ -7,7 +7,7 @@ import ./pointer
 import ./rules/floor { Direction }
 import ./sound
 
-pub type Shortcut = move(Direction) | undo | rewind | hint | resume_time | next_course | look_back | leave | help
+pub type Shortcut = move(Direction) | undo | rewind | hint | resume_time | next_course | look_back | step(Int) | play | leave | help
 
 pub const commands: List<Command<Shortcut>> = [
   Command { id: :move(:north), label: "Up and right (north)", keys: "up" },
@@ -20,6 +20,9 @@ pub const commands: List<Command<Shortcut>> = [
   Command { id: :resume_time, label: "Resume time", keys: "t" },
   Command { id: :next_course, label: "Next course", keys: "n" },
   Command { id: :look_back, label: "Look back", keys: "l" },
+  Command { id: :step(-1), label: "Step back", keys: "," },
+  Command { id: :step(1), label: "Step forward", keys: "." },
+  Command { id: :play, label: "Play or pause", keys: "p" },
   Command { id: :leave, label: "Back to the evening", keys: "escape" },
   Command { id: :help, label: "Help", keys: "?" },
 ]
@@ -44,6 +47,8 @@ pub fn press(event: KeyEvent) {
     :resume_time => game.resume_time()
     :next_course => game.next_course()
     :look_back => looking.open_latest()
+    :step(change) => looking.step(change)
+    :play => looking.play_or_pause()
     :leave => looking.leave()
     :help => overlay.show(:help)
   }

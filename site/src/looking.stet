@@ -2,13 +2,14 @@
 import ./game
 import ./overlay
 import ./rules/course { Course }
-import ./rules/look_back { CannotLookBack, LookBack }
+import ./rules/look_back { CannotLookBack, LookBack, Track }
 
 pub var back: LookBack? = none
 
 var is_from_receipt = false
 
 pub live is_open = @back is not none
+live has_more = @back?.is_at_end() == false
 
 // Nothing here changes the evening, so another has started, or another tab has played on.
 task end_when_evening_changes {
@@ -18,12 +19,14 @@ task end_when_evening_changes {
 }
 
 fn end() {
+  play.stop()
   @back = none
   @is_from_receipt = false
 }
 
 pub fn open(course: Course) {
   if not game.paid_bills.any(bill => bill.course == course) { return }
+  play.stop()
   @back = LookBack(game.tonight, course) catch reason {
     game.refuse("{course.title} can't be looked back at, since {explain(reason)}.")
     return
@@ -49,4 +52,47 @@ pub fn leave() {
   if @is_from_receipt { overlay.show(:receipt) }
   end()
   game.cut()
+}
+
+pub fn choose(track: Track) {
+  play.stop()
+  if edit @back is some(look) { look.choose(track) }
+  game.cut()
+}
+
+pub fn step(change: Int) { jump_to(game.freeze.moves.size + change) }
+
+pub fn jump_to(count: Int) {
+  play.stop()
+  seek(count)
+}
+
+fn seek(count: Int) {
+  var look = copy (@back else return)
+  before = copy look.shown
+  if not look.seek(count) { return }
+  @back = look
+  game.animate_from(before)
+}
+
+pub fn play_or_pause() {
+  if play.running { play.stop() } else { play() }
+}
+
+// Each move is given longer than its animation takes, so that it can be read.
+pub action play() {
+  skip if running
+
+  if not @is_open { return }
+  if not @has_more {
+    seek(0)
+    game.cut()
+  }
+
+  var pause = 300ms
+  while @has_more {
+    await sleep(pause)
+    seek(game.freeze.moves.size + 1)
+    pause = 800ms
+  }
 }

@@ -25,6 +25,10 @@ fn looked_at(tab: BrowserTab) -> Text { tab.texts(css(".banner strong")).join(""
 
 fn ready(tab: BrowserTab) -> Int { tab.count(css(".orders .met")) }
 
+fn listed(tab: BrowserTab) -> List<Text> { tab.texts(css(".track li")) }
+
+fn chosen(tab: BrowserTab) -> Text { tab.texts(css(".deck [aria-pressed=true]")).join("") }
+
 test "L does nothing until the dice are seen to land, and then opens the start of Yours" {
   tab = open_game()
   start = described(tab)
@@ -152,6 +156,11 @@ test "a dessert that began short of par is lent the rest, and the receipt doesn'
   expect looked_at(tab) == "Dessert" and not tab.is_visible(css(".receipt"))
   expect moments(tab) == "12 moments left" and tab.is_visible("3 lent · Par 12")
   expect coach(tab) == "You stopped 12 moves short, on the way to par."
+  expect listed(tab) == ["No moves"] and tab.is_disabled("Play")
+  tab.click("Par")
+  tab.click("Play")
+  wait(11s)
+  expect ready(tab) == 3 and moments(tab) == "0 moments left"
   tab.press("escape")
   expect tab.texts(css(".receipt dd")) == sums and tab.stored(:local, "records") == records
 
@@ -172,4 +181,64 @@ test "the whole of a receipt's row opens its course" {
   expect looked_at(tab) == "Fish"
   tab.click("Back to the evening")
   expect tab.is_visible(css(".receipt"))
+}
+
+test "a track's moves are listed, and the room follows each step and jump" {
+  tab = open_after("eesnww")
+  landed = described(tab)
+  tab.press("l")
+  expect chosen(tab) == "Yours" and tab.is_disabled("Step back")
+  expect listed(tab) == ["1 Tip G", "2 Tip G", "3 Step left par", "4 Step", "5 Tip D", "6 Tip D"]
+  tab.press(",")
+  tab.double_click("Step forward")
+  expect moments(tab) == "6 moments left" and ready(tab) == 2
+  expect tab.texts(css(".track [aria-current=true]")) == ["2 Tip G"]
+  for _ in 0..5 { tab.press(".") }
+  expect described(tab) == landed and moments(tab) == "2 moments left"
+  expect tab.count(css(".orders circle")) == 15 + 4 + 11 and tab.is_disabled("Step forward")
+  tab.click("Step back")
+  tab.press(",")
+  expect moments(tab) == "4 moments left" and ready(tab) == 2
+
+  tab.click("Par")
+  expect listed(tab) == ["1 Tip G", "2 Tip G", "3 Tip D", "4 Tip D"]
+  expect moments(tab) == "8 moments left" and ready(tab) == 0
+  tab.click(css("#move-4 button"))
+  expect moments(tab) == "4 moments left" and ready(tab) == 3
+  expect coach(tab) == "You left par at move 3."
+}
+
+test "a track plays through, can be paused, and starts over from its end" {
+  tab = open_after("eesnww")
+  tab.set_reduced_motion(each(false, true))
+  tab.press("l")
+  tab.click("Play")
+  wait(1500ms)
+  tab.click("Pause")
+  wait(3s)
+  expect moments(tab) == "6 moments left"
+  tab.press("p")
+  wait(4s)
+  expect moments(tab) == "2 moments left"
+  tab.click("Play")
+  expect moments(tab) == "8 moments left" and tab.is_visible("Pause")
+}
+
+test "going anywhere else stops the playing" {
+  tab = open_during("eesnww ")
+  for control in ["Par", "Step forward", "Drinks", "Back to the evening"] {
+    for key in ["l", "p"] { tab.press(key) }
+    tab.click(control)
+    shown = tab.screen()
+    wait(2s)
+    expect tab.screen() == shown and not tab.is_visible("Pause")
+  }
+}
+
+test "a look back's keys do nothing in the game" {
+  tab = open_during("ee es")
+  soup = tab.screen()
+  for key in [",", ".", "p", "escape"] { tab.press(key) }
+  wait(2s)
+  expect tab.screen() == soup
 }

@@ -99,6 +99,20 @@ test "with reduced motion, a die turns at once" {
   expect painted_faces(tab, die_d) == [5, 6, 4]
 }
 
+test "a look back's steps are animated both ways, unless motion is reduced" {
+  is_still = each(false, true)
+  tab = open_game()
+  tab.set_reduced_motion(is_still)
+  tab.store(:local, "evening", saved_after([:move(:west), :resume_time]))
+  tab.press("l")
+  for (key, before, after) in [(".", 3, 5), (",", 5, 3)] {
+    tab.press(key)
+    expect painted_faces(tab, die_d)[0] == if is_still { after } else { before }
+    wait(1s)
+    expect painted_faces(tab, die_d)[0] == after
+  }
+}
+
 test "with reduced motion, the first click is taken at once" {
   tab = open_game()
   tab.store(:local, "evening", "nonsense")

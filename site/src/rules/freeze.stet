@@ -56,6 +56,10 @@ pub fn Freeze.topped_up_to(self, moments: Size) -> Freeze {
   Freeze { ..self, budget: max(@budget, moments) }
 }
 
+pub fn Freeze.tables_ready(self) -> Size {
+  @spill.servings(@scene).count(serving => serving.is_wanted())
+}
+
 pub fn Freeze.serves_everyone(self) -> Bool {
   @spill.servings(@scene).all(serving => serving.is_wanted())
 }

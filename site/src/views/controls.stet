@@ -15,9 +15,11 @@ pub view Controls() {
   live own_tips = game.tonight.own_tips()
   live hint_price = if @own_tips == 0 { "½ tips" } else { "½ above ${@own_tips}" }
 
-  <p class="reminder">
-    "Click a tile to walk there, or a die beside you to tip it. Each step or turn costs one moment."
-  </p>
+  if not looking.is_open {
+    <p class="reminder">
+      "Click a tile to walk there, or a die beside you to tip it. Each step or turn costs one moment."
+    </p>
+  }
   <div class="pad" role="group" aria-label="Moves">
     for move in pad_order { <MoveButton move={move}/> }
   </div>
