@@ -7,7 +7,18 @@ import ./pointer
 import ./rules/floor { Direction }
 import ./sound
 
-pub type Shortcut = move(Direction) | undo | rewind | hint | resume_time | next_course | look_back | step(Int) | play | leave | help
+pub type Shortcut =
+  | move(Direction)
+  | undo
+  | rewind
+  | hint
+  | resume_time
+  | next_course
+  | look_back
+  | step(Int)
+  | play
+  | leave
+  | help
 
 pub const commands: List<Command<Shortcut>> = [
   Command { id: :move(:north), label: "Up and right (north)", keys: "up" },

@@ -1,12 +1,17 @@
 // A second look at a course that has landed. It works on its own copy, and never on the evening.
 import ./course { Course }
 import ./evening { Evening }
+import ./floor { Direction, Tile }
 import ./freeze { Freeze }
+import ./hint { Hint, suggest }
 import ./par { Verdict, judge, nearest_par }
+import ./request { Outcome, Request }
+import ./route { moves_for }
 
 pub table Track | title: Str {
   yours         | "Yours"
   par           | "Par"
+  practice      | "Practice"
 }
 
 // Each track is kept as the freeze that it ends in.
@@ -16,14 +21,23 @@ pub type LookBack {
   pub readonly lent: Size,
   pub readonly yours: Freeze,
   pub readonly par: Freeze,
+  pub readonly practice: Freeze? = none,
   pub readonly track: Track = :yours,
   pub readonly shown: Freeze,
+  pub readonly hint: Hint? = none,
 }
   // Par serves all three tables in exactly par.
   claim @par.moves.size == @course.par
   claim every serving in @par.spill.servings(@par.scene) { serving.is_wanted() }
   // Every track is played in the same room, within the same moments.
   claim is_same_room(@par, @yours) and is_same_room(@shown, @yours)
+  claim if @practice is some(practice) {
+    is_same_room(practice, @yours)
+  } else {
+    @track != :practice
+  }
+  // A hint fits the moments that are left, and tells the truth, for as long as it's on offer.
+  claim if @hint is some(hint) { hint.is_true_of(@shown) and @track == :practice }
   // Whatever is done here, Yours and Par stay as they were.
   claim every method {
     @course == old @course and @lent == old @lent and @yours == old @yours and @par == old @par
@@ -79,14 +93,24 @@ pub fn LookBack.end(self) -> Freeze {
   match @track {
     :yours => @yours
     :par => @par
+    :practice => @practice else panic("a practice is only shown once it has begun")
   }
 }
 
 pub fn LookBack.is_at_end(self) -> Bool { @shown.moves.size == @end().moves.size }
 
+pub fn LookBack.has(self, track: Track) -> Bool { track != :practice or @practice is not none }
+
+// Yours and Par are shown from their start, and a practice is taken up after its last move.
 pub fn LookBack.choose(edit self, track: Track) {
+  if not @has(track) { return }
+  @hint = none
   @track = track
-  @shown.rewind_to(0)
+  if track == :practice and @practice is some(practice) {
+    @shown = practice
+  } else {
+    @shown.rewind_to(0)
+  }
 }
 
 // Shows the room just after this many of the track's moves. Returns false if there's no such place.
@@ -98,5 +122,87 @@ pub fn LookBack.seek(edit self, count: Int) -> Bool {
   if not (0 <= count <= place.moves.size) { return false }
   place.rewind_to(count)
   @shown = place
+  @hint = none
   true
+}
+
+// Takes a request as the game does, except that hints are free and time never resumes.
+pub fn LookBack.answer(edit self, request: Request) -> Outcome {
+  spec was = old @shown
+  claim if result is :refused | :barred | :too_far(_) | :nothing_better(_) {
+    identical(self, old self)
+  }
+
+  // A request is only refused for one of these reasons.
+  claim (result == :refused) == match request {
+    :move(move) => was.moments_left() == 0 or was.scene.after(move) is none
+    :go_to(_) | :hint => false
+    :undo => was.moves.is_empty()
+    :resume_time | :next_course => true
+  }
+
+  claim match (request, result) {
+    (:move(move), :moved(moves)) => moves == [move] and @shown.moves == was.moves + moves
+    (:go_to(tile), :moved(moves)) =>
+      moves_for(was.scene, tile) == moves and @shown.moves == was.moves + moves
+    (:go_to(tile), :barred) => moves_for(was.scene, tile) is none
+    (:go_to(tile), :too_far(moments)) =>
+      moves_for(was.scene, tile)?.size == moments and moments > was.moments_left()
+    (:undo, :undone(move)) => @shown.moves + [move] == was.moves and @track == old @track
+    (:hint, :done) => @shown == was and suggest(was) is :hint(hint) and @hint == hint
+    (:hint, :nothing_better(is_cut_short)) => suggest(was) == :nothing_better(is_cut_short)
+    else => result == :refused
+  }
+
+  // A move or a hint starts a practice from the position shown, in place of any earlier one.
+  claim if result == :done or @shown.moves.size > was.moves.size {
+    @track == :practice and @practice == @shown
+  }
+
+  match request {
+    :move(move) => if @make(move) { :moved([move]) } else { :refused }
+    :go_to(tile) => @go_to(tile)
+    :undo => @undo()
+    :hint => @ask_for_hint()
+    :resume_time | :next_course => :refused
+  }
+}
+
+fn LookBack.practice_from_here(edit self) {
+  @practice = @shown
+  @track = :practice
+}
+
+fn LookBack.make(edit self, move: Direction) -> Bool {
+  if not @shown.make(move) { return false }
+  @hint = @hint?.after(move)
+  @practice_from_here()
+  true
+}
+
+fn LookBack.go_to(edit self, tile: Tile) -> Outcome {
+  moves = moves_for(@shown.scene, tile) else return :barred
+  if moves.size > @shown.moments_left() { return :too_far(moves.size) }
+  for move in moves { _ = @make(move) }
+  :moved(moves)
+}
+
+// On Yours and Par, this is only a step back.
+fn LookBack.undo(edit self) -> Outcome {
+  last = @shown.moves.last() else return :refused
+  @shown.rewind_to(@shown.moves.size - 1)
+  @hint = none
+  if @track == :practice { @practice = @shown }
+  :undone(last)
+}
+
+fn LookBack.ask_for_hint(edit self) -> Outcome {
+  match suggest(@shown) {
+    :nothing_better(is_cut_short) => :nothing_better(is_cut_short)
+    :hint(hint) => {
+      @practice_from_here()
+      @hint = hint
+      :done
+    }
+  }
 }

@@ -1,4 +1,5 @@
 import json
+import ./request { answer }
 import ./samples { spelled }
 
 const first_evening = Evening(1)
@@ -54,4 +55,44 @@ test "a bill with no moves can't be looked back at, but the next course can" {
 test "a forged spill that can't be served is refused" {
   forged = json.encode(landed(["ee"])).replace(`{"total":4}`, `{"total":7}`)
   expect LookBack(json.decode<Evening>(forged), :drinks) fails CannotLookBack.no_par
+}
+
+fn at_drinks() -> LookBack { LookBack(landed(["eesnww"]), :drinks) }
+
+test "only a move or a hint replaces an earlier practice" {
+  var look = at_drinks()
+  expect look.answer(:move(:south)) == :moved([:south])
+  look.choose(:yours)
+  expect look.seek(6)
+  expect look.answer(:move(:north)) == :refused and look.answer(:hint) == :nothing_better(false)
+  expect look.answer(:go_to(Tile { x: 4, y: 2 })) == :too_far(5)
+  expect look.answer(:go_to(look.shown.scene.waiter)) == :moved([])
+  expect look.answer(:undo) == :undone(:west)
+  expect look.track == :yours and look.practice?.moves == spelled("s")
+  expect look.answer(:hint) == :done and look.hint?.moves == spelled("w")
+  expect look.track == :practice and look.practice?.moves == spelled("eesnw")
+}
+
+type Place = Int where 0 <= it <= 6
+type Play = move(Direction) | go_to(Tile) | undo | hint | follow
+
+test "from any place on Yours, a practice goes just as the game would have" (
+  place: Place,
+  plays: List<Play>,
+) {
+  var look = at_drinks(), evening = first_evening
+  expect look.seek(place) and evening.make_all(look.shown.moves)
+  for play in plays {
+    asked: Request = match play {
+      :move(move) => :move(move)
+      :go_to(tile) => :go_to(tile)
+      :undo => :undo
+      :hint => :hint
+      :follow => :move(evening.hint?.moves[0] else continue)
+    }
+
+    expect look.answer(asked) == answer(edit evening, asked)
+    expect look.shown == evening.freeze and look.hint == evening.hint
+    expect look.track == :yours or look.is_at_end()
+  }
 }

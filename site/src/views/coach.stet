@@ -53,7 +53,8 @@ fn advice() -> Text {
 fn verdict(look: LookBack) -> Text {
   match look.verdict() {
     :at_par => "You played at par."
-    :stopped_short(moves) => "You stopped {moves.with_noun("move", "moves")} short, on the way to par."
+    :stopped_short(moves) =>
+      "You stopped {moves.with_noun("move", "moves")} short, on the way to par."
     :left_par(move) => "You left par at move {move}."
   }
 }

@@ -42,7 +42,11 @@ pub view Heading() {
 view CourseMark(course: Course) {
   <li aria-current={if course == game.tonight.course { "step" } else { "false" }}>
     if game.paid_bills.get(Int(course)) is some(bill) {
-      <button class="plain" class.open={looking.back?.course == course} on.click={looking.open(course)}>
+      <button
+        class="plain"
+        class.open={looking.back?.course == course}
+        on.click={looking.open(course)}
+      >
         {course.title}
       </button>
       <span role="img" aria-label="{bill.served()} of 3 served">

@@ -63,10 +63,14 @@ pub view Receipt(on.close) {
         }
       }
     </Table>
-    <p class="muted note" role="status">{game.refusal else "Choose a course to look back at it."}</p>
+    <p class="muted note" role="status">
+      {game.refusal else "Choose a course to look back at it."}
+    </p>
     <dl>
       <div><dt>"Tips"</dt><dd>"${game.tonight.tips()}"</dd></div>
-      <div><dt>"Spare moments, at $1 each"</dt><dd>"${game.tonight.freeze.moments_left()}"</dd></div>
+      <div>
+        <dt>"Spare moments, at $1 each"</dt><dd>"${game.tonight.freeze.moments_left()}"</dd>
+      </div>
       <div class="total"><dt>"You take home"</dt><dd>"${game.tonight.takings()}"</dd></div>
       if records.best_for(game.tonight.number) is some(best) {
         <div><dt>"Your best for this evening"</dt><dd>"${best}"</dd></div>

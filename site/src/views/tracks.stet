@@ -15,14 +15,19 @@ pub view Tracks(look: LookBack) {
 
   <div class="deck">
     <div class="segmented" role="group" aria-label="Tracks">
-      for track in Track.all {
+      for track in Track.all.filter(track => look.has(track)) {
         <button aria-pressed={track == look.track} on.click={looking.choose(track)}>
           {track.title}
         </button>
       }
     </div>
     // These aren't truly disabled, so that they keep the keyboard's focus at each end of a track.
-    <button class="icon" aria-label="Step back" aria-disabled={@made == 0} on.click={looking.step(-1)}>
+    <button
+      class="icon"
+      aria-label="Step back"
+      aria-disabled={@made == 0}
+      on.click={looking.step(-1)}
+    >
       <Icon name={icons.step_back}/>
     </button>
     <button
@@ -33,7 +38,12 @@ pub view Tracks(look: LookBack) {
     >
       <Icon name={if looking.play.running { icons.pause } else { icons.play }}/>
     </button>
-    <button class="icon" aria-label="Step forward" aria-disabled={look.is_at_end()} on.click={looking.step(1)}>
+    <button
+      class="icon"
+      aria-label="Step forward"
+      aria-disabled={look.is_at_end()}
+      on.click={looking.step(1)}
+    >
       <Icon name={icons.step_forward}/>
     </button>
   </div>
