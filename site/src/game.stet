@@ -26,7 +26,7 @@ pub var refusal: Text? = none
 // The room that's shown is the look back's if one is open, and otherwise the evening's.
 pub live course = looking.back?.course else @tonight.course
 pub live freeze = looking.back?.shown else @tonight.freeze
-pub live hint: Hint? = if looking.is_open { none } else { @tonight.hint }
+pub live hint: Hint? = if looking.is_open { looking.back?.hint } else { @tonight.hint }
 live is_frozen = looking.is_open or not @tonight.has_landed
 
 pub live scene = @freeze.scene
@@ -73,7 +73,7 @@ pub fn cut() {
 
 // A request goes to the room that's shown.
 fn submit(request: Request) -> Outcome? {
-  if looking.is_open { :refused } else { save.submit(request) }
+  if looking.is_open { looking.submit(request) } else { save.submit(request) }
 }
 
 fn spill_the_tray() {
@@ -141,7 +141,7 @@ pub fn ask_for_hint() {
   if not @can_ask { return }
   some(:nothing_better(is_cut_short)) = submit(:hint) else return
   moments = @moments_left.with_noun("moment", "moments")
-  fee = if @tonight.is_hinted { "" } else { ", and asks no fee" }
+  fee = if @tonight.is_hinted or looking.is_open { "" } else { ", and asks no fee" }
   @refusal = "The maître d’ sees nothing better in {moments}{fee}.{doubt(is_cut_short)}"
 }
 

@@ -3,6 +3,7 @@ import ./game
 import ./overlay
 import ./rules/course { Course }
 import ./rules/look_back { CannotLookBack, LookBack, Track }
+import ./rules/request { Outcome, Request }
 
 pub var back: LookBack? = none
 
@@ -52,6 +53,11 @@ pub fn leave() {
   if @is_from_receipt { overlay.show(:receipt) }
   end()
   game.cut()
+}
+
+pub fn submit(request: Request) -> Outcome {
+  play.stop()
+  if edit @back is some(look) { look.answer(request) } else { :refused }
 }
 
 pub fn choose(track: Track) {

@@ -242,3 +242,88 @@ test "a look back's keys do nothing in the game" {
   wait(2s)
   expect tab.screen() == soup
 }
+
+test "a move starts a practice from the position shown, and leaves Yours and the evening alone" {
+  tab = open_after("eesnww")
+  tab.press("l")
+  expect not tab.is_visible("Practice")
+  tab.click(css("#move-2 button"))
+  play(tab, "ww")
+  expect chosen(tab) == "Practice"
+    and coach(tab) == "All three orders took 4 moments, and par is 4."
+  for _ in 0..3 { tab.press("z") }
+  expect listed(tab) == ["1 Tip G"] and moments(tab) == "7 moments left"
+  tab.click("Yours")
+  expect listed(tab).size == 6
+  tab.click("Practice")
+  play(tab, "snewsnw")
+  expect coach(tab) == "All three orders took 8 moments, and par is 4."
+  tab.press("z")
+  play(tab, "s")
+  expect coach(tab) == "You're out of moments. Undo some moves, and try another way."
+  tab.click("Back to the evening")
+  tab.click("Next course")
+  expect moments(tab) == "11 moments left"
+}
+
+fn hinted(tab: BrowserTab) -> List<Text> {
+  List.filled_by(
+    tab.count(css(".coach li")),
+    i => tab.name_of(css(".coach li:nth-child({i + 1}) .arrow")),
+  )
+}
+
+test "hints in a look back are free, and T and N do nothing there" {
+  tab = open_during("eesnsns es")
+  (soup, saved) = (tab.screen(), tab.stored(:local, "evening"))
+  expect tab.texts(css(".courses button")) == ["Drinks"]
+  tab.click("Drinks")
+  tab.click(css("#move-7 button"))
+  tab.click("Hint (free)")
+  expect coach(tab) == "The maître d’ sees nothing better in 1 moment." and chosen(tab) == "Yours"
+  tab.click(css("#move-3 button"))
+  tab.click("Hint (free)")
+  expect hinted(tab) == ["north", "west", "west"] and chosen(tab) == "Practice"
+  play(tab, "nww")
+  practice = tab.screen()
+  for key in ["t", "n"] { tab.press(key) }
+  expect tab.screen() == practice and coach(tab) == "All three orders took 6 moments, and par is 4."
+  tab.press("escape")
+  expect moments(tab) == "8 moments left" and tab.is_visible("Tips $36")
+  expect tab.is_visible("Hint (½ tips)") and tab.screen() == soup
+  expect tab.stored(:local, "evening") == saved and tab.stored_keys(:local) == ["evening"]
+}
+
+test "the game's hint waits behind a look back, which a reload or another tab's move ends" {
+  tab = open_during("eesnsns es")
+  tab.press("h")
+  tab.click("Drinks")
+  expect hinted(tab) == [] and not tab.is_visible(css(".pay")) and tab.is_enabled("Hint (free)")
+  for key in ["right", "r", "left"] { tab.press(key) }
+  expect listed(tab) == ["1 Tip D"]
+  tab.reload()
+  expect looked_at(tab) == "" and moments(tab) == "8 moments left"
+  expect hinted(tab) == ["east", "west", "south", "east"] and tab.is_visible(css(".pay"))
+
+  tab.press("l")
+  other = open_game()
+  for key in ["l", "left", "escape"] { other.press(key) }
+  expect looked_at(tab) == "Drinks" and chosen(tab) == "Yours"
+  tab.press("p")
+  play(other, "e")
+  wait(1s)
+  expect looked_at(tab) == "" and moments(tab) == "7 moments left"
+}
+
+test "a move or a hint pauses a track that's playing" {
+  (key, left) = each(("down", 6), ("h", 7))
+  tab = open_after("eesnww")
+  tab.press("l")
+  tab.click("Par")
+  tab.press("p")
+  wait(500ms)
+  tab.press(key)
+  wait(2s)
+  expect chosen(tab) == "Practice" and moments(tab) == "{left} moments left"
+  expect tab.is_visible("Play")
+}

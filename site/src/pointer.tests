@@ -286,6 +286,19 @@ test "wherever the player clicks, the moves that are listed are those of the hin
   }
 }
 
+test "the room of a look back answers the pointer, though the evening's dice have landed" {
+  tab = open_game()
+  tab.store(:local, "evening", saved_after([:resume_time]))
+  tab.press("l")
+  aim_at(tab, die_d)
+  expect tagged_face(tab, die_d) == 5
+  click_on(tab, die_d)
+  click_on(tab, Spot { x: 4.0, y: 2.0 })
+  expect moments(tab) == "2 moments left"
+  click_on(tab, Spot { x: 1.0, y: 1.0 })
+  expect coach(tab) == "That takes 4 moments, and you have 2."
+}
+
 test "a finger can tip a die, and a touch that's interrupted does nothing" {
   tab = open_game()
   pixel = pixel_of(tab, die_d)

@@ -38,7 +38,10 @@ view Whisper(hint: Hint) {
 
 fn advice() -> Text {
   if game.refusal is some(refusal) { return refusal }
-  if looking.back is some(look) { return verdict(look) }
+  if looking.back is some(look) {
+    return if look.track == :practice { progress(look) } else { verdict(look) }
+  }
+
   bill = game.tonight.bill()
   match game.phase {
     :landed => outcome(bill)
@@ -56,6 +59,16 @@ fn verdict(look: LookBack) -> Text {
     :stopped_short(moves) =>
       "You stopped {moves.with_noun("move", "moves")} short, on the way to par."
     :left_par(move) => "You left par at move {move}."
+  }
+}
+
+fn progress(look: LookBack) -> Text {
+  if look.shown.serves_everyone() {
+    "All three orders took {look.shown.moves.size} moments, and par is {look.course.par}."
+  } else if look.shown.moments_left() == 0 {
+    "You're out of moments. Undo some moves, and try another way."
+  } else {
+    "This is only practice, so nothing here changes the evening."
   }
 }
 

@@ -32,7 +32,13 @@ pub view Controls() {
     </button>
     <button disabled={not game.can_ask} on.click={game.ask_for_hint()}>
       <Icon name={icons.lightbulb}/>
-      if game.tonight.is_hinted { "Hint" } else { "Hint " <small>"({@hint_price})"</small> }
+      if looking.is_open {
+        "Hint " <small>"(free)"</small>
+      } else if game.tonight.is_hinted {
+        "Hint"
+      } else {
+        "Hint " <small>"({@hint_price})"</small>
+      }
     </button>
   </div>
   if not looking.is_open {
