@@ -45,6 +45,25 @@ aside {
 }
 
 @media (width < 52rem) {
-  main { grid-template: "top" auto "stage" auto "coach" auto "panel" 1fr / minmax(0, 1fr); }
-  aside { gap: 0.5rem; padding: 0.6rem 0.75rem; border: 0; }
+  /* The picture leaves room for the rest with a hint, so that it doesn't shift when one appears. It
+     gives up more if a long message needs that. */
+  main {
+    --rest: 29rem;
+    --picture: minmax(12rem, min(92vw, 100dvh - var(--rest)));
+    grid-template: "top" min-content "stage" var(--picture) "coach" min-content "panel" minmax(min-content, 1fr) / minmax(0, 1fr);
+    height: 100dvh;
+  }
+
+  aside { gap: 0.3rem; padding: 0.2rem 0.75rem 0.5rem; border: 0; }
+}
+
+/* The four move buttons have given way. */
+@media (width < 52rem) and (height < 46rem) {
+  main { --rest: 24rem; }
+}
+
+/* A phone on its side. */
+@media (width >= 36rem) and (height < 32rem) {
+  main { grid-template: "top top" auto "stage panel" minmax(10rem, 1fr) "coach panel" auto / minmax(0, 1fr) 22rem; }
+  aside { gap: 0.4rem; padding: 0.5rem; border-inline-start: var(--rule); }
 }

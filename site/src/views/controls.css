@@ -12,7 +12,7 @@
 button { touch-action: manipulation; }
 .primary { min-height: 2.9rem; font-size: 1rem; font-weight: 700; }
 
-@media (width < 52rem) {
+@media (width < 52rem), (height < 32rem) {
   .reminder, .key { display: none; }
   .pad button, .primary { min-height: 2.5rem; }
 }
@@ -26,4 +26,10 @@ button { touch-action: manipulation; }
   .reminder { display: none; }
   .pad { margin-top: auto; }
   .pad button, .primary { min-height: 2.3rem; }
+}
+
+/* Tapping the room does the move buttons' job. */
+@media (width < 52rem) and (height < 46rem), (height < 32rem) {
+  .pad { display: none; }
+  .tools { margin-top: auto; }
 }

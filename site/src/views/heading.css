@@ -16,6 +16,10 @@ i.served { background: var(--party); }
 .earned { margin: 0; color: var(--muted-foreground); white-space: nowrap; }
 .earned strong { color: var(--brass); font: 700 1.4rem/1 var(--font-heading); }
 
+@media (height < 32rem) {
+  header { column-gap: 0.5rem; padding-block: 0.3rem; }
+}
+
 @media (width < 52rem) {
   header { column-gap: 0; padding: 0.25rem 0.75rem 0.5rem; }
   h1 { margin-inline-end: auto; }

@@ -10,6 +10,7 @@ i.lit { background: var(--ice); }
 i.lit.carried { background: var(--brass); }
 .source span { color: var(--brass); }
 
-@media (width < 52rem) {
+@media (width < 52rem), (height < 32rem) {
+  .moments { gap: 0.2rem; }
   strong { font-size: 1.6rem; }
 }

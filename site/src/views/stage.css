@@ -1,7 +1,3 @@
 .stage { grid-area: stage; position: relative; }
 canvas { position: absolute; width: 100%; height: 100%; touch-action: manipulation; }
 canvas.aiming { cursor: pointer; }
-
-@media (width < 52rem) {
-  .stage { height: min(92vw, 85dvh); }
-}

@@ -21,8 +21,12 @@ button { touch-action: manipulation; }
 }
 
 li { flex: none; margin: 0; }
-li button { gap: 0.2rem; min-height: 1.9rem; padding: 0 0.3rem; font-size: 0.8rem; outline-offset: -2px; }
+li button { gap: 0.2rem; min-height: 1.9rem; padding: 0 0.3rem; border: var(--rule); font-size: 0.8rem; outline-offset: -2px; }
 li .ahead { background: none; color: var(--muted-foreground); }
 li [aria-current="true"] { border-color: var(--ice); background: #a8e0ff33; }
 li .astray { border-color: #ff8795; }
 strong { color: #ff8795; }
+
+@media (width < 52rem) and (height >= 32rem) {
+  .track { flex: none; flex-wrap: nowrap; min-height: 1.9rem; }
+}
