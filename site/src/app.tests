@@ -1,5 +1,5 @@
 import test_tabs { BrowserTab, css, wait }
-import ./helpers { coach, described, moments, open_game, play, requests_for, saved_after }
+import ./helpers { coach, described, moments, open_game, play, requests_for, saved_after, six_courses_at_par }
 
 with test_tabs
 
@@ -210,7 +210,6 @@ fn open_evening_90(courses: Str) -> BrowserTab {
   tab
 }
 
-const six_courses_at_par = "ssne sssnww wseeess esnnewww wnnwwnnnn nenwwnenes"
 const doubt = "There may be a better plan, so it's worth rewinding and asking again."
 
 test "a hint says that there may be a better plan, if the search gave up" {

@@ -58,3 +58,6 @@ pub fn saved_after(requests: [Request], number: EveningNumber = 1) -> Text {
   for asked in requests { _ = answer(edit played, asked) }
   json.encode(played)
 }
+
+// These are the moves for evening 90.
+pub const six_courses_at_par = "ssne sssnww wseeess esnnewww wnnwwnnnn nenwwnenes"

@@ -1,6 +1,8 @@
 import json
 import test_tabs { BrowserTab, TestColor, css, wait }
-import ./helpers { coach, described, moments, open_game, play, saved_after }
+import ./helpers {
+  coach, described, moments, open_game, play, requests_for, saved_after, six_courses_at_par,
+}
 import ./picture/pose { hanging_spot }
 import ./picture/seating { landed_size, table_of }
 import ./picture/space { Spot, center_of, up }
@@ -186,6 +188,31 @@ test "a hint's walk and first turn are painted, and its list shows each face to 
   expect tab.count(css(".coach li circle")) == 5 + 4
   expect color_of(tab, Spot { x: 1.11, y: -0.11 }) == TestColor { r: 201, g: 237, b: 255, a: 255 }
   expect tagged_face(tab, die_d) == 5
+}
+
+// Whether a pale oval shows this far above the middle of a tile, with a dark number across it.
+fn has_number(tab: BrowserTab, tile: Spot, lift: F64) -> Bool {
+  (middle, sideways) = (tile + up * lift, Spot { x: 0.01, y: -0.01 })
+  pale = TestColor { r: 201, g: 237, b: 255, a: 255 }
+  around = [sideways * 11.0, sideways * -11.0, up * 0.16, up * -0.16]
+  around.all(offset => color_of(tab, middle + offset) == pale)
+    and [-2.0, -1.0, 0.0, 1.0, 2.0].any(step => color_of(tab, middle + sideways * step).g < 80)
+}
+
+test "a trail's numbers can be read behind the waiter and behind dice" {
+  set_time_limit(120s)
+  tab = open_game()
+  tab.store(:local, "evening", saved_after(on_to_dessert + [:hint]))
+  expect has_number(tab, Spot { x: 3.0, y: 4.0 }, 0.0)
+  expect has_number(tab, Spot { x: 3.0, y: 3.0 }, 0.295)
+
+  hinted = requests_for("{six_courses_at_par} ee") + [Request.hint]
+  tab.store(:local, "evening", saved_after(hinted, number: 90))
+  expect moments(tab) == "19 moments left"
+  expect has_number(tab, Spot { x: 1.0, y: 3.0 }, 0.295)
+  expect has_number(tab, Spot { x: 1.0, y: 2.0 }, 0.295)
+  expect painted_faces(tab, Spot { x: 2.0, y: 4.0, z: 0.56 }) == [3, 1, 2]
+  expect painted_faces(tab, Spot { x: 2.0, y: 3.0, z: 0.56 }) == [5, 4, 1]
 }
 
 // The requests that let the first six courses fall untouched.

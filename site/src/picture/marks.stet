@@ -1,5 +1,6 @@
 // Marks that help the player read the room.
 import browser
+import ../rules/floor { Tile }
 import ../rules/scene { Scene, letter }
 import ./aim { Preview }
 import ./brush { Brush }
@@ -36,15 +37,34 @@ pub fn draw_letters(brush: Brush, scene: Scene) {
   }
 }
 
-// Each step is numbered on the floor, in red if there's no moment left for it.
-pub fn draw_trail(brush: Brush, preview: Preview, moments: Int) {
-  for i, tile in preview.trail {
-    brush.at(center_of(tile).seen(), () => {
-      brush.oval(if i < moments { ice } else { "#ff8795" }, 0, 0, 24, 16)
-      brush.write(night, 19, "{i + 1}", 0, 0)
-    })
-  }
+// The oval that a step's number is written on.
+data Badge { center: Point, radius: Point = Point { x: 24.0, y: 16.0 } }
 
+// Whatever is on the tile in front reaches up to the middle of this one, so the badge moves back.
+// If a tag has that place too, it squeezes between the tag's pips and those of the die.
+fn badge_on(tile: Tile, scene: Scene, preview: Preview) -> Badge {
+  middle = center_of(tile).seen()
+  front = tile.toward(:south)?.toward(:east) else return Badge { center: middle }
+  if preview.turned.any(hanging => hanging.tile == front) {
+    Badge { center: middle + Point { y: -3.0 }, radius: Point { x: 20.0, y: 11.0 } }
+  } else if front == scene.waiter or scene.die_at(front) is not none {
+    Badge { center: middle + Point { y: -23.0 } }
+  } else {
+    Badge { center: middle }
+  }
+}
+
+// Each step is numbered on its tile, in red if there's no moment left for it.
+pub fn draw_trail(brush: Brush, scene: Scene, preview: Preview, moments: Int) {
+  for i, tile in preview.trail {
+    Badge { center, radius } = badge_on(tile, scene, preview)
+    brush.oval(if i < moments { ice } else { "#ff8795" }, center.x, center.y, radius.x, radius.y)
+    brush.write(night, radius.y + 9.0, "{i + 1}", center.x, center.y)
+  }
+}
+
+// The floor lights up under each die that's about to turn.
+pub fn draw_turning_tiles(brush: Brush, preview: Preview) {
   for hanging in preview.turned {
     brush.flat(
       center_of(hanging.tile),

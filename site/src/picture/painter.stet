@@ -55,12 +55,13 @@ pub fn paint(brush: Brush, frame: Frame, freeze: Freeze, preview: Preview, is_pa
 
 fn draw_marked_cast(brush: Brush, frame: Frame, freeze: Freeze, preview: Preview) {
   marks.draw_bonds(brush, freeze.scene)
-  marks.draw_trail(brush, preview, freeze.moments_left())
+  marks.draw_turning_tiles(brush, preview)
   for pose in frame.dice { draw_shadow(brush, pose) }
   marks.draw_letters(brush, freeze.scene)
   draw_cast(brush, frame)
   marks.draw_glints(brush, freeze.scene)
   marks.draw_coming_faces(brush, preview)
+  marks.draw_trail(brush, freeze.scene, preview, freeze.moments_left())
 }
 
 fn mood_of(serving: Serving, frame: Frame) -> Mood {
