@@ -1,5 +1,7 @@
 import test_tabs { BrowserTab, css, wait }
-import ./helpers { coach, described, moments, open_game, play, requests_for, saved_after, six_courses_at_par }
+import ./helpers {
+  coach, described, moments, open_game, play, requests_for, saved_after, six_courses_at_par,
+}
 
 with test_tabs
 

@@ -105,7 +105,9 @@ test "starting an evening ends a look back, but declining to doesn't" {
 
 test "Escape closes the help, and leaves the look back under it" {
   tab = open_after("ee")
-  for key in ["l", "?", "escape"] { tab.press(key) }
+  for key in ["l", "?"] { tab.press(key) }
+  expect tab.is_visible("Look back.") and tab.is_visible("Practice.")
+  tab.press("escape")
   expect looked_at(tab) == "Drinks" and not tab.is_visible(css("dialog"))
 }
 
