@@ -137,9 +137,11 @@ test "the receipt says so too, since it covers the line under the picture" {
   for asked in requests_for(" ".repeat(6)) { _ = request.answer(edit evening, asked) }
   tab = open_game()
   tab.store(:local, "evening", json.encode(evening))
+  tab.resize(844, 390)
   tab.click("Count your tips")
   tab.click(css(".receipt button", text: "Drinks"))
-  expect tab.has_text(css(".receipt"), no_moves) and looked_at(tab) == ""
+  expect tab.has_text(css(".receipt .note"), no_moves) and looked_at(tab) == ""
+  expect 0.0 < tab.bounding_box(css(".receipt .note")).y < 300.0
 }
 
 // Five courses fall untouched, and all 56 moments go on the cheese.

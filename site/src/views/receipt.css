@@ -2,7 +2,7 @@
 p, h2 { margin: 0; text-align: center; }
 h2 { margin-bottom: 0.75rem; color: var(--brass); font-size: 1.7rem; outline: none; }
 
-.note { margin-top: 0.5rem; font-size: 0.85rem; }
+.note { margin-top: -0.5rem; font-size: 0.85rem; }
 
 dl { display: block; margin: 0.75rem 0; }
 dl div { display: flex; justify-content: space-between; padding: 0.15rem 0; }

@@ -52,6 +52,9 @@ pub view Receipt(on.close) {
   <Dialog class="receipt" aria-label="Closing time" on.close={on.close()}>
     <p class="muted">"Closing time, evening {game.tonight.number}"</p>
     <h2 tabindex="-1" autofocus>{rank_for(game.tonight.percent_earned())}</h2>
+    <p class="muted note" role="status">
+      {game.refusal else "Choose a course to look back at it."}
+    </p>
     <Table table={@lines} label="The evening's courses" cards={false}>
       view cell(line, field) {
         if field == "title" {
@@ -63,9 +66,6 @@ pub view Receipt(on.close) {
         }
       }
     </Table>
-    <p class="muted note" role="status">
-      {game.refusal else "Choose a course to look back at it."}
-    </p>
     <dl>
       <div><dt>"Tips"</dt><dd>"${game.tonight.tips()}"</dd></div>
       <div>

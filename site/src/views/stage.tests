@@ -1,5 +1,5 @@
 import test_tabs { BoundingBox, BrowserTab, css, wait }
-import ../helpers { moments, open_game, play, requests_for, saved_after }
+import ../helpers { moments, open_game, play, requests_for, saved_after, six_courses_at_par }
 
 with test_tabs
 
@@ -69,7 +69,7 @@ test "so does a look back, in which each of Par's moves can be reached" {
 test "so does the longest hint, in the game and in practice" {
   set_time_limit(180s)
   tab = open_game()
-  tab.store(:local, "evening", saved_after(requests_for(" ".repeat(6) + "ee"), number: 90))
+  tab.store(:local, "evening", saved_after(requests_for("{six_courses_at_par} ee"), number: 90))
   for is_practice in [false, true] {
     if is_practice {
       tab.press("t")
