@@ -31,6 +31,10 @@ claim before save.start(_, given_up) {
   if given_up is some(evening) { game.confirm_losing(evening) returned true }
 }
 
+// Nothing done in a look back reaches the saved game, or the best takings.
+claim before save.submit(_) { not looking.is_open }
+claim before records.keep(_, _) { save.submit(:resume_time) returned some(:done) }
+
 view Page() {
   <main class="dark" on.pointerup={sound.wake()} on.keydown={keys.press(event)}>
     <Heading/>

@@ -20,7 +20,8 @@ pub type Shortcut =
   | leave
   | help
 
-pub const commands: List<Command<Shortcut>> = [
+// As a const, a list this long keeps the claims in app.stet from being proved.
+pub live commands: List<Command<Shortcut>> = [
   Command { id: :move(:north), label: "Up and right (north)", keys: "up" },
   Command { id: :move(:east), label: "Down and right (east)", keys: "right" },
   Command { id: :move(:south), label: "Down and left (south)", keys: "down" },
@@ -39,13 +40,13 @@ pub const commands: List<Command<Shortcut>> = [
 ]
 
 pub fn keys_for(shortcut: Shortcut) -> shortcuts.Keys {
-  commands.first_where(command => command.id == shortcut)?.keys else ""
+  @commands.first_where(command => command.id == shortcut)?.keys else ""
 }
 
 var listener = shortcuts.Listener()
 
 pub fn press(event: KeyEvent) {
-  shortcut = @listener.press(event, commands) else return
+  shortcut = @listener.press(event, @commands) else return
 
   // A resting mouse shouldn't draw trails while someone plays by keyboard.
   pointer.leave()

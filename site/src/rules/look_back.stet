@@ -7,6 +7,7 @@ import ./hint { Hint, suggest }
 import ./par { Verdict, judge, nearest_par }
 import ./request { Outcome, Request }
 import ./route { moves_for }
+import ./scene { first_then_rest, stays_on_floor }
 
 pub table Track | title: Str {
   yours         | "Yours"
@@ -31,10 +32,12 @@ pub type LookBack {
   claim every serving in @par.spill.servings(@par.scene) { serving.is_wanted() }
   // Every track is played in the same room, within the same moments.
   claim is_same_room(@par, @yours) and is_same_room(@shown, @yours)
-  claim if @practice is some(practice) {
-    is_same_room(practice, @yours)
-  } else {
-    @track != :practice
+  claim if @practice is some(practice) { is_same_room(practice, @yours) }
+  // What's shown is a place on the chosen track.
+  claim match @track {
+    :yours => leads_to(@shown, @yours)
+    :par => leads_to(@shown, @par)
+    :practice => @practice is some(practice) and leads_to(@shown, practice)
   }
   // A hint fits the moments that are left, and tells the truth, for as long as it's on offer.
   claim if @hint is some(hint) { hint.is_true_of(@shown) and @track == :practice }
@@ -45,6 +48,10 @@ pub type LookBack {
 
 spec fn is_same_room(first: Freeze, second: Freeze) -> Bool {
   first.spill == second.spill and first.budget == second.budget
+}
+
+spec fn leads_to(place: Freeze, end: Freeze) -> Bool {
+  place.moves.size <= end.moves.size and place.moves == end.moves[..place.moves.size]
 }
 
 // Only a forged save has a spill with no par.
@@ -168,22 +175,26 @@ pub fn LookBack.answer(edit self, request: Request) -> Outcome {
   }
 }
 
-fn LookBack.practice_from_here(edit self) {
-  @practice = @shown
-  @track = :practice
-}
-
 fn LookBack.make(edit self, move: Direction) -> Bool {
   if not @shown.make(move) { return false }
+  proof first_then_rest(old @shown.scene, @shown.scene, @hint?.moves else [])
+  @track = :practice
+  @practice = @shown
   @hint = @hint?.after(move)
-  @practice_from_here()
   true
 }
 
 fn LookBack.go_to(edit self, tile: Tile) -> Outcome {
   moves = moves_for(@shown.scene, tile) else return :barred
   if moves.size > @shown.moments_left() { return :too_far(moves.size) }
-  for move in moves { _ = @make(move) }
+  for made, move in moves {
+    invariant @shown.moves == old @shown.moves + moves[..made]
+    invariant (old @shown.scene).after_all(moves[..made]) == @shown.scene
+
+    proof stays_on_floor(old @shown.scene, moves, made + 1)
+    _ = @make(move)
+  }
+
   :moved(moves)
 }
 
@@ -200,7 +211,8 @@ fn LookBack.ask_for_hint(edit self) -> Outcome {
   match suggest(@shown) {
     :nothing_better(is_cut_short) => :nothing_better(is_cut_short)
     :hint(hint) => {
-      @practice_from_here()
+      @track = :practice
+      @practice = @shown
       @hint = hint
       :done
     }
