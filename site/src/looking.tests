@@ -331,3 +331,10 @@ test "a move or a hint pauses a track that's playing" {
   expect chosen(tab) == "Practice" and moments(tab) == "{left} moments left"
   expect tab.is_visible("Play")
 }
+
+test "random clicks and keys don't break a look back" {
+  set_time_limit(120s)
+  tab = open_during("eesnww es ssswn")
+  tab.press("l")
+  tab.run_random_steps(60)
+}

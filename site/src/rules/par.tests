@@ -70,3 +70,12 @@ test "wherever the player strays from a way to par, no way shares more of their 
     }
   }
 }
+
+test "a dessert that's stopped anywhere on a way to par is short by the rest of it" {
+  set_time_limit(120s)
+  (dessert, way) = (deal(1, :dessert), spelled("wneeewwwnwww"))
+  for kept in 0..12 {
+    par = nearest_par(played(dessert, way[..kept]), 12) else panic("no Par was found")
+    expect judge(way[..kept], par.moves) == :stopped_short(12 - kept)
+  }
+}
