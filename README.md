@@ -15,7 +15,7 @@ Click a tile to walk there, or a die beside you to tip it. The four buttons and 
 
 The Hint button gives its price. Once you've taken a hint, a line under the orders shows what the course would pay, and the fee.
 
-Z undoes a move, R rewinds the spill, H asks for a hint, T resumes time, N goes on, and ? opens the help. The game is saved in the browser as you play. Each numbered evening has the same spills for everyone.
+Z undoes a move, R rewinds the spill, H asks for a hint, T resumes time, N goes on, L looks back, and ? opens the help. The game is saved in the browser as you play. Each numbered evening has the same spills for everyone.
 
 ## Looking back
 
@@ -55,6 +55,7 @@ Escape or **Back to the evening** returns to the game, or to the receipt if you 
 
 - Scores aren't to be trusted. A save can be forged, as described below, and a player can note the hints and replay the evening with no fee.
 - Dealing holds up the page. That's rarely noticed, and lasts about 2.5 s at worst.
+- Finding Par holds up the page as a look back opens. That took about 0.4 s for the hardest of 3,000 desserts, after 65 moves.
 - The search for a hint stops at 400,000 positions, so it can miss a best plan that's long. It did in 7 of 10,000 late-course rooms, after some random moves. If it stops there without a way to serve all three tables, the maître d' says that there may be a better plan, and to rewind and ask again. A hint that an earlier version saved has no such warning.
 
 ## The rules that it keeps
@@ -71,8 +72,11 @@ These are proved, in site/src/rules/.
 - **A click's walk turns no die, and is taken whole or not at all.** It ends on the chosen tile, or beside the die that's there. If a walk is found and can be paid for, it's taken.
 - **Starting an evening replaces one in progress only if the player was asked, and agreed** to lose it just as it stands. An untouched or finished one is always replaced.
 - **Dealing ends,** after a limited number of drafts, with a spill or else a panic. No die in it hangs straight behind another. That no two tables' orders read the same, and that all three can be served in par moves, is checked on every deal.
+- **Only a landed course can be looked back at.** Yours is the moves that stood, and ends on exactly the faces that landed. The look back has the moments that the course began with, or par if that's more.
+- **Par serves all three tables in exactly par.** That's checked each time that a look back opens, and a forged spill that has no such way is refused. The verdict says just where Yours and Par part.
+- **Every track, and every hint in practice, fits the look back's moments.** What's shown is always a place on the chosen track. A move or a hint starts a practice from there, Yours and Par never change, and time never resumes.
 
-Those proofs reach as far as `answer` and `start_over`, in rules/request.stet, which take each of the player's requests. Three claims in app.stet cover every handler. Only four small functions write to storage: one passes a request to `answer`, one calls `start_over`, and two keep the records and the mute setting. Only the chooser and the receipt can start an evening. And an evening only counts as given up after a yes to a question about it.
+Those proofs reach as far as `answer` and `start_over`, in rules/request.stet, which take each of the player's requests, and as far as `LookBack`, in rules/look_back.stet. Five claims in app.stet cover every handler. Only four small functions write to storage: one passes a request to `answer`, one calls `start_over`, and two keep the records and the mute setting. Only the chooser and the receipt can start an evening. An evening only counts as given up after a yes to a question about it. No request goes to the saved game while a look back is open. And the best takings are only written after time has resumed in the saved game.
 
 These are only tested.
 
@@ -81,6 +85,9 @@ These are only tested.
 - That the player is told of a save that couldn't be read.
 - That a hint is found when there is one, and is the shortest way to the best tips. The search is compared with one that tries every sequence of up to six moves.
 - That the maître d' admits it when his search was cut short, and only then. That's compared in the same way, under small limits, and read from the page at the real one.
+- That a landed course does open, and that Par shares as many of the player's moves as any way can. The first four courses of three evenings are compared with a list of every way to par.
+- That a look back waits until the dice are seen to land, what ends it, and playing and pausing its tracks.
+- That the page fits the two phone sizes, and that a trail's numbers show and cover no pip.
 - That a walk is found when there is one, and is the shortest.
 - That no spill can be served in less than par. Three evenings are compared with a plain search.
 - That every evening is dealt within the limit. slow/every_evening.stet deals all 9999, and is run by hand, as its first lines say. The ordinary tests deal the one that needs the most drafts for each course. The slowest is the drinks of evening 5428, whose 31,768 drafts hold up the page for about 2.5 s in Chromium. The slowest of the later courses takes about 0.5 s.
@@ -101,11 +108,12 @@ The scenery was only checked by eye, and nobody has listened to the sounds.
 
 | In site/src/ | What it has |
 |-|-|
-| rules/ | The game as plain values, with its claims. Read it in the order die, scene, freeze, evening, request |
+| rules/ | The game as plain values, with its claims. Read it in the order die, scene, freeze, evening, request, look_back |
 | picture/ | The isometric view, the animations and the painting |
 | save.stet | The saved game, and the two ways to change it |
 | game.stet | All that the player can do, and the animations and messages that follow |
+| looking.stet | The look back that's open, which game.stet shows and plays in place of the evening |
 | motion, pointer, keys, sound, overlay, records | The rest of the page's state |
 | views/ | The markup and its styles |
 
-It uses Stet's look, icons, dialog, shortcuts, tooltips and data_table. It leaves two parts that might have fit. extra/undo keeps copies of a value outside the saved game, while an undo here is a rule that refunds a moment and has to outlast a reload. Toasts would cover the room or the buttons, so messages go in the line under the picture.
+It uses Stet's look, icons, dialog, shortcuts, tooltips and data_table. It leaves three parts that might have fit. extra/undo keeps copies of a value outside the saved game, while an undo here is a rule that refunds a moment and has to outlast a reload. Toasts would cover the room or the buttons, so messages go in the line under the picture. widgets/tabs takes the left and right arrow keys, which here move the waiter, so the tracks are the look's segmented buttons.
