@@ -9,11 +9,17 @@ A puzzle game on a canvas. You're a waiter who has tripped on the cat, and time 
 
 It's written in Stet, whose pages are experimental. It needs Node 22.15 or later to build, and has only been tried in Chromium.
 
+## A question for the owner
+
+What should happen when the way back makes a hint longer than the moments that are left? A step is meant to keep a hint, but the brief says that a hint always fits the budget, and that comes first. So such a hint is *withheld*: it isn't shown, the line under the picture says why, and it comes back once enough steps are undone. Turning any die in the meantime ends it.
+
 ## Playing
 
 Click a tile to walk there, or a die beside you to tip it. The four buttons and the arrow keys do the same. A die tips away from you, so the face toward you comes up, and pointing at it shows which that is. Press **Resume time** when you like what's on top.
 
 The Hint button gives its price. Once you've taken a hint, a line under the orders shows what the course would pay, and the fee.
+
+Steps keep a hint, and so does undoing them. It then begins with a shortest walk to the tile from which its next turn is made, which is the walk that a click on that tile would take, and goes on as before. It ends if you turn a die in a way that it didn't suggest, undo a turn or resume time. Asking again replaces it with a fresh one from where you stand, for no further fee.
 
 Z undoes a move, R rewinds the spill, H asks for a hint, T resumes time, N goes on, L looks back, and ? opens the help. The game is saved in the browser as you play. Each numbered evening has the same spills for everyone.
 
@@ -28,7 +34,7 @@ A look back shows that course's room in sepia, with the moments that the course 
 
 Choosing a track shows its start. Click a move in its list to jump to just after it. The comma and period keys step back and forward, and P plays and pauses, as the buttons beside the tracks do. The line under the picture says whether you played at par, stopped short on the way to it, or left it, and the move that left it is marked in Yours.
 
-Making a move or taking a hint starts **Practice** from the position shown, in place of any earlier practice. The moves that led there count as spent, and can be undone. It's played like the game, but hints are free, and time never resumes, so T and N do nothing. When all three orders are ready, the line says how many moments that took, beside par.
+Making a move or taking a hint starts **Practice** from the position shown, in place of any earlier practice. The moves that led there count as spent, and can be undone. It's played like the game, but hints are free, and time never resumes, so T and N do nothing. Steps keep a hint here too, but choosing a track, or stepping or jumping along one, ends it. When all three orders are ready, the line says how many moments that took, beside par.
 
 Escape or **Back to the evening** returns to the game, or to the receipt if you came from there. Nothing in a look back changes the evening, its save or the best takings. It isn't saved, so reloading, starting an evening, or a change to the evening in another tab ends it too.
 
@@ -40,6 +46,7 @@ Escape or **Back to the evening** returns to the game, or to the receipt if you 
 - Every spill can be fully served in its par. The last two courses give fewer moments than that, so you have to save for them.
 - A course's *own tips* are the most that you had ready at one time before its first hint, even if you then undid those moves. They start at $0 in each course, outlast a reload, and don't change after that hint.
 - A hinted course pays in full whatever lands up to its own tips, and half of anything above them, however many hints you take. Asking when there's nothing better to suggest doesn't count as a hint, and the maître d' says that he asks no fee unless the course has had one.
+- Asking again keeps the old hint if the maître d' finds no fresh one. That takes a search that was cut short, or a hint that's withheld.
 - In a save from before own tips were counted, a hinted course has none, and so pays half. An unhinted one in progress has the most that its saved moves had ready.
 - Each moment that's left at closing time is worth a dollar.
 - An evening is *in progress* if it's unfinished, and has a move standing, a hint taken or a course landed. Starting an evening then asks first, and names the one that would be lost and its tips. Enter and Escape both keep the game. If another tab plays on while the question is open, a yes brings it up again.
