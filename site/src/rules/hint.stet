@@ -2,6 +2,8 @@
 import json { Json }
 import ./floor { Direction }
 import ./freeze { Freeze }
+import ./route { moves_for }
+import ./scene { Scene }
 import ./search { Plan }
 
 // `served` is the number of tables that have their orders once the moves are made. If the search
@@ -53,4 +55,23 @@ pub fn suggest(freeze: Freeze) -> Advice {
 pub fn Hint.after(self, move: Direction) -> Hint? {
   if @moves.size < 2 or @moves[0] != move { return none }
   Hint { ..self, moves: @moves[1..] }
+}
+
+// The hint that was meant for one scene, once a move or an undo has led to another. It walks to the
+// tile from which its next turn is made, as a click would, and goes on as before. It's none if a
+// die has turned.
+pub fn Hint.rerouted(self, was: Scene, now: Scene) -> Hint? {
+  if now.dice != was.dice { return none }
+  var scene = copy was
+  for made, move in @moves {
+    if scene.pushed_by(move) is not none {
+      walk = moves_for(now, scene.waiter) else panic("a step can be retraced")
+      return Hint { ..self, moves: walk + @moves[made..] }
+    }
+
+    scene = scene.after(move) else panic("a hint stays on the floor")
+  }
+
+  // Only a forged hint has no turn.
+  none
 }

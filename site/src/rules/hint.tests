@@ -1,8 +1,7 @@
 import ./course { Course }
 import ./deal { deal }
 import ./order { Order }
-import ./samples { sample_scene, sample_spill, scattered_scene }
-import ./scene { Scene }
+import ./samples { sample_scene, sample_spill, scattered_scene, spelled }
 import ./spill { Spill }
 
 test "a hint does as much as the budget allows" {
@@ -103,4 +102,26 @@ test "a plan is the best there is, unless the search says that it stopped at its
       expect tips == most_tips(spill, spill.start, left)
     }
   }
+}
+
+// What becomes of a hint in the sample room, after these moves.
+fn rerouted(hinted: Str, made: Str) -> Hint? {
+  now = sample_scene().after_all(spelled(made)) else panic("these moves leave the floor")
+  Hint { moves: spelled(hinted), served: 2, is_cut_short: true }.rerouted(sample_scene(), now)
+}
+
+test "a rerouted hint walks to its next turn, and is otherwise as it was" {
+  (hinted, made, expected) = each(
+    ("ness", "e", "wness"),
+    ("ness", "se", "nwness"),
+    ("essnn", "s", "esnn"),
+    ("essnn", "se", "snn"),
+    ("essnn", "sn", "essnn"),
+    ("essnn", "sssee", "nnwsnn"),
+  )
+  expect rerouted(hinted, made) == Hint { moves: spelled(expected), served: 2, is_cut_short: true }
+}
+
+test "a hint isn't rerouted if a die has turned, or if it turns none" {
+  expect rerouted("ess", "n") is none and rerouted("es", "s") is none
 }
