@@ -183,16 +183,17 @@ test "games that were saved under the old fee still open" {
   expect tips(tab) == ["$20", "$8", "Ready, $16"] and tab.is_visible("Hint (½ above $36)")
 }
 
-test "a hint goes when the waiter strays or undoes, and the next one fits what's left" {
+test "a hint goes when the way back doesn't fit, and the next one fits what's left" {
   tab = open_game()
   tab.press("h")
   for key in ["down", "up", "down", "up"] { tab.press(key) }
-  expect hinted(tab) == []
+  expect hinted(tab) == ["Tip G", "Tip G", "Tip D", "Tip D"]
   tab.press("down")
+  expect hinted(tab) == []
   tab.press("h")
   expect coach(tab).contains("2 of 3 tables, in 3 moments")
   tab.press("z")
-  expect hinted(tab) == []
+  expect hinted(tab) == ["Tip G", "Tip G"]
 }
 
 test "when nothing better fits, there's no hint and no fee" {

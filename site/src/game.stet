@@ -49,7 +49,7 @@ live at_rest = if @is_frozen { Frame.still(@scene, @facing) } else { Frame.lande
 pub live picture = motion.current else @at_rest
 
 pub live can_move = @is_frozen and @moments_left > 0
-pub live can_ask = @can_move and @hint is none and @tables_ready < 3
+pub live can_ask = @can_move and @tables_ready < 3
 pub live can_undo = @is_frozen and not @freeze.moves.is_empty()
 
 task open_the_doors {
@@ -139,6 +139,9 @@ pub fn rewind() {
 
 pub fn ask_for_hint() {
   if not @can_ask { return }
+
+  // A fresh hint may be the same as the last, and then nothing else would clear this.
+  @refusal = none
   some(:nothing_better(is_cut_short)) = submit(:hint) else return
   moments = @moments_left.with_noun("moment", "moments")
   fee = if @tonight.is_hinted or looking.is_open { "" } else { ", and asks no fee" }

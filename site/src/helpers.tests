@@ -24,6 +24,14 @@ pub fn moments(tab: BrowserTab) -> Text { tab.texts(css(".moments .left")).join(
 
 pub fn described(tab: BrowserTab) -> List<Text> { tab.texts(css("#scene li")) }
 
+// The direction of each move that the hint lists.
+pub fn hinted(tab: BrowserTab) -> List<Text> {
+  List.filled_by(
+    tab.count(css(".coach li")),
+    i => tab.name_of(css(".coach li:nth-child({i + 1}) .arrow")),
+  )
+}
+
 // Presses the arrow key for each letter, which is the first of a direction's name.
 pub fn play(tab: BrowserTab, moves: Str) {
   for move in moves.chars {

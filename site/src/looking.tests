@@ -1,6 +1,6 @@
 import json
 import test_tabs { BrowserTab, css, wait }
-import ./helpers { coach, described, moments, open_game, play, requests_for, saved_after }
+import ./helpers { coach, described, hinted, moments, open_game, play, requests_for, saved_after }
 import ./rules/evening { Evening }
 import ./rules/request
 
@@ -270,13 +270,6 @@ test "a move starts a practice from the position shown, and leaves Yours and the
   expect moments(tab) == "11 moments left"
 }
 
-fn hinted(tab: BrowserTab) -> List<Text> {
-  List.filled_by(
-    tab.count(css(".coach li")),
-    i => tab.name_of(css(".coach li:nth-child({i + 1}) .arrow")),
-  )
-}
-
 test "hints in a look back are free, and T and N do nothing there" {
   tab = open_during("eesnsns es")
   (soup, saved) = (tab.screen(), tab.stored(:local, "evening"))
@@ -296,6 +289,29 @@ test "hints in a look back are free, and T and N do nothing there" {
   expect moments(tab) == "8 moments left" and tab.is_visible("Tips $36")
   expect tab.is_visible("Hint (½ tips)") and tab.screen() == soup
   expect tab.stored(:local, "evening") == saved and tab.stored_keys(:local) == ["evening"]
+}
+
+test "steps keep a hint in practice, but going along a track or choosing one ends it" {
+  tab = open_after("ee")
+  saved = tab.stored(:local, "evening")
+  tab.press("l")
+  for control in [
+    css("button", text: "Practice"),
+    css("#move-1 button"),
+    css("[aria-label='Step back']"),
+  ] {
+    tab.click("Yours")
+    tab.click(css("#move-2 button"))
+    tab.press("h")
+    play(tab, "s")
+    expect listed(tab).size == 3 and hinted(tab) == ["north", "west", "west"]
+    tab.press("z")
+    expect hinted(tab) == ["west", "west"] and chosen(tab) == "Practice"
+    tab.click(control)
+    expect hinted(tab) == []
+  }
+
+  expect tab.stored(:local, "evening") == saved
 }
 
 test "the game's hint waits behind a look back, which a reload or another tab's move ends" {

@@ -1,7 +1,7 @@
 import json
 import test_tabs { BrowserTab, TestColor, css, wait }
 import ./helpers {
-  coach, described, moments, open_game, play, requests_for, saved_after, six_courses_at_par,
+  coach, described, hinted, moments, open_game, play, requests_for, saved_after, six_courses_at_par,
 }
 import ./picture/pose { hanging_spot }
 import ./picture/seating { landed_size, table_of }
@@ -191,10 +191,10 @@ test "a hint's walk and first turn are painted, and its list shows each face to 
 }
 
 // Whether a pale oval shows this far above the middle of a tile, with a dark number across it.
-fn has_number(tab: BrowserTab, tile: Spot, lift: F64) -> Bool {
+fn has_number(tab: BrowserTab, tile: Spot, lift: F64, half_height: F64 = 0.16) -> Bool {
   (middle, sideways) = (tile + up * lift, Spot { x: 0.01, y: -0.01 })
   pale = TestColor { r: 201, g: 237, b: 255, a: 255 }
-  around = [sideways * 11.0, sideways * -11.0, up * 0.16, up * -0.16]
+  around = [sideways * 11.0, sideways * -11.0, up * half_height, up * -half_height]
   around.all(offset => color_of(tab, middle + offset) == pale)
     and [-2.0, -1.0, 0.0, 1.0, 2.0].any(step => color_of(tab, middle + sideways * step).g < 80)
 }
@@ -206,13 +206,41 @@ test "a trail's numbers can be read behind the waiter and behind dice" {
   expect has_number(tab, Spot { x: 3.0, y: 4.0 }, 0.0)
   expect has_number(tab, Spot { x: 3.0, y: 3.0 }, 0.295)
 
-  hinted = requests_for("{six_courses_at_par} ee") + [Request.hint]
-  tab.store(:local, "evening", saved_after(hinted, number: 90))
+  requests = requests_for("{six_courses_at_par} ee") + [Request.hint]
+  tab.store(:local, "evening", saved_after(requests, number: 90))
   expect moments(tab) == "19 moments left"
   expect has_number(tab, Spot { x: 1.0, y: 3.0 }, 0.295)
   expect has_number(tab, Spot { x: 1.0, y: 2.0 }, 0.295)
   expect painted_faces(tab, Spot { x: 2.0, y: 4.0, z: 0.56 }) == [3, 1, 2]
   expect painted_faces(tab, Spot { x: 2.0, y: 3.0, z: 0.56 }) == [5, 4, 1]
+}
+
+const soup_hinted = requests_for("eeww ") + [Request.hint]
+
+test "where the ways back tie, the hint and its trail take a click's, and a reload keeps that" {
+  set_time_limit(120s)
+  tab = open_game()
+  tab.store(:local, "evening", saved_after(soup_hinted))
+  play(tab, "w")
+  for _ in 0..2 {
+    wait(3s)
+    expect hinted(tab) == ["east", "east", "south", "east", "west", "south", "east"]
+    expect has_number(tab, Spot { x: 1.0, y: 1.0 }, 0.0)
+    expect has_number(tab, Spot { x: 2.0, y: 1.0 }, 0.04, half_height: 0.115)
+    expect has_number(tab, Spot { x: 2.0, y: 2.0 }, 0.0)
+    tab.reload()
+  }
+}
+
+test "a click's whole walk keeps the hint, and so does rewinding it" {
+  tab = open_game()
+  tab.store(:local, "evening", saved_after(soup_hinted))
+  click_on(tab, Spot { x: 4.0, y: 1.0 })
+  expect hinted(tab) == ["west", "west", "south", "east", "west", "south", "east"]
+  expect moments(tab) == "10 moments left"
+  tab.click("Rewind")
+  expect hinted(tab) == ["east", "south", "east", "west", "south", "east"]
+  expect moments(tab) == "13 moments left"
 }
 
 // The requests that let the first six courses fall untouched.
@@ -234,7 +262,7 @@ test "at each stage of a hint, pointing at a die in reach tags every face that i
   set_time_limit(180s)
   tab = open_game()
   var played = json.decode<Evening>(saved_after(each([], on_to_dessert) + [Request.hint]))
-  while played.hint?.moves[0] is some(hinted) {
+  while played.hint?.moves[0] is some(suggested) {
     tab.store(:local, "evening", json.encode(played))
     room = copy played.freeze.scene
     for move in Direction.all {
@@ -249,7 +277,7 @@ test "at each stage of a hint, pointing at a die in reach tags every face that i
       }
     }
 
-    expect played.make(hinted)
+    expect played.make(suggested)
   }
 }
 
@@ -299,6 +327,16 @@ test "a walk that's refused doesn't take away the hint" {
   click_on(tab, Spot { x: 4.0, y: 2.0 })
   expect coach(tab).starts_with("That takes 5 moments, and you have 4.")
   expect tab.texts(css(".coach li")) == ["Tip G", "Tip G", "Tip D", "Tip D"]
+}
+
+test "asking again clears a refusal, even if the fresh hint is the same" {
+  tab = open_game()
+  play(tab, "snsn")
+  tab.press("h")
+  click_on(tab, Spot { x: 4.0, y: 2.0 })
+  expect coach(tab).starts_with("That takes 5 moments")
+  tab.click("Hint")
+  expect coach(tab).starts_with("“Psst. You can serve 3 of 3 tables, in 4 moments.”")
 }
 
 test "wherever the player clicks, the moves that are listed are those of the hint on offer" {

@@ -4,7 +4,7 @@ import ./course { Course }
 import ./deal { deal }
 import ./floor { Direction }
 import ./freeze { Freeze, Landing }
-import ./hint { Advice, Hint, suggest }
+import ./hint { Advice, Hint, keep, suggest }
 import ./scene { Party, dice_count, first_then_rest, stays_on_floor }
 
 pub const last_evening = 9999
@@ -153,9 +153,10 @@ pub fn Evening.make(edit self, move: Direction) -> Bool {
       and @freeze.scene.after_all(rest.moves) == (old @freeze.scene).after_all(hint.moves)
   }
 
+  before = copy @freeze.scene
   if @has_landed or not @freeze.make(move) { return false }
   proof first_then_rest(old @freeze.scene, @freeze.scene, @hint?.moves else [])
-  @hint = @hint?.after(move)
+  @hint = @hint?.after(move) else keep(@hint, before, @freeze)
   true
 }
 
@@ -206,8 +207,9 @@ pub fn Evening.undo(edit self) -> Direction? {
   if @has_landed { return none }
   last = try @freeze.moves.last()
   @noted_tips = @own_tips()
+  before = copy @freeze.scene
   @freeze.rewind_to(@freeze.moves.size - 1)
-  @hint = none
+  @hint = keep(@hint, before, @freeze)
   last
 }
 

@@ -1,3 +1,7 @@
+import ./floor { Tile }
+import ./route { moves_for }
+import ./scene { Scene }
+
 fn gets_a_hint(edit evening: Evening) -> Bool { evening.ask_for_hint() is some(:hint(_)) }
 
 fn play_at_par(edit evening: Evening) {
@@ -105,6 +109,66 @@ test "whatever the player has done, a hint that's on offer can be followed to it
     var follower = copy evening
     for move in hint.moves { expect follower.make(move) }
     expect follower.bill().served() == hint.served and follower.hint is none
+  }
+}
+
+// Where the waiter stands for each turn that these moves make, and which way he pushes.
+fn turns_in(take scene: Scene, moves: [Direction]) -> List<(Tile, Direction)> {
+  var turns = List<(Tile, Direction)>()
+  for move in moves {
+    if scene.pushed_by(move) is not none { turns.push((scene.waiter, move)) }
+    scene = scene.after(move) else panic("these moves leave the floor")
+  }
+
+  turns
+}
+
+// A slow model of a hint, which remembers only its turns, and clicks its way to each of them.
+fn clicks_through(take scene: Scene, turns: [(Tile, Direction)]) -> List<Direction> {
+  var moves = List<Direction>()
+  for (tile, turn) in turns {
+    leg = (moves_for(scene, tile) else panic("the way is barred")) + [turn]
+    scene = scene.after_all(leg) else panic("these moves leave the floor")
+    moves.extend(leg)
+  }
+
+  moves
+}
+
+fn at_soup() -> Evening {
+  var evening = first_evening
+  _ = evening.make_all([:east, :east, :west, :west])
+  evening.resume_time()
+  _ = evening.next_course()
+  evening
+}
+
+const first_soup = at_soup()
+
+test "a hint is a click's walk to each of its turns, until it's ended or doesn't fit" (
+  inputs: List<Input>,
+) {
+  var evening = first_soup
+  var turns = List<(Tile, Direction)>()
+  for input in [Input.ask] + inputs {
+    was = copy evening.freeze.scene
+    suggested = evening.hint?.moves[0]
+    match input {
+      :move(move) => _ = evening.make(move)
+      :undo => _ = evening.undo()
+      :ask => if evening.ask_for_hint() is some(:hint(hint)) { turns = turns_in(was, hint.moves) }
+      :follow => _ = evening.make(suggested else continue)
+    }
+
+    now = evening.freeze.scene
+    if now.dice != was.dice {
+      is_followed = input != :undo and suggested == evening.freeze.moves.last()
+      if is_followed { _ = turns.remove(0) } else { turns.clear() }
+    }
+
+    moves = clicks_through(now, turns)
+    if moves.size > evening.freeze.moments_left() { turns.clear() }
+    expect evening.hint?.moves == if turns.is_empty() { none } else { some(moves) }
   }
 }
 

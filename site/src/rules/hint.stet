@@ -75,3 +75,9 @@ pub fn Hint.rerouted(self, was: Scene, now: Scene) -> Hint? {
   // Only a forged hint has no turn.
   none
 }
+
+// What's left on offer after a move that the hint didn't suggest, or an undo.
+pub fn keep(hint: Hint?, was: Scene, now: Freeze) -> Hint? {
+  kept = try hint?.rerouted(was, now.scene)
+  if kept.moves.size <= now.moments_left() { kept } else { none }
+}

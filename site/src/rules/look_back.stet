@@ -3,7 +3,7 @@ import ./course { Course }
 import ./evening { Evening }
 import ./floor { Direction, Tile }
 import ./freeze { Freeze }
-import ./hint { Hint, suggest }
+import ./hint { Hint, keep, suggest }
 import ./par { Verdict, judge, nearest_par }
 import ./request { Outcome, Request }
 import ./route { moves_for }
@@ -176,11 +176,12 @@ pub fn LookBack.answer(edit self, request: Request) -> Outcome {
 }
 
 fn LookBack.make(edit self, move: Direction) -> Bool {
+  before = copy @shown.scene
   if not @shown.make(move) { return false }
   proof first_then_rest(old @shown.scene, @shown.scene, @hint?.moves else [])
   @track = :practice
   @practice = @shown
-  @hint = @hint?.after(move)
+  @hint = @hint?.after(move) else keep(@hint, before, @shown)
   true
 }
 
@@ -201,8 +202,9 @@ fn LookBack.go_to(edit self, tile: Tile) -> Outcome {
 // On Yours and Par, this is only a step back.
 fn LookBack.undo(edit self) -> Outcome {
   last = @shown.moves.last() else return :refused
+  before = copy @shown.scene
   @shown.rewind_to(@shown.moves.size - 1)
-  @hint = none
+  @hint = keep(@hint, before, @shown)
   if @track == :practice { @practice = @shown }
   :undone(last)
 }

@@ -1,0 +1,73 @@
+import test_tabs { BrowserTab, css, wait }
+import ../helpers {
+  coach, hinted, moments, open_game, play, requests_for, saved_after, six_courses_at_par,
+}
+import ../rules/evening { EveningNumber }
+
+with test_tabs
+
+// Opens the game in the last of these courses, and takes a hint.
+fn open_hinted(courses: Str, number: EveningNumber = 1) -> BrowserTab {
+  tab = open_game()
+  tab.store(:local, "evening", saved_after(requests_for(courses), number: number))
+  tab.press("h")
+  tab
+}
+
+// The hint's moves, each as the first letter of its direction.
+fn spelling(tab: BrowserTab) -> Text { hinted(tab).map(name => name.first_bytes(1)).join("") }
+
+test "after a wrong step the hint shows the way back, and pays as it would have" {
+  tab = open_hinted("ee")
+  expect spelling(tab) == "ww"
+  if each(true, false) { play(tab, "s") } else { tab.click("Step south") }
+  expect spelling(tab) == "nww" and moments(tab) == "5 moments left"
+  expect coach(tab).starts_with("“Psst. You can serve 3 of 3 tables, in 3 moments.”")
+  expect tab.is_visible("Resuming now would pay $36, after a fee of $0.")
+  play(tab, "nww")
+  tab.press("t")
+  wait(8s)
+  expect tab.is_visible("This course pays $40, after a fee of $4.")
+  expect coach(tab).contains("You carry 2 moments over")
+}
+
+test "undoing a step keeps the hint, but undoing a turn ends it, as does another turn" {
+  tab = open_hinted("ee")
+  play(tab, "s")
+  tab.press("z")
+  expect spelling(tab) == "ww" and moments(tab) == "6 moments left"
+  tab.press(each("z", "right"))
+  expect spelling(tab) == ""
+}
+
+test "another way that's just as short keeps the hint" {
+  tab = open_hinted("eeww ")
+  expect spelling(tab) == "esewse" and moments(tab) == "13 moments left"
+  play(tab, "s")
+  expect spelling(tab) == "eewse" and moments(tab) == "12 moments left"
+  play(tab, "eewse")
+  expect coach(tab) == "Every order is ready. Resume time!" and moments(tab) == "7 moments left"
+}
+
+test "asking again replaces the hint with a fresh one, for no further fee" {
+  tab = open_hinted("eeww esewse ssswnwn ")
+  expect spelling(tab) == "swswnwnw" and moments(tab) == "20 moments left"
+  play(tab, "ws")
+  expect spelling(tab) == "neswswnwnw" and moments(tab) == "18 moments left"
+  if each(true, false) { tab.press("h") } else { tab.click("Hint") }
+  expect spelling(tab) == "eeewnww" and moments(tab) == "18 moments left"
+
+  // The roast offers $46, and own tips are still $0.
+  play(tab, "eeewnww")
+  expect tab.is_visible("Resuming now would pay $23, after a fee of $23.")
+}
+
+test "a kept hint still warns that there may be a better plan" {
+  set_time_limit(120s)
+  tab = open_hinted("{six_courses_at_par} ee", number: 90)
+  expect moments(tab) == "19 moments left"
+  expect coach(tab).contains("2 of 3 tables, in 7 moments. There may be a better plan")
+  play(tab, "w")
+  expect spelling(tab) == "nennnwww"
+  expect coach(tab).contains("2 of 3 tables, in 8 moments. There may be a better plan")
+}
