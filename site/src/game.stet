@@ -27,6 +27,10 @@ pub var refusal: Text? = none
 pub live course = looking.back?.course else @tonight.course
 pub live freeze = looking.back?.shown else @tonight.freeze
 pub live hint: Hint? = if looking.is_open { looking.back?.hint } else { @tonight.hint }
+
+pub live is_hint_withheld =
+  (if looking.is_open { looking.back?.withheld } else { @tonight.withheld }) is not none
+
 live is_frozen = looking.is_open or not @tonight.has_landed
 
 pub live scene = @freeze.scene

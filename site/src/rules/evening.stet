@@ -62,6 +62,8 @@ pub type Evening {
   pub readonly freeze: Freeze,
   // What remains of the hint that the player is following.
   pub readonly hint: Hint? = none,
+  // A hint that the waiter has strayed too far from to follow with the moments that he has left.
+  pub readonly withheld: Hint? = none,
   pub readonly is_hinted: Bool = false,
   pub readonly has_landed: Bool = false,
   // The own tips as of the last undo or hint, after which the moves alone can't tell them.
@@ -74,6 +76,9 @@ pub type Evening {
   // given.
   claim if @hint is some(hint) { 1 <= hint.moves.size <= @freeze.budget - @freeze.moves.size }
   claim if @hint is some(hint) { hint.is_true_of(@freeze) and @is_hinted and not @has_landed }
+  claim if @withheld is some(hint) {
+    hint.is_too_long_for(@freeze) and @hint is none and @is_hinted and not @has_landed
+  }
   // Every moment that has been given out was spent on an earlier course, or is in the budget now.
   claim @freeze.budget
     == @course.allowance + @earlier.sum(bill => bill.course.allowance - bill.landing.spent)
@@ -111,6 +116,7 @@ spec fn is_freshly_spilled(evening: Evening) -> Bool {
   evening.freeze.spill == deal(evening.number, evening.course)
     and evening.freeze.moves.is_empty()
     and evening.hint is none
+    and evening.withheld is none
     and not evening.is_hinted
     and evening.own_tips() == 0
     and not evening.has_landed
@@ -156,7 +162,12 @@ pub fn Evening.make(edit self, move: Direction) -> Bool {
   before = copy @freeze.scene
   if @has_landed or not @freeze.make(move) { return false }
   proof first_then_rest(old @freeze.scene, @freeze.scene, @hint?.moves else [])
-  @hint = @hint?.after(move) else keep(@hint, before, @freeze)
+  if @hint?.after(move) is some(rest) {
+    @hint = rest
+  } else {
+    (@hint, @withheld) = keep(@hint else @withheld, before, @freeze)
+  }
+
   true
 }
 
@@ -209,7 +220,7 @@ pub fn Evening.undo(edit self) -> Direction? {
   @noted_tips = @own_tips()
   before = copy @freeze.scene
   @freeze.rewind_to(@freeze.moves.size - 1)
-  @hint = keep(@hint, before, @freeze)
+  (@hint, @withheld) = keep(@hint else @withheld, before, @freeze)
   last
 }
 
@@ -233,7 +244,7 @@ pub fn Evening.ask_for_hint(edit self) -> Advice? {
   advice = suggest(@freeze)
   if advice is :hint(hint) {
     @noted_tips = @own_tips()
-    @hint = hint
+    (@hint, @withheld) = (hint, none)
     @is_hinted = true
   }
 
@@ -275,10 +286,10 @@ fn after_following_a_hint(take evening: Evening) -> Evening? {
 }
 
 pub fn Evening.resume_time(edit self) {
-  claim identical(self, Evening { ..old self, has_landed: true, hint: none })
+  claim identical(self, Evening { ..old self, has_landed: true, hint: none, withheld: none })
 
   @has_landed = true
-  @hint = none
+  (@hint, @withheld) = (none, none)
 }
 
 // Returns false while the dice are in the air, and after the last course.
@@ -298,7 +309,15 @@ pub fn Evening.next_course(edit self) -> Bool {
   if not @has_landed { return false }
   course = Course.all.get(Int(@course) + 1) else return false
   freeze = Freeze(deal(@number, course), @freeze.moments_left() + course.allowance)
-  self = Evening { number: @number, course, freeze, noted_tips: 0, earlier: @earlier + [@bill()] }
+  self = Evening {
+    number: @number,
+    course,
+    freeze,
+    withheld: none,
+    noted_tips: 0,
+    earlier: @earlier + [@bill()],
+  }
+
   true
 }
 

@@ -145,10 +145,15 @@ fn at_soup() -> Evening {
 
 const first_soup = at_soup()
 
-test "a hint is a click's walk to each of its turns, until it's ended or doesn't fit" (
+type Dawdles = Int where 0 <= it <= 3
+
+test "a hint is a click's walk to each of its turns, and is on offer whenever that fits" (
+  dawdles: Dawdles,
   inputs: List<Input>,
 ) {
+  // The soup's first hint has seven moments to spare, and these steps use some of them up.
   var evening = first_soup
+  for _ in 0..dawdles { expect evening.make_all([:west, :east]) }
   var turns = List<(Tile, Direction)>()
   for input in [Input.ask] + inputs {
     was = copy evening.freeze.scene
@@ -167,8 +172,9 @@ test "a hint is a click's walk to each of its turns, until it's ended or doesn't
     }
 
     moves = clicks_through(now, turns)
-    if moves.size > evening.freeze.moments_left() { turns.clear() }
-    expect evening.hint?.moves == if turns.is_empty() { none } else { some(moves) }
+    is_offered = 1 <= moves.size <= evening.freeze.moments_left()
+    expect evening.hint?.moves == if is_offered { some(moves) } else { none }
+    expect reloaded(evening) == evening
   }
 }
 
@@ -276,6 +282,32 @@ test "a save is refused if its bill isn't what was played, or its hint isn't tru
     (`"served":3`, `"served":2`),
     (`"is_hinted":true`, `"is_hinted":false`),
     (`"has_landed":false`, `"has_landed":true`),
+  )
+  expect text.contains(honest)
+  expect json.try_decode<Evening>(text.replace(honest, forged)) is none
+}
+
+// The drinks' first hint, after five steps that leave it two moments short.
+fn with_hint_withheld() -> Evening {
+  var evening = first_evening
+  expect gets_a_hint(edit evening) and evening.make_all([:south, :north, :south, :north, :south])
+  expect evening.hint is none and evening.withheld?.moves.size == 5
+  evening
+}
+
+test "a withheld hint is ended by any turn, even its own, and by resuming time" {
+  var evening = with_hint_withheld()
+  if each(true, false) { expect evening.make_all([:north, :east]) } else { evening.resume_time() }
+  while evening.undo() is not none {}
+  expect evening.hint is none and evening.withheld is none
+}
+
+test "a save is refused if it offers a hint that doesn't fit, or withholds one that isn't true" {
+  text = json.encode(with_hint_withheld())
+  (honest, forged) = each(
+    (`"withheld":`, `"hint":`),
+    (`"served":3`, `"served":2`),
+    (`"is_hinted":true`, `"is_hinted":false`),
   )
   expect text.contains(honest)
   expect json.try_decode<Evening>(text.replace(honest, forged)) is none

@@ -25,6 +25,13 @@ pub spec fn Hint.is_true_of(self, freeze: Freeze) -> Bool {
     and @served == freeze.spill.servings(end).count(serving => serving.is_wanted())
 }
 
+// The hint would be true, if only there were enough moments left for it.
+pub spec fn Hint.is_too_long_for(self, freeze: Freeze) -> Bool {
+  @moves.size > freeze.budget - freeze.moves.size
+    and freeze.scene.after_all(@moves) is some(end)
+    and @served == freeze.spill.servings(end).count(serving => serving.is_wanted())
+}
+
 pub fn suggest(freeze: Freeze) -> Advice {
   // A hint fits the moments that are left.
   claim if result is :hint(hint) { 1 <= hint.moves.size <= freeze.budget - freeze.moves.size }
@@ -76,8 +83,9 @@ pub fn Hint.rerouted(self, was: Scene, now: Scene) -> Hint? {
   none
 }
 
-// What's left on offer after a move that the hint didn't suggest, or an undo.
-pub fn keep(hint: Hint?, was: Scene, now: Freeze) -> Hint? {
-  kept = try hint?.rerouted(was, now.scene)
-  if kept.moves.size <= now.moments_left() { kept } else { none }
+// The hint that's on offer after an undo or a move that it didn't suggest, and the one that's
+// withheld. A hint is withheld while it doesn't fit, since an undo may make it fit again.
+pub fn keep(hint: Hint?, was: Scene, now: Freeze) -> (Hint?, Hint?) {
+  kept = hint?.rerouted(was, now.scene) else return (none, none)
+  if kept.moves.size <= now.moments_left() { (kept, none) } else { (none, kept) }
 }

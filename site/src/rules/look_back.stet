@@ -26,6 +26,7 @@ pub type LookBack {
   pub readonly track: Track = :yours,
   pub readonly shown: Freeze,
   pub readonly hint: Hint? = none,
+  pub readonly withheld: Hint? = none,
 }
   // Par serves all three tables in exactly par.
   claim @par.moves.size == @course.par
@@ -41,6 +42,9 @@ pub type LookBack {
   }
   // A hint fits the moments that are left, and tells the truth, for as long as it's on offer.
   claim if @hint is some(hint) { hint.is_true_of(@shown) and @track == :practice }
+  claim if @withheld is some(hint) {
+    hint.is_too_long_for(@shown) and @hint is none and @track == :practice
+  }
   // Whatever is done here, Yours and Par stay as they were.
   claim every method {
     @course == old @course and @lent == old @lent and @yours == old @yours and @par == old @par
@@ -111,7 +115,7 @@ pub fn LookBack.has(self, track: Track) -> Bool { track != :practice or @practic
 // Yours and Par are shown from their start, and a practice is taken up after its last move.
 pub fn LookBack.choose(edit self, track: Track) {
   if not @has(track) { return }
-  @hint = none
+  (@hint, @withheld) = (none, none)
   @track = track
   if track == :practice and @practice is some(practice) {
     @shown = practice
@@ -129,7 +133,7 @@ pub fn LookBack.seek(edit self, count: Int) -> Bool {
   if not (0 <= count <= place.moves.size) { return false }
   place.rewind_to(count)
   @shown = place
-  @hint = none
+  (@hint, @withheld) = (none, none)
   true
 }
 
@@ -181,7 +185,12 @@ fn LookBack.make(edit self, move: Direction) -> Bool {
   proof first_then_rest(old @shown.scene, @shown.scene, @hint?.moves else [])
   @track = :practice
   @practice = @shown
-  @hint = @hint?.after(move) else keep(@hint, before, @shown)
+  if @hint?.after(move) is some(rest) {
+    @hint = rest
+  } else {
+    (@hint, @withheld) = keep(@hint else @withheld, before, @shown)
+  }
+
   true
 }
 
@@ -204,7 +213,7 @@ fn LookBack.undo(edit self) -> Outcome {
   last = @shown.moves.last() else return :refused
   before = copy @shown.scene
   @shown.rewind_to(@shown.moves.size - 1)
-  @hint = keep(@hint, before, @shown)
+  (@hint, @withheld) = keep(@hint else @withheld, before, @shown)
   if @track == :practice { @practice = @shown }
   :undone(last)
 }
@@ -215,7 +224,7 @@ fn LookBack.ask_for_hint(edit self) -> Outcome {
     :hint(hint) => {
       @track = :practice
       @practice = @shown
-      @hint = hint
+      (@hint, @withheld) = (hint, none)
       :done
     }
   }

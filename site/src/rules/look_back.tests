@@ -93,6 +93,7 @@ test "from any place on Yours, a practice goes just as the game would have" (
 
     expect look.answer(asked) == answer(edit evening, asked)
     expect look.shown == evening.freeze and look.hint == evening.hint
+    expect look.withheld == evening.withheld
     expect look.track == :yours or look.is_at_end()
   }
 }

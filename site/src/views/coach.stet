@@ -38,6 +38,10 @@ view Whisper(hint: Hint) {
 
 fn advice() -> Text {
   if game.refusal is some(refusal) { return refusal }
+  if game.is_hint_withheld and game.moments_left > 0 {
+    return "Too few moments are left for the hint. Undo your steps to bring it back, or ask again."
+  }
+
   if looking.back is some(look) {
     return if look.track == :practice { progress(look) } else { verdict(look) }
   }

@@ -49,6 +49,52 @@ test "another way that's just as short keeps the hint" {
   expect coach(tab) == "Every order is ready. Resume time!" and moments(tab) == "7 moments left"
 }
 
+const too_few =
+  "Too few moments are left for the hint. Undo your steps to bring it back, or ask again."
+
+test "a hint is withheld while it doesn't fit, even over a reload, and Undo brings it back" {
+  tab = open_hinted("snsn")
+  play(tab, "s")
+  tab.reload()
+  expect coach(tab) == too_few and moments(tab) == "3 moments left"
+  play(tab, "nsn")
+  expect coach(tab) == "You're out of moments. Undo some moves, or resume time as things are."
+  for _ in 0..3 { tab.press("z") }
+  expect coach(tab) == too_few
+  tab.press("z")
+  expect spelling(tab) == "eeww" and moments(tab) == "4 moments left"
+}
+
+test "a withheld hint is kept if asking again finds nothing" {
+  tab = open_hinted("eesnsn")
+  play(tab, "s")
+  tab.press("h")
+  expect coach(tab) == "The maître d’ sees nothing better in 1 moment."
+  tab.press("z")
+  expect spelling(tab) == "ww"
+}
+
+test "a hint is withheld in practice too, and neither the game nor a practice shows the other's" {
+  set_time_limit(120s)
+  tab = open_hinted("eesnsn ")
+  play(tab, "wewewe")
+  expect coach(tab) == too_few
+  tab.press("l")
+  expect coach(tab) == "You left par at move 3."
+  for control in ["Undo", "Step back"] {
+    tab.click("Yours")
+    tab.click(css("#move-6 button"))
+    tab.press("h")
+    play(tab, "s")
+    expect coach(tab) == too_few
+    tab.click(control)
+    expect spelling(tab) == (if control == "Undo" { "ww" } else { "" }) and coach(tab) != too_few
+  }
+
+  tab.press("escape")
+  expect coach(tab) == too_few
+}
+
 test "asking again replaces the hint with a fresh one, for no further fee" {
   tab = open_hinted("eeww esewse ssswnwn ")
   expect spelling(tab) == "swswnwnw" and moments(tab) == "20 moments left"
