@@ -253,7 +253,7 @@ test "the sound stays muted after a reload" {
 test "keys don't play the game while the help is open" {
   tab = open_game()
   tab.press("?")
-  expect tab.is_visible("Mind the neighbors.")
+  expect tab.is_visible("Mind the neighbors.") and tab.is_visible("Keep your hint.")
   tab.press("down")
   tab.click("Back to the dice")
   expect moments(tab) == "8 moments left"

@@ -28,12 +28,16 @@ pub view Help(on.close) {
           "His hints fit the moments that you have left. The most that you had ready before a course's first hint, even if you undid it, is your own. Whatever lands is paid in full up to that, and he keeps half of anything above it, however often you ask."
         </p>
         <p>
+          <strong>"Keep your hint. "</strong>
+          "Take or undo any steps, and the hint shows the way back, as long as you have the moments for it. It ends if you tip a die some other way, undo a turn or resume time. Ask again for a fresh one, at no further fee."
+        </p>
+        <p>
           <strong>"Look back. "</strong>
           "Once a course has landed, choose its name at the top or on the receipt, or press L. Step or play through Yours, which is what you did, or Par, which serves all three tables and keeps to your moves for as long as it can."
         </p>
         <p>
           <strong>"Practice. "</strong>
-          "In a look back, make a move or take a free hint to try again from there. Time never resumes, nothing is saved, and the evening is just as you left it when you go back."
+          "In a look back, make a move or take a free hint to try again from there. Choosing a track, or going along one, ends the hint. Time never resumes, nothing is saved, and the evening is just as you left it when you go back."
         </p>
       </div>
       <shortcuts.Sheet class="wide-only" commands={keys.commands}/>
