@@ -4,8 +4,8 @@ import ./course { Course }
 import ./deal { deal }
 import ./floor { Direction }
 import ./freeze { Freeze, Landing }
-import ./hint { Advice, Hint, keep, suggest }
-import ./scene { Party, dice_count, first_then_rest, stays_on_floor }
+import ./hint { Advice, Hint, is_kept, keep, suggest }
+import ./scene { Party, dice_count, first_then_rest, stays_on_floor, turns_in }
 
 pub const last_evening = 9999
 
@@ -111,6 +111,16 @@ pub spec fn counts_own_tips(was: Evening, now: Evening) -> Bool {
   now.own_tips() == if was.is_hinted { was.own_tips() } else { max(was.own_tips(), ready) }
 }
 
+// The hint is kept, whether it's on offer or withheld.
+pub spec fn keeps_hint(was: Evening, now: Evening) -> Bool {
+  is_kept(
+    was.hint else was.withheld,
+    was.freeze.scene,
+    now.hint else now.withheld,
+    now.freeze.scene,
+  )
+}
+
 // Whether this course's tray has only just been spilled.
 spec fn is_freshly_spilled(evening: Evening) -> Bool {
   evening.freeze.spill == deal(evening.number, evening.course)
@@ -155,8 +165,16 @@ pub fn Evening.make(edit self, move: Direction) -> Bool {
   }
 
   claim if @hint is some(rest) {
-    old @hint is some(hint)
+    (old @hint else old @withheld) is some(hint)
       and @freeze.scene.after_all(rest.moves) == (old @freeze.scene).after_all(hint.moves)
+  }
+
+  // Any step keeps it, and a turn that it didn't suggest ends it.
+  claim if (old @freeze.scene).pushed_by(move) is none { keeps_hint(old self, self) }
+  claim if result
+      and (old @freeze.scene).pushed_by(move) is not none
+      and old @hint?.moves[0] != move {
+    @hint is none and @withheld is none
   }
 
   before = copy @freeze.scene
@@ -184,6 +202,9 @@ pub fn Evening.make_all(edit self, moves: [Direction]) -> Bool {
       and @noted_tips == old @noted_tips
   }
 
+  spec only_steps = turns_in(old @freeze.scene, moves).is_empty()
+  claim if only_steps { keeps_hint(old self, self) }
+
   if @has_landed or moves.size > @freeze.moments_left() { return false }
   if @freeze.scene.after_all(moves) is none { return false }
   for made, move in moves {
@@ -191,6 +212,9 @@ pub fn Evening.make_all(edit self, moves: [Direction]) -> Bool {
     invariant @noted_tips == old @noted_tips
     invariant @freeze.moves == old @freeze.moves + moves[..made]
     invariant (old @freeze.scene).after_all(moves[..made]) == @freeze.scene
+    invariant if only_steps {
+      turns_in(@freeze.scene, moves[made..]).is_empty() and keeps_hint(old self, self)
+    }
 
     proof stays_on_floor(old @freeze.scene, moves, made + 1)
     _ = @make(move)
@@ -214,6 +238,15 @@ pub fn Evening.undo(edit self) -> Direction? {
   }
 
   claim counts_own_tips(old self, self)
+
+  // Undoing a step keeps the hint, and undoing a turn ends it.
+  claim if result is some(move) {
+    if @freeze.scene.pushed_by(move) is none {
+      keeps_hint(old self, self)
+    } else {
+      @hint is none and @withheld is none
+    }
+  }
 
   if @has_landed { return none }
   last = try @freeze.moves.last()

@@ -113,7 +113,7 @@ test "whatever the player has done, a hint that's on offer can be followed to it
 }
 
 // Where the waiter stands for each turn that these moves make, and which way he pushes.
-fn turns_in(take scene: Scene, moves: [Direction]) -> List<(Tile, Direction)> {
+fn turns_made(take scene: Scene, moves: [Direction]) -> List<(Tile, Direction)> {
   var turns = List<(Tile, Direction)>()
   for move in moves {
     if scene.pushed_by(move) is not none { turns.push((scene.waiter, move)) }
@@ -161,7 +161,7 @@ test "a hint is a click's walk to each of its turns, and is on offer whenever th
     match input {
       :move(move) => _ = evening.make(move)
       :undo => _ = evening.undo()
-      :ask => if evening.ask_for_hint() is some(:hint(hint)) { turns = turns_in(was, hint.moves) }
+      :ask => if evening.ask_for_hint() is some(:hint(hint)) { turns = turns_made(was, hint.moves) }
       :follow => _ = evening.make(suggested else continue)
     }
 

@@ -2,8 +2,8 @@
 import json { Json }
 import ./floor { Direction }
 import ./freeze { Freeze }
-import ./route { moves_for }
-import ./scene { Scene }
+import ./route { moves_for, walk_then_rest }
+import ./scene { Scene, first_then_rest, replayed, turns_in }
 import ./search { Plan }
 
 // `served` is the number of tables that have their orders once the moves are made. If the search
@@ -64,19 +64,41 @@ pub fn Hint.after(self, move: Direction) -> Hint? {
   Hint { ..self, moves: @moves[1..] }
 }
 
+// What was `hint` in one scene is `kept` in another. It makes the same turns, ends on the same
+// faces and keeps its warning. It has only gone if it had no turn to make.
+pub spec fn is_kept(hint: Hint?, was: Scene, kept: Hint?, now: Scene) -> Bool {
+  match (hint, kept) {
+    (some(before), some(after)) => turns_in(now, after.moves) == turns_in(was, before.moves)
+      and replayed(now, after.moves) == replayed(was, before.moves)
+      and after.served == before.served
+      and after.is_cut_short == before.is_cut_short
+    (some(before), none) => turns_in(was, before.moves).is_empty()
+    (none, _) => kept is none
+  }
+}
+
 // The hint that was meant for one scene, once a move or an undo has led to another. It walks to the
 // tile from which its next turn is made, as a click would, and goes on as before. It's none if a
 // die has turned.
 pub fn Hint.rerouted(self, was: Scene, now: Scene) -> Hint? {
+  claim if now.dice == was.dice { is_kept(self, was, result, now) } else { result is none }
+  claim if result is some(kept) { kept.moves.size >= 1 }
+
   if now.dice != was.dice { return none }
   var scene = copy was
   for made, move in @moves {
+    invariant scene.dice == was.dice and replayed(scene, @moves[made..]) == replayed(was, @moves)
+    invariant turns_in(scene, @moves[made..]) == turns_in(was, @moves)
+
     if scene.pushed_by(move) is not none {
       walk = moves_for(now, scene.waiter) else panic("a step can be retraced")
+      proof walk_then_rest(now, walk, scene.waiter, @moves[made..])
       return Hint { ..self, moves: walk + @moves[made..] }
     }
 
-    scene = scene.after(move) else panic("a hint stays on the floor")
+    next = scene.after(move) else panic("a hint stays on the floor")
+    proof first_then_rest(scene, next, @moves[made..])
+    scene = next
   }
 
   // Only a forged hint has no turn.

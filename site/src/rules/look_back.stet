@@ -3,11 +3,11 @@ import ./course { Course }
 import ./evening { Evening }
 import ./floor { Direction, Tile }
 import ./freeze { Freeze }
-import ./hint { Hint, keep, suggest }
+import ./hint { Hint, is_kept, keep, suggest }
 import ./par { Verdict, judge, nearest_par }
 import ./request { Outcome, Request }
-import ./route { moves_for }
-import ./scene { first_then_rest, stays_on_floor }
+import ./route { moves_for, walk_then_rest }
+import ./scene { first_then_rest, stays_on_floor, turns_in }
 
 pub table Track | title: Str {
   yours         | "Yours"
@@ -56,6 +56,10 @@ spec fn is_same_room(first: Freeze, second: Freeze) -> Bool {
 
 spec fn leads_to(place: Freeze, end: Freeze) -> Bool {
   place.moves.size <= end.moves.size and place.moves == end.moves[..place.moves.size]
+}
+
+spec fn keeps_hint(was: LookBack, now: LookBack) -> Bool {
+  is_kept(was.hint else was.withheld, was.shown.scene, now.hint else now.withheld, now.shown.scene)
 }
 
 // Only a forged save has a spill with no par.
@@ -170,6 +174,9 @@ pub fn LookBack.answer(edit self, request: Request) -> Outcome {
     @track == :practice and @practice == @shown
   }
 
+  // A step, a walk or an undo that takes the waiter to another tile keeps his hint.
+  claim if @shown.scene.waiter != was.scene.waiter { keeps_hint(old self, self) }
+
   match request {
     :move(move) => if @make(move) { :moved([move]) } else { :refused }
     :go_to(tile) => @go_to(tile)
@@ -197,9 +204,14 @@ fn LookBack.make(edit self, move: Direction) -> Bool {
 fn LookBack.go_to(edit self, tile: Tile) -> Outcome {
   moves = moves_for(@shown.scene, tile) else return :barred
   if moves.size > @shown.moments_left() { return :too_far(moves.size) }
+  spec only_steps = turns_in(@shown.scene, moves).is_empty()
+  proof walk_then_rest(@shown.scene, moves, @shown.scene.after_all(moves)?.waiter else tile, [])
   for made, move in moves {
     invariant @shown.moves == old @shown.moves + moves[..made]
     invariant (old @shown.scene).after_all(moves[..made]) == @shown.scene
+    invariant if only_steps {
+      turns_in(@shown.scene, moves[made..]).is_empty() and keeps_hint(old self, self)
+    }
 
     proof stays_on_floor(old @shown.scene, moves, made + 1)
     _ = @make(move)

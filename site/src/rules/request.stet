@@ -1,9 +1,9 @@
 // All that the player can ask of an evening. The page has no other way to change one.
-import ./evening { Evening, EveningNumber, counts_own_tips, keeps_what_landed }
+import ./evening { Evening, EveningNumber, counts_own_tips, keeps_hint, keeps_what_landed }
 import ./floor { Direction, Tile }
 import ./freeze { Freeze, most_ready_along }
 import ./hint { suggest }
-import ./route { is_walk, moves_for }
+import ./route { is_walk, moves_for, walk_then_rest }
 import ./scene { replayed }
 
 pub type Request = move(Direction) | go_to(Tile) | undo | hint | resume_time | next_course
@@ -72,6 +72,14 @@ pub fn answer(edit evening: Evening, request: Request) -> Outcome {
     evening.own_tips() == 0
   }
 
+  // A step, a walk or an undo that takes the waiter to another tile keeps his hint, and changes
+  // neither his own tips nor the fee.
+  claim if evening.course == was.course and evening.freeze.scene.waiter != was.freeze.scene.waiter {
+    keeps_hint(was, evening)
+      and evening.own_tips() == was.own_tips()
+      and evening.bill().fee() == was.bill().fee()
+  }
+
   match request {
     :move(move) => if evening.make(move) { :moved([move]) } else { :refused }
     :go_to(tile) => go_to(edit evening, tile)
@@ -134,10 +142,12 @@ fn go_to(edit evening: Evening, tile: Tile) -> Outcome {
   }
 
   claim counts_own_tips(old evening, evening)
+  claim if evening.freeze.scene.waiter != was.scene.waiter { keeps_hint(old evening, evening) }
 
   if evening.has_landed { return :refused }
   moves = moves_for(evening.freeze.scene, tile) else return :barred
   proof walk_readies_nothing(was, moves, was.scene.after_all(moves)?.waiter else tile)
+  proof walk_then_rest(was.scene, moves, was.scene.after_all(moves)?.waiter else tile, [])
   if evening.make_all(moves) { :moved(moves) } else { :too_far(moves.size) }
 }
 

@@ -1,6 +1,6 @@
 // The shortest walks between the hanging dice.
 import ./floor { Direction, Tile }
-import ./scene { Scene, replayed }
+import ./scene { Scene, first_then_rest, replayed, turns_in }
 
 // These moves take the waiter to that tile, and every one of them is a step onto a free tile.
 pub spec fn is_walk(scene: Scene, steps: [Direction], end: Tile) -> Bool {
@@ -18,6 +18,22 @@ pub proof fn walk_turns_no_die(scene: Scene, steps: [Direction], tile: Tile) {
 
   if steps.last() is some(last) and tile.toward(last.opposite()) is some(previous) {
     walk_turns_no_die(scene, steps[..steps.size - 1], previous)
+  }
+}
+
+// A walk in front of some moves changes neither their turns nor where they end.
+pub proof fn walk_then_rest(scene: Scene, steps: [Direction], tile: Tile, rest: [Direction]) {
+  claim if is_walk(scene, steps, tile) and replayed(scene, steps) is some(end) {
+    replayed(scene, steps + rest) == replayed(end, rest)
+      and turns_in(scene, steps + rest) == turns_in(end, rest)
+  }
+
+  if steps.last() is some(last) and tile.toward(last.opposite()) is some(previous) {
+    earlier = steps[..steps.size - 1]
+    walk_then_rest(scene, earlier, previous, [last] + rest)
+    if replayed(scene, earlier) is some(before) and before.after(last) is some(end) {
+      first_then_rest(before, end, [last] + rest)
+    }
   }
 }
 

@@ -95,6 +95,14 @@ pub spec fn replayed(start: Scene, moves: [Direction]) -> Scene? {
   replayed(start, moves[..moves.size - 1])?.after(last)
 }
 
+// Where the waiter stands for each turn that these moves make, and which way he pushes.
+pub spec fn turns_in(start: Scene, moves: [Direction]) -> [(Tile, Direction)] {
+  first = moves.first() else return []
+  next = start.after(first) else return []
+  later = turns_in(next, moves[1..])
+  if start.pushed_by(first) is none { later } else { [(start.waiter, first)] + later }
+}
+
 // Making the first move, and then the rest, is making them all.
 pub proof fn first_then_rest(start: Scene, next: Scene, moves: [Direction]) {
   claim if moves.size > 0 and start.after(moves[0]) == next {
