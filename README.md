@@ -46,7 +46,7 @@ Escape or **Back to the evening** returns to the game, or to the receipt if you 
 - Every spill can be fully served in its par. The last two courses give fewer moments than that, so you have to save for them.
 - A course's *own tips* are the most that you had ready at one time before its first hint, even if you then undid those moves. They start at $0 in each course, outlast a reload, and don't change after that hint.
 - A hinted course pays in full whatever lands up to its own tips, and half of anything above them, however many hints you take. Asking when there's nothing better to suggest doesn't count as a hint, and the maître d' says that he asks no fee unless the course has had one.
-- Asking again keeps the old hint if the maître d' finds no fresh one. That takes a search that was cut short, or a hint that's withheld.
+- Asking again keeps the old hint if the maître d' finds no fresh one. That takes a search that was cut short, or a hint that's withheld. A fresh one always replaces it, even if its search was cut short and it serves fewer tables.
 - In a save from before own tips were counted, a hinted course has none, and so pays half. An unhinted one in progress has the most that its saved moves had ready.
 - Each moment that's left at closing time is worth a dollar.
 - An evening is *in progress* if it's unfinished, and has a move standing, a hint taken or a course landed. Starting an evening then asks first, and names the one that would be lost and its tips. Enter and Escape both keep the game. If another tab plays on while the question is open, a yes brings it up again.
@@ -74,6 +74,7 @@ These are proved, in site/src/rules/.
 - **Dice land as they were left,** and only when time is resumed. Each table is given exactly the top faces of its own dice. Nothing but starting an evening changes them afterward, on the tables or in the bills.
 - **The budget holds.** Each move costs one moment, and any move that stays on the floor is allowed while time is frozen and a moment is left. An undo takes back just the last move, and refunds it. The waiter is never in debt, and the next spill starts with exactly the unused moments plus its own allowance. Playing at par is always affordable.
 - **A hint fits the moments that are left,** stays on the floor, and serves as many tables as it says, for as long as it's on offer. When it's given, it ends with orders that are worth more, before its fee, and following it doesn't change where it ends. The search that proposes hints is only proved to end, so its answer is checked on every call, and the proof is that no bad hint gets past the check.
+- **A hint that's kept makes the same turns,** ends on the same faces and keeps its warning. Any step, walk or undone step keeps a hint that has a turn left to make, in the game and in practice, and it's only withheld while it's longer than the moments that are left. None of them changes the course's own tips or its fee. In the game, a turn that it didn't suggest ends it, as does undoing a turn or resuming time.
 - **A hint never takes tips that you found alone.** Own tips start each course at $0, rise to whatever is ready until a hint is given, and never change otherwise. A course pays at least the lesser of what landed and its own tips, and never more than landed. It pays half of the rest if a hint was asked for and given, and otherwise all of it.
 - **Following a hint to its end pays more,** after its fee, than resuming time would have paid just before asking.
 - **A click's walk turns no die, and is taken whole or not at all.** It ends on the chosen tile, or beside the die that's there. If a walk is found and can be paid for, it's taken.
@@ -91,6 +92,8 @@ These are only tested.
 - What the question about losing an evening says, and which keys decline it.
 - That the player is told of a save that couldn't be read.
 - That a hint is found when there is one, and is the shortest way to the best tips. The search is compared with one that tries every sequence of up to six moves.
+- That a kept hint's way back is found, and is the walk that a click would take, and that an undo brings back a withheld one. Hints are compared with a model that clicks its way to each turn.
+- What ends a hint in a look back, and that Hint and H work while one is on offer.
 - That the maître d' admits it when his search was cut short, and only then. That's compared in the same way, under small limits, and read from the page at the real one.
 - That a landed course does open, and that Par shares as many of the player's moves as any way can. The first four courses of three evenings are compared with a list of every way to par.
 - That a look back waits until the dice are seen to land, what ends it, and playing and pausing its tracks.
@@ -103,7 +106,7 @@ These are only tested.
 - What the page shows. Tests count the pips that are painted on the dice and on their previews, check that each animation ends where the rules do, and play a whole evening to its receipt.
 - Saving, including two tabs, full storage, saves from earlier versions, and the checks below. A tab that hasn't yet heard of another's moves answers a request just by catching up, and asks before it starts an evening over them.
 
-A saved game is checked each time that it's read. It's ignored if a die isn't a true cube, the dice don't follow from the moves, the budget doesn't add up, its hint doesn't fit or doesn't serve what it says, or a bill isn't what its moves led to. That doesn't stop someone from cheating in their own browser, since these edits aren't noticed:
+A saved game is checked each time that it's read. It's ignored if a die isn't a true cube, the dice don't follow from the moves, the budget doesn't add up, a hint on offer doesn't fit, a withheld one does, either doesn't serve what it says, or a bill isn't what its moves led to. That doesn't stop someone from cheating in their own browser, since these edits aren't noticed:
 
 - A different spill, or different orders, if the rest of the save agrees with them. Checking would mean dealing the evening again at each load.
 - Other faces, orders or moments spent in a bill that has no moves with it, which is how the first version saved them. Such a bill still needs seven dice on the three tables.
