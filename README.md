@@ -72,28 +72,35 @@ These are proved, in site/src/rules/.
 - **Every die is a true cube.** It has each number from one to six, its opposite faces total seven, and it never becomes its mirror image.
 - **A turn moves the pushed die and those that touch it,** each by the same quarter turn, and nothing else. A step turns nothing, and the waiter never shares a tile with a die.
 - **Dice land as they were left,** and only when time is resumed. Each table is given exactly the top faces of its own dice. Nothing but starting an evening changes them afterward, on the tables or in the bills.
-- **The budget holds.** Each move costs one moment, and any move that stays on the floor is allowed while time is frozen and a moment is left. An undo takes back just the last move, and refunds it. The waiter is never in debt, and the next spill starts with exactly the unused moments plus its own allowance. Playing at par is always affordable.
-- **A hint fits the moments that are left,** stays on the floor, and serves as many tables as it says, for as long as it's on offer. When it's given, it ends with orders that are worth more, before its fee, and following it doesn't change where it ends. The search that proposes hints is only proved to end, so its answer is checked on every call, and the proof is that no bad hint gets past the check.
-- **A hint that's kept makes the same turns,** ends on the same faces and keeps its warning. Any step, walk or undone step keeps a hint that has a turn left to make, in the game and in practice, and it's only withheld while it's longer than the moments that are left. None of them changes the course's own tips or its fee. In the game, a turn that it didn't suggest ends it, as does undoing a turn or resuming time.
+- **The budget holds.** Each move costs one moment, and any move that stays on the floor is allowed while time is frozen and a moment is left. An undo takes back just the last move, and refunds it. The waiter is never in debt, and the next spill starts with exactly the unused moments plus its own allowance. A waiter who plays every course at par can afford them all.
+- **A hint fits the moments that are left,** stays on the floor, and serves as many tables as it says, for as long as it's on offer. When it's given, it leads to orders that are worth more, before its fee. The search that proposes a hint is only proved to end, so each hint is checked before it's shown, and no bad one gets past that check.
+- **A step, a walk or an undone step keeps a hint,** in the game and in practice. The hint still makes the same turns, ends on the same faces and keeps its warning. It's only withheld while it's longer than the moments that are left. Keeping it changes neither the course's own tips nor its fee.
+- **In the game, a hint goes on to the same end while you follow it.** A turn that it didn't suggest ends it, as does undoing a turn or resuming time.
 - **A hint never takes tips that you found alone.** Own tips start each course at $0, rise to whatever is ready until a hint is given, and never change otherwise. A course pays at least the lesser of what landed and its own tips, and never more than landed. It pays half of the rest if a hint was asked for and given, and otherwise all of it.
-- **Following a hint to its end pays more,** after its fee, than resuming time would have paid just before asking.
+- **Following a hint to its end pays more,** after its fee, than resuming time would have paid just before asking. That's proved only of the course's tips, and leaves out the moments that the hint spends. In the dessert each of those costs a dollar, so a hint can lower what you take home (see REVIEWS.md).
 - **A click's walk turns no die, and is taken whole or not at all.** It ends on the chosen tile, or beside the die that's there. If a walk is found and can be paid for, it's taken.
 - **Starting an evening replaces one in progress only if the player was asked, and agreed** to lose it just as it stands. An untouched or finished one is always replaced.
-- **Dealing ends,** after a limited number of drafts, with a spill or else a panic. No die in it hangs straight behind another. That no two tables' orders read the same, and that all three can be served in par moves, is checked on every deal.
+- **Every spill can be fully served in par,** and no two of its orders read the same. Both are checked on every deal. No die hangs straight behind another. Dealing always ends, since it stops with an error after a limited number of drafts.
 - **Only a landed course can be looked back at.** Yours is the moves that stood, and ends on exactly the faces that landed. The look back has the moments that the course began with, or par if that's more.
-- **Par serves all three tables in exactly par.** That's checked each time that a look back opens, and a forged spill that has no such way is refused. The verdict says just where Yours and Par part.
+- **Par serves all three tables in exactly par.** That's checked each time that a look back opens, and a forged spill that has no such way is refused. The verdict names the first move at which Yours leaves Par, if there is one.
 - **Every track, and every hint in practice, fits the look back's moments.** What's shown is always a place on the chosen track. A move or a hint starts a practice from there, Yours and Par never change, and time never resumes.
 
-Those proofs reach as far as `answer` and `start_over`, in rules/request.stet, which take each of the player's requests, and as far as `LookBack`, in rules/look_back.stet. Five claims in app.stet cover every handler. Only four small functions write to storage: one passes a request to `answer`, one calls `start_over`, and two keep the records and the mute setting. Only the chooser and the receipt can start an evening. An evening only counts as given up after a yes to a question about it. No request goes to the saved game while a look back is open. And the best takings are only written after time has resumed in the saved game.
+Those proofs cover what the rules do with each request, in rules/request.stet and rules/look_back.stet. They don't cover what the page shows. Five more claims, in app.stet, hold for every key, button and click:
+
+- Only four small functions write to storage. They play a request, start an evening, keep the best takings and keep the mute setting.
+- Only the chooser and the receipt can start an evening.
+- An evening is only given up after a yes to a question about it.
+- No request goes to the saved game while a look back is open.
+- The best takings are only written after time has resumed in the saved game.
 
 These are only tested.
 
-- That those four functions do just that, and that each key, button and click sends the right request.
+- That those four functions store the right thing, and that each key, button and click sends the right request.
 - What the question about losing an evening says, and which keys decline it.
 - That the player is told of a save that couldn't be read.
-- That a hint is found when there is one, and is the shortest way to the best tips. The search is compared with one that tries every sequence of up to six moves.
+- That a fresh hint is found when there is one, and is the shortest way to the best tips, unless the search was cut short. A kept hint may be neither the shortest nor the best. The search is compared with one that tries every sequence of up to six moves.
 - That a kept hint's way back is found, and is the walk that a click would take, and that an undo brings back a withheld one. Hints are compared with a model that clicks its way to each turn.
-- What ends a hint in a look back, and that Hint and H work while one is on offer.
+- That a hint goes on after its own turn in practice, what ends one there, and that Hint and H work while one is on offer.
 - That the maître d' admits it when his search was cut short, and only then. That's compared in the same way, under small limits, and read from the page at the real one.
 - That a landed course does open, and that Par shares as many of the player's moves as any way can. The first four courses of three evenings are compared with a list of every way to par.
 - That a look back waits until the dice are seen to land, what ends it, and playing and pausing its tracks.
@@ -101,7 +108,7 @@ These are only tested.
 - That a walk is found when there is one, and is the shortest.
 - That no spill can be served in less than par. Three evenings are compared with a plain search.
 - That every evening is dealt within the limit. slow/every_evening.stet deals all 9999, and is run by hand, as its first lines say. The ordinary tests deal the one that needs the most drafts for each course. The slowest is the drinks of evening 5428, whose 31,768 drafts hold up the page for about 2.5 s in Chromium. The slowest of the later courses takes about 0.5 s.
-- Which faces meet an order, for every throw of up to five dice. The proofs about hints and tips rely on this.
+- Which faces meet an order, for every throw of up to five dice. Every proof about serving a table relies on this, including those about hints, tips and par.
 - The evening's totals, and the fee that's shown beside a course's pay.
 - What the page shows. Tests count the pips that are painted on the dice and on their previews, check that each animation ends where the rules do, and play a whole evening to its receipt.
 - Saving, including two tabs, full storage, saves from earlier versions, and the checks below. A tab that hasn't yet heard of another's moves answers a request just by catching up, and asks before it starts an evening over them.
