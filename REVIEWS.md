@@ -36,3 +36,40 @@ README.md or the ticket allows the first three, but each can hurt a player.
 - Double clicks on Hint, Undo, Next course, Look back, Count your tips, Next evening and the help's button. Every course of evenings 1 and 90 fits both phone sizes, with a hint, landed and in a look back.
 
 I didn't try another browser, a screen reader or the sounds.
+
+## 2027-01-08, at 58f370c
+
+A second review of the same code, in Chromium, which looks where the first didn't. Moves are written as above.
+
+### Bugs
+
+Both are small. Neither loses money or a saved game.
+
+**1. Clicking a number on the hint's trail can tip a die, and end the hint.**
+
+- Input: play evening 1's drinks by `eeww`. In the soup, take the hint and follow its first three moves, `ese`. What's left is `wse`, and the trail's number 1 is painted just above die D. Click the lower half of that digit. At 1280 by 800 that's (392, 468), and at 375 by 667 it's a tap at (162, 247), one pixel under the digit's middle.
+- Right answer: the waiter steps west onto tile 1, and the hint goes on as `se`, as it does for the digit's upper half. README.md says that a click on a tile walks there, and the number is what marks that tile. No part of the die shows under the pointer.
+- What it did: he tipped D south, which spent a moment and ended the hint. Undo gives back the moment, but not the hint, so the player has to ask again.
+
+**2. Holding L holds up the page, as holding H does in the first review.**
+
+- Input: play evening 2166 by `wwwn`, `eenenn`, `wwnnees`, `wssesnes`, `seeenseee`, `wwswssenen` and `nswwwwsewwseee`. Once the dessert has landed, hold L, let go, and press the period key. The key repeated 30 times a second, after half a second.
+- Right answer: the page answers in about the 0.1 s that one press takes, since that look back is already open.
+- What it did: the period key was answered 0.9 s after a hold of 1 s, 2.7 s after a hold of 2 s, and 6.6 s after a hold of 4 s. That's one of the three hardest desserts in the first 4,000 evenings. In evenings 1, 54 and 90 there was no delay.
+
+### For the owner to decide
+
+- **Should L, or the open course's name, throw away a practice?** Land the drinks, press L, and go `sss`. Press L again, or click Drinks in the header. The Practice track is gone, with no question and no way to get it back. README.md doesn't say that opening the same course again does that.
+- **Should a look back scroll its room out of sight on a small screen?** At 568 by 320, stepping through a track scrolls the page to the list of moves, and leaves only the floor's nearest corner showing. README.md promises only two larger sizes.
+- **Should damaged best takings be replaced without a word?** If the text under `records` is cut short, the next finished evening starts a new list. The old text is kept under `records.unread`, but the player isn't told, as they are for a damaged evening.
+
+### What I tried that held
+
+- 1,274 courses of 182 random evenings from 1000 to 9999, against a search that I wrote. No spill could be served in less than par. Each fresh hint was the shortest way to the best tips, and each "nothing better" was true. No search was cut short. In all seven courses, Par shared as many of the player's moves as any way could, and the verdict was right.
+- Those courses fit both phone sizes at the start, after asking for a hint, landed, in a look back and in practice. So did the notice of an unreadable save, and a hint's warning. At 375 by 667 the notice of full storage covers the buttons, until it's dismissed. Every button could be reached at 17 other sizes, from 320 by 568 to 2560 by 1440.
+- 120 saves, made by playing builds of five earlier commits, from 4ff9df5 to b185b36. Each opened with the same moments and tips.
+- Double clicks and double taps on Resume time, Cancel, Keep playing, Back to the evening and a row of the receipt. Holding T, N and ?. Keys while each dialog is open, Escape through a dialog over a look back, and keys after the focused button is disabled.
+- A reload or a look back while the dessert falls, and the browser's Back button after another tab has played on.
+- Tones start after a move, even if the first key was Escape, and none start while muted. The accessibility tree names the dice, the orders, the buttons and the hint's moves.
+
+I didn't try another browser or a real screen reader, and I didn't listen to the sounds.
