@@ -117,3 +117,54 @@ test "a kept hint still warns that there may be a better plan" {
   expect spelling(tab) == "nennnwww"
   expect coach(tab).contains("2 of 3 tables, in 8 moments. There may be a better plan")
 }
+
+// Six courses at par, after which the dessert begins.
+table before_dessert(number: EveningNumber) -> Str {
+  1    => "eeww esewse ssswnwn swswnwnw enwswswns ennnweesss "
+  4    => "wsse wnnnes eswwsss eseeeswn nnessneee snensswsww "
+  6    => "nnww wwsses esssess nwwwwnww nswssesen ssesssnenw "
+  10   => "ewse nwwsse nnwsess wssesnes wwnnweeee seeessenss "
+  else => panic("this evening hasn't been worked out")
+}
+
+// Resumes time in the dessert, and reads the receipt.
+fn take_home(tab: BrowserTab) -> Text {
+  tab.press("t")
+  wait(8s)
+  tab.click("Count your tips")
+  tab.texts(css(".receipt .total dd")).join("")
+}
+
+const not_worth_it = "The maître d’ sees nothing worth the moments, and asks no fee."
+
+test "there's no hint in the dessert if its moments cost more than it adds, except in practice" {
+  set_time_limit(120s)
+  tab = open_hinted("{before_dessert(1)}wnnnwwwww")
+  expect spelling(tab) == "" and moments(tab) == "12 moments left"
+  expect coach(tab) == not_worth_it and tab.is_visible("Hint (½ above $46)")
+  expect take_home(tab) == "$326"
+  tab.click(css(".receipt button", text: "Dessert"))
+  tab.click(css("#move-9 button"))
+  tab.press("h")
+  expect spelling(tab) == "eennnseee" and coach(tab).contains("3 of 3 tables")
+}
+
+test "nor is there one that only breaks even" {
+  set_time_limit(120s)
+  tab = open_hinted("{before_dessert(4)}sswnwwss", number: 4)
+  expect spelling(tab) == "" and coach(tab) == not_worth_it
+  expect take_home(tab) == "$345"
+}
+
+test "a dessert's hint is the best of those that pay for their moments, if only by a dollar" {
+  set_time_limit(120s)
+  (number, moves, hint, served, takings) = each(
+    (6, "seess", "nne", 2, 319),
+    (10, "neeeeeese", "wwn", 3, 321),
+    (1, "", "wneeewwwnwww", 3, 304),
+  )
+  tab = open_hinted("{before_dessert(number)}{moves}", number: number)
+  expect spelling(tab) == hint and coach(tab).contains("{served} of 3 tables")
+  play(tab, hint)
+  expect take_home(tab) == "${takings}"
+}
