@@ -294,6 +294,13 @@ pub proof fn a_hint_is_worth_its_fee(evening: Evening) {
   if after_following_a_hint(evening) is some(end) { halving_is_exact(end) }
 }
 
+// In the dessert that has to cover its moments too, so the waiter takes home more.
+pub proof fn a_hint_is_worth_its_moments(evening: Evening) {
+  claim if evening.course == :dessert and after_following_a_hint(evening) is some(end) {
+    takings_on_resuming(end) > takings_on_resuming(evening)
+  }
+}
+
 // Tips are even, so no gain is small enough to be lost in halving it.
 proof fn halving_is_exact(evening: Evening) {
   spec ready = evening.freeze.spill.tips(evening.freeze.scene)
@@ -306,7 +313,13 @@ proof fn halving_is_exact(evening: Evening) {
   prove ready == servings[0].tip() + servings[1].tip() + servings[2].tip()
 }
 
-// Only the claim above calls this. It isn't a spec function, since those can't rely on edits.
+// Only claims and tests call these two. They aren't spec functions, since those can't rely on
+// edits.
+fn takings_on_resuming(take evening: Evening) -> Int {
+  evening.resume_time()
+  evening.takings()
+}
+
 fn after_following_a_hint(take evening: Evening) -> Evening? {
   claim if result is some(end) {
     end.own_tips() == evening.own_tips()

@@ -1,6 +1,8 @@
 import ./floor { Tile }
 import ./route { moves_for }
+import ./samples { scattered_scene }
 import ./scene { Scene }
+import ./spill { Spill }
 
 fn gets_a_hint(edit evening: Evening) -> Bool { evening.ask_for_hint() is some(:hint(_)) }
 
@@ -210,6 +212,70 @@ test "a course pays in full up to the most that was ready before its first hint,
     resumed.resume_time()
     expect resumed.tips() - evening.tips()
       == if ready <= found_alone { ready } else { (found_alone + ready) / 2 }
+  }
+}
+
+// A dessert in any room, which has only its own nine moments. Two tables offer $8, and one $22.
+fn scattered_dessert(seed: Int) -> Evening {
+  room = scattered_scene(seed)
+  var dice = copy room.dice
+  for i, edit hanging in dice { hanging.party = Party.all[min(i, 2)] }
+  start = Scene.arrange(room.waiter, dice) else panic("the dice haven't moved")
+  freeze = Freeze(Spill { start, orders: [:total(3), :odds, :total(17)] }, Course.dessert.allowance)
+  earlier = Course.all[..Int(Course.dessert)].map(course => {
+    Bill { course, landing: Landing { ..freeze.land(), spent: course.allowance }, is_hinted: false }
+  })
+
+  Evening { number: 1, course: :dessert, freeze, earlier }
+}
+
+// A slow model, which walks the real evening to every room that it can reach, and resumes time in
+// each. It gives the highest tips that also raise the takings, and the fewest moves that earn them.
+fn best_paying_plan(evening: Evening) -> (Int, Int)? {
+  (spill, to_beat) = (evening.freeze.spill, takings_on_resuming(evening))
+  var hinted = Evening { ..evening, is_hinted: true, noted_tips: evening.own_tips() }
+  var seen = Set.of([evening.freeze.scene]), plans = Deque<Freeze>(), best: (Int, Int)? = none
+  plans.push_back(evening.freeze)
+  while plans.pop_front() is some(plan) {
+    tips = spill.tips(plan.scene)
+    hinted.freeze = plan
+    if tips > (best?.0 else 0) and takings_on_resuming(hinted) > to_beat {
+      best = (tips, plan.moves.size)
+    }
+
+    for move in Direction.all {
+      var next = copy plan
+      if not next.make(move) or seen.has(next.scene) { continue }
+      seen.add(next.scene)
+      plans.push_back(next)
+    }
+  }
+
+  best
+}
+
+type FoundAlone = Int where 0 <= it <= 19
+type Tries = List<Input> where it.size <= 6
+
+test "a dessert's hint is the shortest way to the highest tips that raise what's taken home" (
+  seed: Int,
+  found_alone: FoundAlone,
+  inputs: Tries,
+) {
+  set_time_limit(120s)
+  var evening = Evening { ..scattered_dessert(seed), noted_tips: 2 * found_alone }
+  for input in inputs + [Input.ask] {
+    match input {
+      :move(move) => _ = evening.make(move)
+      :undo => _ = evening.undo()
+      :follow => _ = evening.make(evening.hint?.moves[0] else continue)
+      :ask => {
+        (followed, was) = (after_following_a_hint(evening), copy evening.freeze)
+        expect followed.map(end => (was.spill.tips(end.freeze.scene), end.freeze.moves.size))
+          == best_paying_plan(evening)
+        _ = evening.ask_for_hint()
+      }
+    }
   }
 }
 
