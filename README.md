@@ -19,6 +19,8 @@ Click a tile to walk there, or a die beside you to tip it. The four buttons and 
 
 The Hint button gives its price. Once you've taken a hint, a line under the orders shows what the course would pay, and the fee.
 
+In the dessert, each moment that a hint spends would have been worth a dollar. So there a fresh hint has to take home more than resuming time would, after its fee and its moments, and breaking even isn't enough. Among the plans that do, the maître d' suggests the shortest way to the highest tips. If he finds none, he says that he sees nothing worth the moments, and that doesn't count as a hint. A hint is only judged when it's given, and practice doesn't count the moments' worth.
+
 Steps keep a hint, and so does undoing them. It then begins with a shortest walk to the tile from which its next turn is made, which is the walk that a click on that tile would take, and goes on as before. It ends if you turn a die in a way that it didn't suggest, undo a turn or resume time. Asking again replaces it with a fresh one from where you stand, for no further fee.
 
 Z undoes a move, R rewinds the spill, H asks for a hint, T resumes time, N goes on, L looks back, and ? opens the help. The game is saved in the browser as you play. Each numbered evening has the same spills for everyone.
@@ -46,7 +48,7 @@ Escape or **Back to the evening** returns to the game, or to the receipt if you 
 - Every spill can be fully served in its par. The last two courses give fewer moments than that, so you have to save for them.
 - A course's *own tips* are the most that you had ready at one time before its first hint, even if you then undid those moves. They start at $0 in each course, outlast a reload, and don't change after that hint.
 - A hinted course pays in full whatever lands up to its own tips, and half of anything above them, however many hints you take. Asking when there's nothing better to suggest doesn't count as a hint, and the maître d' says that he asks no fee unless the course has had one.
-- Asking again keeps the old hint if the maître d' finds no fresh one. That takes a search that was cut short, or a hint that's withheld. A fresh one always replaces it, even if its search was cut short and it serves fewer tables.
+- Asking again keeps the old hint if the maître d' finds no fresh one. That takes a search that was cut short, a hint that's withheld, or one in the dessert that's no longer worth its moments. A fresh one always replaces it, even if its search was cut short and it serves fewer tables.
 - In a save from before own tips were counted, a hinted course has none, and so pays half. An unhinted one in progress has the most that its saved moves had ready.
 - Each moment that's left at closing time is worth a dollar.
 - An evening is *in progress* if it's unfinished, and has a move standing, a hint taken or a course landed. Starting an evening then asks first, and names the one that would be lost and its tips. Enter and Escape both keep the game. If another tab plays on while the question is open, a yes brings it up again.
@@ -63,7 +65,7 @@ Escape or **Back to the evening** returns to the game, or to the receipt if you 
 - Scores aren't to be trusted. A save can be forged, as described below, and a player can note the hints and replay the evening with no fee.
 - Dealing holds up the page. That's rarely noticed, and lasts about 2.5 s at worst.
 - Finding Par holds up the page as a look back opens. That took about 0.4 s for the hardest of 3,000 desserts, after 65 moves.
-- The search for a hint stops at 400,000 positions, so it can miss a best plan that's long. It did in 7 of 10,000 late-course rooms, after some random moves. If it stops there without a way to serve all three tables, the maître d' says that there may be a better plan, and to rewind and ask again. A hint that an earlier version saved has no such warning.
+- The search for a hint stops at 400,000 positions, so it can miss a best plan that's long. It did in 7 of 10,000 late-course rooms, after some random moves. If it stops there without a way to serve all three tables, the maître d' says that there may be a better plan, and to rewind and ask again. In the game's dessert it doesn't try plans that are too long to pay, and those don't count as missed. A hint that an earlier version saved has no such warning.
 
 ## The rules that it keeps
 
@@ -77,7 +79,7 @@ These are proved, in site/src/rules/.
 - **A step, a walk or an undone step keeps a hint,** in the game and in practice. The hint still makes the same turns, ends on the same faces and keeps its warning. It's only withheld while it's longer than the moments that are left. Keeping it changes neither the course's own tips nor its fee.
 - **In the game, a hint goes on to the same end while you follow it.** A turn that it didn't suggest ends it, as does undoing a turn or resuming time.
 - **A hint never takes tips that you found alone.** Own tips start each course at $0, rise to whatever is ready until a hint is given, and never change otherwise. A course pays at least the lesser of what landed and its own tips, and never more than landed. It pays half of the rest if a hint was asked for and given, and otherwise all of it.
-- **Following a hint to its end pays more,** after its fee, than resuming time would have paid just before asking. That's proved only of the course's tips, and leaves out the moments that the hint spends. In the dessert each of those costs a dollar, so a hint can lower what you take home (see REVIEWS.md).
+- **Following a hint to its end pays more,** after its fee, than resuming time would have paid just before asking. In the dessert you also take home more, though each moment that it spends costs a dollar. Both are about a fresh hint that's followed with no other move, and rest on the check that each hint has to pass. In an earlier course, the moments that a hint spends aren't counted.
 - **A click's walk turns no die, and is taken whole or not at all.** It ends on the chosen tile, or beside the die that's there. If a walk is found and can be paid for, it's taken.
 - **Starting an evening replaces one in progress only if the player was asked, and agreed** to lose it just as it stands. An untouched or finished one is always replaced.
 - **Every spill can be fully served in par,** and no two of its orders read the same. Both are checked on every deal. No die hangs straight behind another. Dealing always ends, since it stops with an error after a limited number of drafts.
@@ -98,7 +100,7 @@ These are only tested.
 - That those four functions store the right thing, and that each key, button and click sends the right request.
 - What the question about losing an evening says, and which keys decline it.
 - That the player is told of a save that couldn't be read.
-- That a fresh hint is found when there is one, and is the shortest way to the best tips, unless the search was cut short. A kept hint may be neither the shortest nor the best. The search is compared with one that tries every sequence of up to six moves.
+- That a fresh hint is found when there is one, and is the shortest way to the best tips, unless the search was cut short. A kept hint may be neither the shortest nor the best. The search is compared with one that tries every sequence of up to six moves. A dessert's hint is compared with a model that resumes time in every room within nine moves, so a plan that pays isn't passed over.
 - That a kept hint's way back is found, and is the walk that a click would take, and that an undo brings back a withheld one. Hints are compared with a model that clicks its way to each turn.
 - That a hint goes on after its own turn in practice, what ends one there, and that Hint and H work while one is on offer.
 - That the maître d' admits it when his search was cut short, and only then. That's compared in the same way, under small limits, and read from the page at the real one.

@@ -232,7 +232,14 @@ test "he says so too if he gave up without seeing anything better" {
   set_time_limit(120s)
   tab = open_evening_90(" ".repeat(6) + "eennnnwww")
   tab.press("h")
-  expect coach(tab) == "The maître d’ sees nothing better in 56 moments, and asks no fee. {doubt}"
+
+  // In the game he has tried every plan that's short enough to pay, but practice has no such limit.
+  expect coach(tab) == "The maître d’ sees nothing worth the moments, and asks no fee."
+  land(tab)
+  tab.press("l")
+  tab.click(css("#move-9 button"))
+  tab.press("h")
+  expect coach(tab) == "The maître d’ sees nothing better in 56 moments. {doubt}"
 }
 
 test "he doesn't say that he asks no fee in a course that has had a hint" {
@@ -254,6 +261,7 @@ test "keys don't play the game while the help is open" {
   tab = open_game()
   tab.press("?")
   expect tab.is_visible("Mind the neighbors.") and tab.is_visible("Keep your hint.")
+  expect tab.has_text(css(".help"), "only gives a hint that takes home more than resuming time")
   tab.press("down")
   tab.click("Back to the dice")
   expect moments(tab) == "8 moments left"

@@ -148,8 +148,14 @@ pub fn ask_for_hint() {
   @refusal = none
   some(:nothing_better(is_cut_short)) = submit(:hint) else return
   moments = @moments_left.with_noun("moment", "moments")
+  missing = if looking.is_open or @tonight.stakes() == :tips {
+    "better in {moments}"
+  } else {
+    "worth the moments"
+  }
+
   fee = if @tonight.is_hinted or looking.is_open { "" } else { ", and asks no fee" }
-  @refusal = "The maître d’ sees nothing better in {moments}{fee}.{doubt(is_cut_short)}"
+  @refusal = "The maître d’ sees nothing {missing}{fee}.{doubt(is_cut_short)}"
 }
 
 // What the maître d' adds to his advice, if he gave up before he had tried everything.

@@ -6,6 +6,7 @@ import ./floor { Direction }
 import ./freeze { Freeze, Landing }
 import ./hint { Advice, Hint, is_kept, keep, suggest }
 import ./scene { Party, dice_count, first_then_rest, stays_on_floor, turns_in }
+import ./stakes { Stakes, after_fee }
 
 pub const last_evening = 9999
 
@@ -46,7 +47,7 @@ pub fn Bill.tips(self) -> Int {
   claim min(landed, @own_tips) <= result <= landed
 
   left = @left_on_tables()
-  if @is_hinted and left > @own_tips { (left + @own_tips) / 2 } else { left }
+  if @is_hinted { after_fee(left, @own_tips) } else { left }
 }
 
 // What the maître d' keeps.
@@ -257,6 +258,11 @@ pub fn Evening.undo(edit self) -> Direction? {
   last
 }
 
+// The moments that are left after the dessert are paid for, so there a hint has to be worth them.
+pub fn Evening.stakes(self) -> Stakes {
+  if @course == :dessert { :takings(@own_tips()) } else { :tips }
+}
+
 // Returns none if the dice have landed.
 pub fn Evening.ask_for_hint(edit self) -> Advice? {
   // Asking costs no moments, and costs no tips unless there's a hint.
@@ -266,7 +272,7 @@ pub fn Evening.ask_for_hint(edit self) -> Advice? {
   claim counts_own_tips(old self, self)
 
   // Whatever the maître d' can suggest is offered, and leads to orders that are worth more.
-  claim if @has_landed { result is none } else { result == suggest(@freeze) }
+  claim if @has_landed { result is none } else { result == suggest(@freeze, stakes: old @stakes()) }
   claim if result is some(:hint(hint)) {
     @hint == hint
       and @freeze.scene.after_all(hint.moves) is some(end)
@@ -274,7 +280,7 @@ pub fn Evening.ask_for_hint(edit self) -> Advice? {
   }
 
   if @has_landed { return none }
-  advice = suggest(@freeze)
+  advice = suggest(@freeze, stakes: @stakes())
   if advice is :hint(hint) {
     @noted_tips = @own_tips()
     (@hint, @withheld) = (hint, none)
@@ -299,6 +305,17 @@ pub proof fn a_hint_is_worth_its_moments(evening: Evening) {
   claim if evening.course == :dessert and after_following_a_hint(evening) is some(end) {
     takings_on_resuming(end) > takings_on_resuming(evening)
   }
+
+  pays_after_fee(evening)
+  if after_following_a_hint(evening) is some(end) { pays_after_fee(end) }
+}
+
+// Until there's a hint, all that's ready is the player's own, so this holds either way.
+proof fn pays_after_fee(evening: Evening) {
+  claim evening.bill().tips()
+    == after_fee(evening.freeze.spill.tips(evening.freeze.scene), evening.own_tips())
+
+  halving_is_exact(evening)
 }
 
 // Tips are even, so no gain is small enough to be lost in halving it.
@@ -316,6 +333,13 @@ proof fn halving_is_exact(evening: Evening) {
 // Only claims and tests call these two. They aren't spec functions, since those can't rely on
 // edits.
 fn takings_on_resuming(take evening: Evening) -> Int {
+  claim if evening.course == :dessert {
+    result
+      == evening.earlier.sum(bill => bill.tips())
+        + evening.bill().tips()
+        + evening.freeze.moments_left()
+  }
+
   evening.resume_time()
   evening.takings()
 }
@@ -324,6 +348,13 @@ fn after_following_a_hint(take evening: Evening) -> Evening? {
   claim if result is some(end) {
     end.own_tips() == evening.own_tips()
       and end.freeze.spill.tips(end.freeze.scene) > evening.freeze.spill.tips(evening.freeze.scene)
+      and end.course == evening.course
+      and end.earlier == evening.earlier
+      and evening.stakes().is_gain(
+        evening.freeze.spill.tips(evening.freeze.scene),
+        end.freeze.spill.tips(end.freeze.scene),
+        evening.freeze.moments_left() - end.freeze.moments_left(),
+      )
   }
 
   some(:hint(hint)) = evening.ask_for_hint() else return none

@@ -5,6 +5,7 @@ import ./freeze { Freeze }
 import ./route { moves_for, walk_then_rest }
 import ./scene { Scene, first_then_rest, replayed, turns_in }
 import ./search { Plan }
+import ./stakes { Stakes }
 
 // `served` is the number of tables that have their orders once the moves are made. If the search
 // was cut short, there may be a better plan.
@@ -32,14 +33,15 @@ pub spec fn Hint.is_too_long_for(self, freeze: Freeze) -> Bool {
     and @served == freeze.spill.servings(end).count(serving => serving.is_wanted())
 }
 
-pub fn suggest(freeze: Freeze) -> Advice {
+pub fn suggest(freeze: Freeze, stakes: Stakes = :tips) -> Advice {
   // A hint fits the moments that are left.
   claim if result is :hint(hint) { 1 <= hint.moves.size <= freeze.budget - freeze.moves.size }
 
-  // Whoever follows it stays on the floor, and ends with orders that are worth more.
+  // Whoever follows it stays on the floor, ends with orders that are worth more, and gains by it.
   claim if result is :hint(hint) {
     freeze.scene.after_all(hint.moves) is some(end)
       and freeze.spill.tips(end) > freeze.spill.tips(freeze.scene)
+      and stakes.is_gain(freeze.spill.tips(freeze.scene), freeze.spill.tips(end), hint.moves.size)
   }
 
   // It serves as many tables as it says.
@@ -47,10 +49,11 @@ pub fn suggest(freeze: Freeze) -> Advice {
     hint.served == freeze.spill.servings(end).count(serving => serving.is_wanted())
   }
 
-  Plan { moves, is_cut_short } = search.best_plan(freeze.spill, freeze.scene, freeze.moments_left())
+  Plan { moves, is_cut_short } =
+    search.best_plan(freeze.spill, freeze.scene, freeze.moments_left(), stakes: stakes)
   if 1 <= moves.size <= freeze.moments_left()
       and freeze.scene.after_all(moves) is some(end)
-      and freeze.spill.tips(end) > freeze.spill.tips(freeze.scene) {
+      and stakes.is_gain(freeze.spill.tips(freeze.scene), freeze.spill.tips(end), moves.size) {
     served = freeze.spill.servings(end).count(serving => serving.is_wanted())
     :hint(Hint { moves, served, is_cut_short })
   } else {

@@ -19,6 +19,7 @@ pub type Outcome =
 
 pub fn answer(edit evening: Evening, request: Request) -> Outcome {
   spec was = old evening
+  spec advice = suggest(was.freeze, stakes: was.stakes())
   claim keeps_what_landed(was, evening)
   claim if result is :refused | :barred | :too_far(_) | :nothing_better(_) {
     identical(evening, was)
@@ -46,8 +47,8 @@ pub fn answer(edit evening: Evening, request: Request) -> Outcome {
       moves_for(was.freeze.scene, tile)?.size == moments and moments > was.freeze.moments_left()
     (:undo, :undone(move)) => evening.freeze.moves + [move] == was.freeze.moves
     (:hint, :done) =>
-      evening.freeze == was.freeze and suggest(was.freeze) is :hint(hint) and evening.hint == hint
-    (:hint, :nothing_better(is_cut_short)) => suggest(was.freeze) == :nothing_better(is_cut_short)
+      evening.freeze == was.freeze and advice is :hint(hint) and evening.hint == hint
+    (:hint, :nothing_better(is_cut_short)) => advice == :nothing_better(is_cut_short)
     (:resume_time, :done) => evening.freeze == was.freeze and evening.has_landed
     (:next_course, :done) =>
       evening.freeze.moves.is_empty() and Int(evening.course) == Int(was.course) + 1

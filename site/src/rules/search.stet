@@ -4,6 +4,7 @@ import ./die { Die, Face, orientations }
 import ./floor { Direction, Tile, all_tiles }
 import ./scene { Party, Scene, dice_count }
 import ./spill { Serving, Spill }
+import ./stakes { Stakes }
 
 // This keeps a search short enough that the page doesn't seem to hang.
 const max_positions = 400_000
@@ -75,19 +76,30 @@ spec fn leads_back(visits: [Visit]) -> Bool {
 // A plan that's cut short is only the best among those that were tried.
 pub data Plan { moves: List<Direction>, is_cut_short: Bool }
 
-// The shortest way to the highest tips that `limit` moves can earn. It has no moves if none do
-// better than standing still.
-pub fn best_plan(spill: Spill, scene: Scene, limit: Size, positions: Size = max_positions) -> Plan {
+// The shortest way to the highest tips that `limit` moves can earn, among the plans that are a gain
+// on standing still. It has no moves if there are none.
+pub fn best_plan(
+  spill: Spill,
+  scene: Scene,
+  limit: Size,
+  stakes: Stakes = :tips,
+  positions: Size = max_positions,
+) -> Plan {
   claim terminates
 
   effects = all_tiles.map(tile => Direction.all.map(move => effect_of(scene, tile, move)))
   tariffs = Party.all.map(party => Tariff(spill, party))
-  full_tips = spill.full_tips()
+  (ready, full_tips) = (spill.tips(scene), spill.full_tips())
+
+  // There's no use in looking further than even the full tips would pay for.
+  var deepest = limit
+  while deepest > 0 and not stakes.is_gain(ready, full_tips, deepest) { deepest -= 1 }
+
   var visits: List<Visit> = [Visit { position: pack(scene) }]
   var seen = Set.of([pack(scene)])
-  var best = 0, best_tips = spill.tips(scene), from = 0
+  var best = 0, best_tips = ready, from = 0
 
-  while from < visits.size < positions and visits[from].depth < limit and best_tips < full_tips {
+  while from < visits.size < positions and visits[from].depth < deepest and best_tips < full_tips {
     invariant leads_back(visits) and from >= 0
 
     (start, depth) = (visits[from].position, visits[from].depth + 1)
@@ -96,14 +108,17 @@ pub fn best_plan(spill: Spill, scene: Scene, limit: Size, positions: Size = max_
       if seen.has(position) { continue }
       seen.add(position)
       tips = tariffs.sum(tariff => tariff.tip_at(position))
-      if tips > best_tips { (best, best_tips) = (visits.size, tips) }
+      if tips > best_tips and stakes.is_gain(ready, tips, depth) {
+        (best, best_tips) = (visits.size, tips)
+      }
+
       visits.push(Visit { position, depth, from, move })
     }
 
     from += 1
   }
 
-  has_more_to_try = from < visits.size and visits[from].depth < limit
+  has_more_to_try = from < visits.size and visits[from].depth < deepest
   Plan { moves: moves_to(visits, best), is_cut_short: has_more_to_try and best_tips < full_tips }
 }
 

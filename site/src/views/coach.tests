@@ -156,11 +156,21 @@ test "nor is there one that only breaks even" {
   expect take_home(tab) == "$345"
 }
 
+test "steps keep a dessert's hint once it no longer pays, and asking again doesn't end it" {
+  set_time_limit(120s)
+  tab = open_hinted("{before_dessert(10)}neeeeeese", number: 10)
+  play(tab, "n")
+  expect spelling(tab) == "swwn"
+  tab.press("h")
+  expect coach(tab).starts_with("The maître d’ sees nothing worth the moments.")
+  expect spelling(tab) == "swwn"
+}
+
 test "a dessert's hint is the best of those that pay for their moments, if only by a dollar" {
   set_time_limit(120s)
   (number, moves, hint, served, takings) = each(
     (6, "seess", "nne", 2, 319),
-    (10, "neeeeeese", "wwn", 3, 321),
+    (10, "neeeeeese", "wwn", 2, 321),
     (1, "", "wneeewwwnwww", 3, 304),
   )
   tab = open_hinted("{before_dessert(number)}{moves}", number: number)

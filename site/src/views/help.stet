@@ -25,7 +25,7 @@ pub view Help(on.close) {
         </p>
         <p>
           <strong>"Ask the maître d’. "</strong>
-          "His hints fit the moments that you have left. The most that you had ready before a course's first hint, even if you undid it, is your own. Whatever lands is paid in full up to that, and he keeps half of anything above it, however often you ask."
+          "His hints fit the moments that you have left. The most that you had ready before a course's first hint, even if you undid it, is your own. Whatever lands is paid in full up to that, and he keeps half of anything above it, however often you ask. In the dessert each spare moment is worth a dollar, so he only gives a hint that takes home more than resuming time would, after its fee and its moments."
         </p>
         <p>
           <strong>"Keep your hint. "</strong>
