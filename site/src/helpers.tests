@@ -32,6 +32,15 @@ pub fn hinted(tab: BrowserTab) -> List<Text> {
   )
 }
 
+// The hint's moves, each as the first letter of its direction.
+pub fn spelling(tab: BrowserTab) -> Text { hinted(tab).map(name => name.first_bytes(1)).join("") }
+
+pub fn hold(tab: BrowserTab, key: Str, repeats: Int) {
+  tab.key_down(key)
+  for _ in 0..repeats { tab.key_repeat(key) }
+  tab.key_up(key)
+}
+
 // Presses the arrow key for each letter, which is the first of a direction's name.
 pub fn play(tab: BrowserTab, moves: Str) {
   for move in moves.chars {

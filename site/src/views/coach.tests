@@ -1,6 +1,6 @@
 import test_tabs { BrowserTab, css, wait }
 import ../helpers {
-  coach, hinted, moments, open_game, play, requests_for, saved_after, six_courses_at_par,
+  coach, moments, open_game, play, requests_for, saved_after, six_courses_at_par, spelling,
 }
 import ../rules/evening { EveningNumber }
 
@@ -13,9 +13,6 @@ fn open_hinted(courses: Str, number: EveningNumber = 1) -> BrowserTab {
   tab.press("h")
   tab
 }
-
-// The hint's moves, each as the first letter of its direction.
-fn spelling(tab: BrowserTab) -> Text { hinted(tab).map(name => name.first_bytes(1)).join("") }
 
 test "after a wrong step the hint shows the way back, and pays as it would have" {
   tab = open_hinted("ee")

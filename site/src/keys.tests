@@ -1,0 +1,55 @@
+import test_tabs
+import ./helpers {
+  coach, hold, moments, open_game, play, requests_for, saved_after, six_courses_at_par, spelling,
+}
+
+with test_tabs
+
+// The first search takes over a second, so one for each repeat would run far past the time limit.
+test "holding H in a hard dessert takes no longer than a press, and holding it again asks afresh" {
+  set_time_limit(90s)
+  tab = open_game()
+  tab.store(:local, "evening", saved_after(requests_for("{six_courses_at_par} ee"), number: 90))
+  hold(tab, "h", repeats: 150)
+  expect spelling(tab) == "nnnnwww" and coach(tab).contains("There may be a better plan")
+  play(tab, "w")
+  expect spelling(tab) == "nennnwww"
+  hold(tab, "h", repeats: 30)
+  expect coach(tab).contains("3 of 3 tables")
+}
+
+test "a held H asks once, in the game and in practice, whether or not there's a hint" {
+  (is_practice, moves, first_hint) =
+    each((false, "ee", "ww"), (true, "ee", "ww"), (false, "eesnsns", ""), (true, "eesnsns", ""))
+  tab = open_game()
+  if is_practice {
+    tab.store(:local, "evening", saved_after([:resume_time]))
+    tab.press("l")
+  }
+
+  play(tab, moves)
+  tab.key_down("h")
+  expect spelling(tab) == first_hint
+
+  // Asking from here would bring a hint.
+  tab.click("Rewind")
+  tab.key_repeat("h")
+  expect spelling(tab) == ""
+  tab.key_up("h")
+  tab.press("h")
+  expect spelling(tab) == "eeww"
+}
+
+test "held arrows, Z, comma and period repeat" {
+  tab = open_game()
+  hold(tab, "left", repeats: 5)
+  expect moments(tab) == "2 moments left"
+  hold(tab, "z", repeats: 1)
+  expect moments(tab) == "4 moments left"
+  tab.store(:local, "evening", saved_after(requests_for("eeww ")))
+  tab.press("l")
+  hold(tab, ".", repeats: 3)
+  expect moments(tab) == "4 moments left"
+  hold(tab, ",", repeats: 2)
+  expect moments(tab) == "7 moments left"
+}
