@@ -1,4 +1,4 @@
-import test_tabs
+import test_tabs { css }
 import ./helpers {
   coach, hold, moments, open_game, play, requests_for, saved_after, six_courses_at_par, spelling,
 }
@@ -16,6 +16,18 @@ test "holding H in a hard dessert takes no longer than a press, and holding it a
   expect spelling(tab) == "nennnwww"
   hold(tab, "h", repeats: 30)
   expect coach(tab).contains("3 of 3 tables")
+}
+
+test "no key that makes no move holds up the page by being held, even on the Hint button" {
+  set_time_limit(60s)
+  tab = open_game()
+  hard_dessert = saved_after(requests_for("{six_courses_at_par} ee"), number: 90)
+  for key in ["h", "enter", "space", "n", "l", "p", "escape"] {
+    tab.store(:local, "evening", hard_dessert)
+    tab.focus(css(".tools button:last-child"))
+    hold(tab, key, repeats: 60)
+    expect spelling(tab) == if key is "h" | "enter" | "space" { "nnnnwww" } else { "" }
+  }
 }
 
 test "a held H asks once, in the game and in practice, whether or not there's a hint" {
