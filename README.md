@@ -23,7 +23,7 @@ In the dessert, each moment that a hint spends would have been worth a dollar. S
 
 Steps keep a hint, and so does undoing them. It then begins with a shortest walk to the tile from which its next turn is made, which is the walk that a click on that tile would take, and goes on as before. It ends if you turn a die in a way that it didn't suggest, undo a turn or resume time. Asking again replaces it with a fresh one from where you stand, for no further fee.
 
-Z undoes a move, R rewinds the spill, H asks for a hint, T resumes time, N goes on, L looks back, and ? opens the help. The game is saved in the browser as you play. Each numbered evening has the same spills for everyone.
+Z undoes a move, R rewinds the spill, H asks for a hint, T resumes time, N goes on, L looks back, and ? opens the help. Holding H asks only once. The game is saved in the browser as you play. Each numbered evening has the same spills for everyone.
 
 ## Looking back
 
@@ -98,6 +98,7 @@ Those proofs cover what the rules do with each request, in rules/request.stet an
 These are only tested.
 
 - That those four functions store the right thing, and that each key, button and click sends the right request.
+- That a held H searches once, and that held arrows, Z, comma and period repeat.
 - What the question about losing an evening says, and which keys decline it.
 - That the player is told of a save that couldn't be read.
 - That a fresh hint is found when there is one, and is the shortest way to the best tips, unless the search was cut short. A kept hint may be neither the shortest nor the best. The search is compared with one that tries every sequence of up to six moves. A dessert's hint is compared with a model that resumes time in every room within nine moves, so a plan that pays isn't passed over.

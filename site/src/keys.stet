@@ -55,7 +55,8 @@ pub fn press(event: KeyEvent) {
     :move(direction) => game.make(direction)
     :undo => game.undo()
     :rewind => game.rewind()
-    :hint => game.ask_for_hint()
+    // A search for a hint can take far longer than a held key takes to repeat.
+    :hint => if not event.repeat { game.ask_for_hint() }
     :resume_time => game.resume_time()
     :next_course => game.next_course()
     :look_back => looking.open_latest()
