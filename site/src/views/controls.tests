@@ -1,5 +1,7 @@
 import test_tabs { BoundingBox, BrowserTab, css, wait }
-import ../helpers { moments, open_game, play, spelling }
+import ../helpers {
+  moments, open_game, play, requests_for, saved_after, six_courses_at_par, spelling,
+}
 
 with test_tabs
 
@@ -22,4 +24,57 @@ test "a second click on the left end of Hint is still on Hint" {
 
   expect spelling(tab) == "ww" and moments(tab) == "6 moments left"
   expect hint == places[2] and tools(tab) == places
+}
+
+// Phones either way up, a tablet, and windows that are too short for the whole panel.
+const screens: List<(Int, Int)> = [
+  (1280, 800), (844, 390), (375, 667), (320, 568), (360, 740), (390, 844), (768, 1024), (1280, 630),
+  (900, 540),
+]
+
+// Where the three buttons are on each screen. All that they say has to show inside them.
+fn tools_on_each_screen(tab: BrowserTab) -> List<List<BoundingBox>> {
+  screens.map(((width, height)) => {
+    tab.resize(width, height)
+    places = tools(tab)
+    for price in tab.bounding_boxes(css(".tools small")) {
+      expect places[2].x <= price.x and price.x + price.width <= places[2].x + places[2].width
+    }
+
+    expect not tab.overflows_horizontally(css(".tools button:last-child"))
+    places
+  })
+}
+
+test "on any screen, Undo, Rewind and Hint stay put through a course, whatever else is said" {
+  set_time_limit(180s)
+  tab = open_game()
+  tab.set_reduced_motion(true)
+
+  // These bring a notice, a price, a hint and its pay, a withheld hint and a landing. In the
+  // dessert there's a warning too, and in a look back there's a third track.
+  (saved, opening, stages) = each(
+    ("nonsense", "", ["ee", "h", "snsns", "t"]),
+    (
+      saved_after(requests_for("{six_courses_at_par} "), number: 90),
+      "",
+      ["eeh", "nnnnwww", "h", "t"],
+    ),
+    (saved_after(requests_for("eeww ")), "l", ["sss", "h", "ns", "z"]),
+  )
+  tab.store(:local, "evening", saved)
+  tab.reload()
+  wait(2s)
+  if opening != "" { tab.press(opening) }
+  places = tools_on_each_screen(tab)
+  for keys in stages {
+    for key in keys.chars {
+      if "nesw".contains("{key}") { play(tab, "{key}") } else { tab.press("{key}") }
+    }
+
+    wait(3s)
+    for i, moved_to in tools_on_each_screen(tab) {
+      expect (screens[i], moved_to) == (screens[i], places[i])
+    }
+  }
 }
