@@ -17,7 +17,7 @@ What should happen when the way back makes a hint longer than the moments that a
 
 Click a tile to walk there, or a die beside you to tip it. The four buttons and the arrow keys do the same. A die tips away from you, so the face toward you comes up, and pointing at it shows which that is. Press **Resume time** when you like what's on top.
 
-The Hint button gives its price. Once you've taken a hint, a line under the orders shows what the course would pay, and the fee.
+The Hint button gives its price. It keeps its place and size through a course, as do Undo and Rewind. Once you've taken a hint, a line under the orders shows what the course would pay, and the fee.
 
 In the dessert, each moment that a hint spends would have been worth a dollar. So there a fresh hint has to take home more than resuming time would, after its fee and its moments, and breaking even isn't enough. Among the plans that do, the maître d' suggests the shortest way to the highest tips. If he finds none, he says that he sees nothing worth the moments, and that doesn't count as a hint. A hint is only judged when it's given, and practice doesn't count the moments' worth.
 
@@ -58,6 +58,7 @@ Escape or **Back to the evening** returns to the game, or to the receipt if you 
 - Practice stays beside the two tracks, and choosing it returns to its last move. It can be stepped through and played as they are. Play starts over if it's pressed at the end.
 - An earlier course can be opened while a later one's dice fly or fall, which skips the rest of that animation. Going from one look back to another doesn't change where Escape leads.
 - At 844 by 390 and at 375 by 667, the floor, the orders, the moments and the buttons all show without scrolling the page. The four move buttons give way on such screens.
+- Undo, Rewind, Hint and the main button keep to the foot of the window. If that's too short for the whole panel, the rest scrolls behind them.
 - The numbers on a trail are never hidden by the waiter or a die, and never cover a pip.
 
 ## Limits
@@ -107,6 +108,7 @@ These are only tested.
 - That the maître d' admits it when his search was cut short, and only then. That's compared in the same way, under small limits, and read from the page at the real one.
 - That a landed course does open, and that Par shares as many of the player's moves as any way can. The first four courses of three evenings are compared with a list of every way to par.
 - That a look back waits until the dice are seen to land, what ends it, and playing and pausing its tracks.
+- That Undo, Rewind and Hint stay put through a course, with the price inside its button, on nine sizes of screen.
 - That the page fits the two phone sizes, and that a trail's numbers show and cover no pip.
 - That a walk is found when there is one, and is the shortest.
 - That no spill can be served in less than par. Three evenings are compared with a plain search.

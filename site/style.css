@@ -25,6 +25,14 @@
 .party-gold { --party: #fad25f; --party-ink: #1b1a26; }
 .party-jade { --party: #70d6ad; --party-ink: #1b1a26; }
 
+/* Whatever is scrolled to has to clear the buttons at the foot of the window. */
+html { scroll-padding-bottom: 6rem; }
+
+/* At these heights a hint can be what makes the page scroll, and a scroll bar would shift it. */
+@media (32rem <= height < 41rem) {
+  html { scrollbar-gutter: stable; }
+}
+
 body { background: var(--night); }
 dialog h2 { font-family: var(--font-heading); font-size: 1.5rem; }
 
@@ -36,11 +44,12 @@ main {
 }
 
 aside {
+  --foot: 1rem;
   grid-area: panel;
   display: flex;
   flex-direction: column;
   gap: 0.75rem;
-  padding: 1rem;
+  padding: 1rem 1rem 0;
   border-inline-start: var(--rule);
 }
 
@@ -54,7 +63,7 @@ aside {
     height: 100dvh;
   }
 
-  aside { gap: 0.3rem; padding: 0.2rem 0.75rem 0.5rem; border: 0; }
+  aside { --foot: 0.5rem; gap: 0.3rem; padding: 0.2rem 0.75rem 0; border: 0; }
 }
 
 /* The four move buttons have given way. */
@@ -65,5 +74,5 @@ aside {
 /* A phone on its side. */
 @media (width >= 36rem) and (height < 32rem) {
   main { grid-template: "top top" auto "stage panel" minmax(10rem, 1fr) "coach panel" auto / minmax(0, 1fr) 22rem; }
-  aside { gap: 0.4rem; padding: 0.5rem; border-inline-start: var(--rule); }
+  aside { --foot: 0.5rem; gap: 0.4rem; padding: 0.5rem 0.5rem 0; border-inline-start: var(--rule); }
 }

@@ -5,8 +5,23 @@
 .key { margin-inline-start: auto; }
 .key :global(kbd kbd) { border: 1px solid #ffffff40; background: var(--night); }
 
+/* These keep to the foot of the window, so that nothing above can push them from under a finger. */
+.dock {
+  position: sticky;
+  bottom: 0;
+  display: flex;
+  flex-direction: column;
+  gap: inherit;
+  padding-bottom: var(--foot);
+  background: var(--night);
+}
+
 .tools { display: flex; gap: 0.4rem; }
 .tools button { flex: auto; padding-inline: 0.4rem; }
+
+/* Hint has room for any price, and its width never depends on what it says. */
+.tools button:last-child { flex-basis: 11rem; min-width: 0; }
+
 .onward { display: flex; gap: 0.4rem; }
 .onward .primary { flex: 1; }
 button { touch-action: manipulation; }
@@ -14,6 +29,7 @@ button { touch-action: manipulation; }
 
 @media (width < 52rem), (height < 32rem) {
   .reminder, .key { display: none; }
+  .pad { margin-top: auto; }
   .pad button, .primary { min-height: 2.5rem; }
 }
 
@@ -31,5 +47,5 @@ button { touch-action: manipulation; }
 /* Tapping the room does the move buttons' job. */
 @media (width < 52rem) and (height < 46rem), (height < 32rem) {
   .pad { display: none; }
-  .tools { margin-top: auto; }
+  .dock { margin-top: auto; }
 }

@@ -23,32 +23,34 @@ pub view Controls() {
   <div class="pad" role="group" aria-label="Moves">
     for move in pad_order { <MoveButton move={move}/> }
   </div>
-  <div class="tools">
-    <button disabled={not game.can_undo} on.click={game.undo()}>
-      <Icon name={icons.undo_2}/>"Undo"
-    </button>
-    <button disabled={not game.can_undo} on.click={game.rewind()}>
-      <Icon name={icons.rewind}/>"Rewind"
-    </button>
-    <button disabled={not game.can_ask} on.click={game.ask_for_hint()}>
-      <Icon name={icons.lightbulb}/>
-      if looking.is_open {
-        "Hint " <small>"(free)"</small>
-      } else if game.tonight.is_hinted {
-        "Hint"
-      } else {
-        "Hint " <small>"({@hint_price})"</small>
-      }
-    </button>
-  </div>
-  if not looking.is_open {
-    <div class="onward">
-      <MainButton/>
-      if game.phase == :landed {
-        <button on.click={looking.open_latest()}><Icon name={icons.history}/>"Look back"</button>
-      }
+  <div class="dock">
+    <div class="tools">
+      <button disabled={not game.can_undo} on.click={game.undo()}>
+        <Icon name={icons.undo_2}/>"Undo"
+      </button>
+      <button disabled={not game.can_undo} on.click={game.rewind()}>
+        <Icon name={icons.rewind}/>"Rewind"
+      </button>
+      <button disabled={not game.can_ask} on.click={game.ask_for_hint()}>
+        <Icon name={icons.lightbulb}/>
+        if looking.is_open {
+          "Hint " <small>"(free)"</small>
+        } else if game.tonight.is_hinted {
+          "Hint"
+        } else {
+          "Hint " <small>"({@hint_price})"</small>
+        }
+      </button>
     </div>
-  }
+    if not looking.is_open {
+      <div class="onward">
+        <MainButton/>
+        if game.phase == :landed {
+          <button on.click={looking.open_latest()}><Icon name={icons.history}/>"Look back"</button>
+        }
+      </div>
+    }
+  </div>
 }
 
 // This stays one button, and is never truly disabled, so that it keeps the keyboard's focus from

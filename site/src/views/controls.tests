@@ -37,7 +37,8 @@ fn tools_on_each_screen(tab: BrowserTab) -> List<List<BoundingBox>> {
   screens.map(((width, height)) => {
     tab.resize(width, height)
     places = tools(tab)
-    for price in tab.bounding_boxes(css(".tools small")) {
+    if tab.count(css(".tools small")) > 0 {
+      price = tab.bounding_box(css(".tools small"))
       expect places[2].x <= price.x and price.x + price.width <= places[2].x + places[2].width
     }
 
