@@ -2,6 +2,7 @@ import json
 import test_tabs { BrowserTab, TestColor, css, wait }
 import ./helpers {
   coach, described, hinted, moments, open_game, play, requests_for, saved_after, six_courses_at_par,
+  spelling,
 }
 import ./picture/pose { hanging_spot }
 import ./picture/seating { landed_size, table_of }
@@ -230,6 +231,40 @@ test "where the ways back tie, the hint and its trail take a click's, and a relo
     expect has_number(tab, Spot { x: 2.0, y: 2.0 }, 0.0)
     tab.reload()
   }
+}
+
+// The trail's 1 is squeezed in just above die D, and covers its top corner.
+fn open_with_number_over_die() -> BrowserTab {
+  tab = open_game()
+  tab.store(:local, "evening", saved_after(soup_hinted + requests_for("ese")))
+  tab
+}
+
+test "a click or a tap on the lower half of a trail's number walks there, and previews no turn" {
+  is_phone = each(false, true)
+  tab = open_with_number_over_die()
+  dice = described(tab)[1..]
+  if is_phone {
+    tab.resize(375, 667)
+    tab.finger_down(css("main"), 162.0, 247.0)
+    tab.finger_up()
+  } else {
+    tab.resize(1280, 800)
+    tab.point_at(css("main"), 392.0, 468.0)
+    expect has_number(tab, Spot { x: 1.0, y: 2.0 }, 0.04, half_height: 0.115)
+    tab.pointer_down()
+    tab.pointer_up()
+  }
+
+  expect described(tab)[1..] == dice and moments(tab) == "9 moments left" and spelling(tab) == "se"
+}
+
+test "a click on the die that's under that number still tips it" {
+  tab = open_with_number_over_die()
+  before = described(tab)
+  click_on(tab, Spot { x: 2.0, y: 3.0, z: 0.855 })
+  expect described(tab)[0] == before[0] and described(tab)[4] != before[4]
+  expect moments(tab) == "9 moments left" and spelling(tab) == ""
 }
 
 test "a click's whole walk keeps the hint, and so does rewinding it" {
