@@ -1,7 +1,9 @@
 import math { tau }
 import ../rules/floor { all_tiles }
+import ../rules/route { moves_for }
 import ../rules/samples { scattered_scene }
 import ../rules/scene { Hanging }
+import ./aim { tile_under }
 import ./pose { Pose }
 
 // Points around the rim of every place where a die, or its tag, could have a pip.
@@ -40,5 +42,31 @@ test "in any room, a step's number is on its own tile, and covers no pip" (
     expect rims.all(
       rim => ((rim.x - center.x) / radius.x).hypot((rim.y - center.y) / radius.y) > 1.0
     )
+  }
+}
+
+test "in any room, all of a step's oval picks its tile, and each pip still picks a die" (
+  seed: Int,
+  is_tagged: Bool,
+) {
+  scene = scattered_scene(seed)
+  trail = all_tiles.filter(tile => scene.die_at(tile) is none and tile != scene.waiter)
+  preview = Preview { trail, turned: scene.dice.filter(_ => is_tagged) }
+  for tile in trail {
+    Badge { center, radius } = badge_on(tile, scene, preview)
+    for turn in 0..16 {
+      angle = tau * F64(turn) / 16.0
+      for reach in [0.0, 0.5, 0.999] {
+        point = center + Point { x: radius.x * angle.cos(), y: radius.y * angle.sin() } * reach
+        expect tile_under(scene, point) == tile
+      }
+    }
+
+    if moves_for(scene, tile) is some(walk) { expect scene.after_all(walk)?.dice == scene.dice }
+  }
+
+  // The rim of a pip may be on the outline of a die in front, so this doesn't say which die.
+  for rim in scene.dice.flat_map(hanging => pip_rims(hanging, false)) {
+    expect tile_under(scene, rim) is some(tile) and scene.die_at(tile) is not none
   }
 }
