@@ -15,7 +15,7 @@ What should happen when the way back makes a hint longer than the moments that a
 
 ## Playing
 
-Click a tile to walk there, or a die beside you to tip it. The four buttons and the arrow keys do the same. A die tips away from you, so the face toward you comes up, and pointing at it shows which that is. Press **Resume time** when you like what's on top.
+Click a tile to walk there, or a die beside you to tip it. The four buttons and the arrow keys do the same. A click anywhere on a number of a hint's trail walks to that number's tile, even where it's painted over a die. A die tips away from you, so the face toward you comes up, and pointing at it shows which that is. Press **Resume time** when you like what's on top.
 
 The Hint button gives its price. It keeps its place and size through a course, as do Undo and Rewind. Once you've taken a hint, a line under the orders shows what the course would pay, and the fee.
 
@@ -59,7 +59,7 @@ Escape or **Back to the evening** returns to the game, or to the receipt if you 
 - An earlier course can be opened while a later one's dice fly or fall, which skips the rest of that animation. Going from one look back to another doesn't change where Escape leads.
 - At 844 by 390 and at 375 by 667, the floor, the orders, the moments and the buttons all show without scrolling the page. The four move buttons give way on such screens.
 - Undo, Rewind, Hint and the main button keep to the foot of the window. If that's too short for the whole panel, the rest scrolls behind them.
-- The numbers on a trail are never hidden by the waiter or a die, and never cover a pip.
+- The numbers on a trail are never hidden by the waiter or a die, and never cover a pip. A hint's numbers take a click even in the moment that they're hidden while a move plays out.
 
 ## Limits
 
@@ -82,6 +82,7 @@ These are proved, in site/src/rules/.
 - **A hint never takes tips that you found alone.** Own tips start each course at $0, rise to whatever is ready until a hint is given, and never change otherwise. A course pays at least the lesser of what landed and its own tips, and never more than landed. It pays half of the rest if a hint was asked for and given, and otherwise all of it.
 - **Following a hint to its end pays more,** after its fee, than resuming time would have paid just before asking. In the dessert you also take home more, though each moment that it spends costs a dollar. Both are about a fresh hint that's followed with no other move, and rest on the check that each hint has to pass. In an earlier course, the moments that a hint spends aren't counted.
 - **A click's walk turns no die, and is taken whole or not at all.** It ends on the chosen tile, or beside the die that's there. If a walk is found and can be paid for, it's taken.
+- **A click on a number of a hint's trail turns no die,** and chooses a numbered tile. That's proved in picture/aim.stet, of the ovals as it places them.
 - **Starting an evening replaces one in progress only if the player was asked, and agreed** to lose it just as it stands. An untouched or finished one is always replaced.
 - **Every spill can be fully served in par,** and no two of its orders read the same. Both are checked on every deal. No die hangs straight behind another. Dealing always ends, since it stops with an error after a limited number of drafts.
 - **Only a landed course can be looked back at.** Yours is the moves that stood, and ends on exactly the faces that landed. The look back has the moments that the course began with, or par if that's more.
@@ -110,6 +111,7 @@ These are only tested.
 - That a look back waits until the dice are seen to land, what ends it, and playing and pausing its tracks.
 - That Undo, Rewind and Hint stay put through a course, with the price inside its button, on nine sizes of screen.
 - That the page fits the two phone sizes, and that a trail's numbers show and cover no pip.
+- That a number is painted on the oval that takes its click, that the tile chosen is that number's own, and that a click on a pip still picks a die.
 - That a walk is found when there is one, and is the shortest.
 - That no spill can be served in less than par. Three evenings are compared with a plain search.
 - That every evening is dealt within the limit. slow/every_evening.stet deals all 9999, and is run by hand, as its first lines say. The ordinary tests deal the one that needs the most drafts for each course. The slowest is the drinks of evening 5428, whose 31,768 drafts hold up the page for about 2.5 s in Chromium. The slowest of the later courses takes about 0.5 s.

@@ -19,12 +19,13 @@ live aimed_moves: List<Direction> = match @target {
 pub live is_aiming = game.can_move and not @aimed_moves.is_empty()
 
 live aimed = Preview(game.scene, @aimed_moves)
+live hinted = Preview(game.scene, game.hint?.moves else [])
 
 // A preview waits until the picture has caught up with the game. Unless a click would turn a die,
 // it shows the hint, if there is one, so that the trail stays put while the player points along it.
 pub live preview = match game.hint {
   _ if motion.is_moving or not game.can_move => Preview {}
-  some(hint) if @aimed.turned.is_empty() => Preview(game.scene, hint.moves)
+  some(_) if @aimed.turned.is_empty() => @hinted
   else => @aimed
 }
 
@@ -36,7 +37,7 @@ task make_way_for_hint {
 }
 
 fn moves_at(point: Point) -> List<Direction>? {
-  route.moves_for(game.scene, try tile_under(game.scene, point))
+  route.moves_for(game.scene, try tile_under(game.scene, @hinted, point))
 }
 
 fn point_of(event: PointerEvent) -> Point {
@@ -50,5 +51,5 @@ pub fn hover_button(move: Direction) { @target = :button(move) }
 pub fn leave() { @target = :nothing }
 
 pub fn click(event: PointerEvent) {
-  if tile_under(game.scene, point_of(event)) is some(tile) { game.go_to(tile) }
+  if tile_under(game.scene, @hinted, point_of(event)) is some(tile) { game.go_to(tile) }
 }

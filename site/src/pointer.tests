@@ -246,7 +246,8 @@ test "a click or a tap on the lower half of a trail's number walks there, and pr
   dice = described(tab)[1..]
   if is_phone {
     tab.resize(375, 667)
-    tab.finger_down(css("main"), 162.0, 247.0)
+    foot = pixel_of(tab, Spot { x: 1.0, y: 2.0, z: -0.04 })
+    tab.finger_down(css("canvas"), foot.x, foot.y)
     tab.finger_up()
   } else {
     tab.resize(1280, 800)

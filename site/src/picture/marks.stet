@@ -1,8 +1,7 @@
 // Marks that help the player read the room.
 import browser
-import ../rules/floor { Tile }
 import ../rules/scene { Scene, letter }
-import ./aim { Preview }
+import ./aim { Badge, Preview, badge_on }
 import ./brush { Brush }
 import ./cube { draw_face }
 import ./pose { hanging_spot }
@@ -34,23 +33,6 @@ pub fn draw_letters(brush: Brush, scene: Scene) {
       brush.dot(night, 0, 0, 13)
       brush.write(ice, 18, letter(i), 0, 0)
     })
-  }
-}
-
-// The oval that a step's number is written on.
-data Badge { center: Point, radius: Point = Point { x: 24.0, y: 16.0 } }
-
-// Whatever is on the tile in front reaches up to the middle of this one, so the badge moves back.
-// If a tag has that place too, it squeezes between the tag's pips and those of the die.
-fn badge_on(tile: Tile, scene: Scene, preview: Preview) -> Badge {
-  middle = center_of(tile).seen()
-  front = tile.toward(:south)?.toward(:east) else return Badge { center: middle }
-  if preview.turned.any(hanging => hanging.tile == front) {
-    Badge { center: middle + Point { y: -3.0 }, radius: Point { x: 20.0, y: 11.0 } }
-  } else if front == scene.waiter or scene.die_at(front) is not none {
-    Badge { center: middle + Point { y: -23.0 } }
-  } else {
-    Badge { center: middle }
   }
 }
 

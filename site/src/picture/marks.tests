@@ -58,7 +58,7 @@ test "in any room, all of a step's oval picks its tile, and each pip still picks
       angle = tau * F64(turn) / 16.0
       for reach in [0.0, 0.5, 0.999] {
         point = center + Point { x: radius.x * angle.cos(), y: radius.y * angle.sin() } * reach
-        expect tile_under(scene, point) == tile
+        expect tile_under(scene, preview, point) == tile
       }
     }
 
@@ -67,6 +67,6 @@ test "in any room, all of a step's oval picks its tile, and each pip still picks
 
   // The rim of a pip may be on the outline of a die in front, so this doesn't say which die.
   for rim in scene.dice.flat_map(hanging => pip_rims(hanging, false)) {
-    expect tile_under(scene, rim) is some(tile) and scene.die_at(tile) is not none
+    expect tile_under(scene, preview, rim) is some(tile) and scene.die_at(tile) is not none
   }
 }
