@@ -24,6 +24,10 @@
 
 .onward { display: flex; gap: 0.4rem; }
 .onward .primary { flex: 1; }
+
+/* Look back takes the main button's height, so that it doesn't lift the row above as it appears. */
+.onward button:not(.primary) { min-height: 0; }
+
 button { touch-action: manipulation; }
 .primary { min-height: 2.9rem; font-size: 1rem; font-weight: 700; }
 

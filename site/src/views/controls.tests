@@ -1,4 +1,4 @@
-import test_tabs { BoundingBox, BrowserTab, css, wait }
+import test_tabs { BoundingBox, BrowserTab, css, open_blank_tab, wait }
 import ../helpers {
   moments, open_game, play, requests_for, saved_after, six_courses_at_par, spelling,
 }
@@ -77,5 +77,21 @@ test "on any screen, Undo, Rewind and Hint stay put through a course, whatever e
     for i, moved_to in tools_on_each_screen(tab) {
       expect (screens[i], moved_to) == (screens[i], places[i])
     }
+  }
+}
+
+test "nor do they move when the dice land on a touch screen, whose buttons are taller" {
+  set_time_limit(120s)
+  tab = open_blank_tab()
+  tab.add_touch_screen()
+  tab.visit("/")
+  tab.set_frame_rate(5)
+  wait(2s)
+  places = tools_on_each_screen(tab)
+  play(tab, "ee")
+  for key in ["h", "t"] {
+    tab.press(key)
+    wait(4s)
+    expect tools_on_each_screen(tab) == places
   }
 }
