@@ -1,6 +1,8 @@
 import json
 import test_tabs { BrowserTab, css, wait }
-import ./helpers { coach, described, hinted, moments, open_game, play, requests_for, saved_after }
+import ./helpers {
+  coach, described, hinted, hold, moments, open_game, play, requests_for, saved_after,
+}
 import ./rules/evening { Evening }
 import ./rules/request
 
@@ -346,6 +348,29 @@ test "a move or a hint pauses a track that's playing" {
   wait(2s)
   expect chosen(tab) == "Practice" and moments(tab) == "{left} moments left"
   expect tab.is_visible("Play")
+}
+
+test "opening the course that's open keeps its practice and its hint" {
+  tab = open_after("eeww")
+  tab.press("l")
+  play(tab, "sss")
+  tab.press("h")
+  hint = hinted(tab)
+  for is_by_key in [true, false] {
+    if is_by_key { tab.press("l") } else { tab.click("Drinks") }
+    expect chosen(tab) == "Practice" and listed(tab).size == 3 and moments(tab) == "5 moments left"
+    expect hinted(tab) == hint and not hint.is_empty()
+  }
+}
+
+// Finding Par again for each repeat would run far past the time limit.
+test "holding L in one of the hardest desserts takes no longer than a press" {
+  set_time_limit(60s)
+  tab = open_game()
+  courses = "wwwn eenenn wwnnees wssesnes seeenseee wwswssenen nswwwwsewwseee"
+  tab.store(:local, "evening", saved_after(requests_for(courses) + [:resume_time], number: 2166))
+  hold(tab, "l", repeats: 300)
+  expect looked_at(tab) == "Dessert" and chosen(tab) == "Yours"
 }
 
 test "random clicks and keys don't break a look back" {
