@@ -7,6 +7,7 @@ import ./keys
 import ./looking
 import ./overlay
 import ./records
+import ./rules/look_back { LookBack }
 import ./save
 import ./sound
 import ./views/banner { Banner }
@@ -34,6 +35,9 @@ claim before save.start(_, given_up) {
 // Nothing done in a look back reaches the saved game, or the best takings.
 claim before save.submit(_) { not looking.is_open }
 claim before records.keep(_, _) { save.submit(:resume_time) returned some(:done) }
+
+// `open` proves that it leaves the open course alone, and nothing else starts a look back.
+claim never uses LookBack.new except [looking.open]
 
 view Page() {
   <main class="dark" on.pointerup={sound.wake()} on.keydown={keys.press(event)}>
