@@ -27,7 +27,7 @@ Z undoes a move, R rewinds the spill, H asks for a hint, T resumes time, N goes 
 
 ## Looking back
 
-Once a course's dice are seen to land, you can look back at it, until another evening starts. Click its name in the header, or its row on the receipt. L opens the latest landed course, as does the **Look back** button after each landing. A course that was saved without its moves says so instead.
+Once a course's dice are seen to land, you can look back at it, until another evening starts. Click its name in the header, or its row on the receipt. L opens the latest landed course, as does the **Look back** button after each landing. A course that was saved without its moves says so instead. Opening the course that's already open changes nothing, and a track that's playing plays on.
 
 A look back shows that course's room in sepia, with the moments that the course began with. If those were fewer than par, it lends the difference. It has two tracks:
 
@@ -89,13 +89,14 @@ These are proved, in site/src/rules/.
 - **Par serves all three tables in exactly par.** That's checked each time that a look back opens, and a forged spill that has no such way is refused. The verdict names the first move at which Yours leaves Par, if there is one.
 - **Every track, and every hint in practice, fits the look back's moments.** What's shown is always a place on the chosen track. A move or a hint starts a practice from there, Yours and Par never change, and time never resumes.
 
-Those proofs cover what the rules do with each request, in rules/request.stet and rules/look_back.stet. They don't cover what the page shows. Five more claims, in app.stet, hold for every key, button and click:
+Those proofs cover what the rules do with each request, in rules/request.stet and rules/look_back.stet. They don't cover what the page shows. Six more claims, in app.stet, hold for every key, button and click:
 
 - Only four small functions write to storage. They play a request, start an evening, keep the best takings and keep the mute setting.
 - Only the chooser and the receipt can start an evening.
 - An evening is only given up after a yes to a question about it.
 - No request goes to the saved game while a look back is open.
 - The best takings are only written after time has resumed in the saved game.
+- Only one function opens a look back. It's proved, in looking.stet, that opening the course that's open keeps its track, position, practice and hint.
 
 These are only tested.
 
@@ -108,6 +109,7 @@ These are only tested.
 - That a hint goes on after its own turn in practice, what ends one there, and that Hint and H work while one is on offer.
 - That the maître d' admits it when his search was cut short, and only then. That's compared in the same way, under small limits, and read from the page at the real one.
 - That a landed course does open, and that Par shares as many of the player's moves as any way can. The first four courses of three evenings are compared with a list of every way to par.
+- That opening the course that's open takes no time, and that opening another one works.
 - That a look back waits until the dice are seen to land, what ends it, and playing and pausing its tracks.
 - That Undo, Rewind and Hint stay put through a course, with the price inside its button, on nine sizes of screen.
 - That the page fits the two phone sizes, and that a trail's numbers show and cover no pip.

@@ -29,6 +29,7 @@ pub fn open(course: Course) {
   // The course that's open keeps its track, position, practice and hint.
   claim if old @back?.course == course { identical(@back, old @back) }
 
+  if @back?.course == course { return }
   if not game.paid_bills.any(bill => bill.course == course) { return }
   play.stop()
   @back = LookBack(game.tonight, course) catch reason {

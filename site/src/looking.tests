@@ -231,7 +231,7 @@ test "a track plays through, can be paused, and starts over from its end" {
 }
 
 test "going anywhere else stops the playing" {
-  tab = open_during("eesnww ")
+  tab = open_during("eesnww esewse ")
   for control in ["Par", "Step forward", "Drinks", "Back to the evening"] {
     for key in ["l", "p"] { tab.press(key) }
     tab.click(control)
@@ -239,6 +239,14 @@ test "going anywhere else stops the playing" {
     wait(2s)
     expect tab.screen() == shown and not tab.is_visible("Pause")
   }
+}
+
+test "opening the course that's open lets it play on" {
+  tab = open_after("eesnww")
+  for key in ["l", "p", "l"] { tab.press(key) }
+  tab.click("Drinks")
+  wait(6s)
+  expect moments(tab) == "2 moments left"
 }
 
 test "a look back's keys do nothing in the game" {
