@@ -9,10 +9,6 @@ A puzzle game on a canvas. You're a waiter who has tripped on the cat, and time 
 
 It's written in Stet, whose pages are experimental. It needs Node 22.15 or later to build, and has only been tried in Chromium.
 
-## A question for the owner
-
-What should happen when the way back makes a hint longer than the moments that are left? A step is meant to keep a hint, but the brief says that a hint always fits the budget, and that comes first. So such a hint is *withheld*: it isn't shown, the line under the picture says why, and it comes back once enough steps are undone. Turning any die in the meantime ends it.
-
 ## Playing
 
 Click a tile to walk there, or a die beside you to tip it. The four buttons and the arrow keys do the same. A click anywhere on a number of a hint's trail walks to that number's tile, even where it's painted over a die. A die tips away from you, so the face toward you comes up, and pointing at it shows which that is. Press **Resume time** when you like what's on top.
@@ -22,6 +18,8 @@ The Hint button gives its price. It keeps its place and size through a course, a
 In the dessert, each moment that a hint spends would have been worth a dollar. So there a fresh hint has to take home more than resuming time would, after its fee and its moments, and breaking even isn't enough. Among the plans that do, the maître d' suggests the shortest way to the highest tips. If he finds none, he says that he sees nothing worth the moments, and that doesn't count as a hint. A hint is only judged when it's given, and practice doesn't count the moments' worth.
 
 Steps keep a hint, and so does undoing them. It then begins with a shortest walk to the tile from which its next turn is made, which is the walk that a click on that tile would take, and goes on as before. It ends if you turn a die in a way that it didn't suggest, undo a turn or resume time. Asking again replaces it with a fresh one from where you stand, for no further fee.
+
+A hint always fits the budget. If the way back makes it longer than the moments that are left, it's *withheld*: it isn't shown, the line under the picture says why, and it comes back once enough steps are undone. Turning any die in the meantime ends it.
 
 Z undoes a move, R rewinds the spill, H asks for a hint, T resumes time, N goes on, L looks back, and ? opens the help. Holding H asks only once. The game is saved in the browser as you play. Each numbered evening has the same spills for everyone.
 
@@ -64,6 +62,8 @@ Escape or **Back to the evening** returns to the game, or to the receipt if you 
 ## Limits
 
 - Scores aren't to be trusted. A save can be forged, as described below, and a player can note the hints and replay the evening with no fee.
+- A screen that's smaller than the two phone sizes, 844 by 390 and 375 by 667, may scroll the room out of sight. Its buttons may shift too.
+- Damaged best takings start afresh, without a notice.
 - Dealing holds up the page. That's rarely noticed, and lasts about 2.5 s at worst.
 - Finding Par holds up the page as a look back opens. That took about 0.4 s for the hardest of 3,000 desserts, after 65 moves.
 - The search for a hint stops at 400,000 positions, so it can miss a best plan that's long. It did in 7 of 10,000 late-course rooms, after some random moves. If it stops there without a way to serve all three tables, the maître d' says that there may be a better plan, and to rewind and ask again. In the game's dessert it doesn't try plans that are too long to pay, and those don't count as missed. A hint that an earlier version saved has no such warning.
