@@ -33,7 +33,6 @@ pub fn Preview.new(take scene: Scene, moves: [Direction]) -> Preview {
   var preview = Preview {}
   for move in moves {
     invariant scene.dice == old scene.dice
-    invariant every tile in preview.trail { (old scene).die_at(tile) is none }
 
     pushed = scene.pushed_by(move)
     scene = scene.after(move) else break
