@@ -375,3 +375,39 @@ test "moves that are made while storage is full are saved once there's room" {
   tab.reload()
   expect moments(tab) == "3 moments left"
 }
+
+test "evening 9999 at par earns the top rank, and the next evening is the first" {
+  set_time_limit(180s)
+  tab = open_game()
+  choose(tab, 9999)
+  wait(2s)
+  for moves in [
+    "nnww", "enenee", "nwwnnnn", "esswsese", "nwsnwwnnn", "wseeswswnw", "nwwseessewws",
+  ] {
+    finish_course(tab, moves)
+  }
+
+  expect tab.is_visible("Master of the Frozen Second")
+  expect tab.texts(css(".receipt dd")) == ["$310", "$9", "$319", "$319"]
+  tab.click("Next evening")
+  expect tab.is_visible("Evening 1") and not tab.is_visible(css("dialog"))
+  expect moments(tab) == "8 moments left"
+}
+
+const six_at_par = "eeww esewse ssswnwn swswnwnw enwswswns ennnweesss "
+
+test "damaged best takings start afresh, with no notice" {
+  set_time_limit(120s)
+  tab = open_game()
+  tab.store(:local, "evening", saved_after(requests_for(six_at_par)))
+  dessert = tab.screen()
+  tab.store(:local, "records", "nonsense")
+  tab.reload()
+  wait(2s)
+  expect tab.screen() == dessert and not tab.is_visible(css(".notice"))
+  tab.press("t")
+  tab.click("Let them fall")
+  finish_course(tab, "")
+  expect tab.is_visible("A Safe Pair of Hands")
+  expect tab.texts(css(".receipt dd")) == ["$268", "$21", "$289", "$289"]
+}

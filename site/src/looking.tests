@@ -387,3 +387,37 @@ test "random clicks and keys don't break a look back" {
   tab.press("l")
   tab.run_random_steps(60)
 }
+
+test "Escape returns to the receipt, even after going from one look back to another" {
+  tab = open_after("eeww esewse ssswnwn swswnwnw enwswswns ennnweesss ")
+  tab.click("Count your tips")
+  tab.click(css(".receipt button", text: "Soup"))
+  expect looked_at(tab) == "Soup"
+  tab.click("Fish")
+  expect looked_at(tab) == "Fish" and not tab.is_visible(css(".receipt"))
+  tab.press("escape")
+  expect looked_at(tab) == "" and tab.is_visible(css(".receipt"))
+}
+
+test "Rewind goes back to the start of Yours, and starts no practice" {
+  tab = open_after("eesnww")
+  tab.press("l")
+  tab.click(css("#move-4 button"))
+  expect moments(tab) == "4 moments left"
+  tab.press("r")
+  expect chosen(tab) == "Yours" and tab.is_disabled("Step back")
+  expect moments(tab) == "8 moments left" and listed(tab).size == 6
+  expect tab.texts(css(".deck .segmented button")) == ["Yours", "Par"]
+}
+
+test "a course whose save was forged so that it has no Par says so, and the game goes on" {
+  tab = open_after("ee")
+  honest = tab.stored(:local, "evening") else panic("nothing was saved")
+  tab.store(:local, "evening", honest.replace(`{"total":4}`, `{"total":7}`))
+  tab.reload()
+  tab.press("l")
+  expect looked_at(tab) == ""
+  expect coach(tab) == "Drinks can't be looked back at, since its save is damaged."
+  tab.press("n")
+  expect tab.texts(css("[aria-current=step]")) == ["Soup"] and moments(tab) == "15 moments left"
+}

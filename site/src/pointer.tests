@@ -410,3 +410,13 @@ test "a finger can tip a die, and a touch that's interrupted does nothing" {
   tab.finger_up()
   expect moments(tab) == "7 moments left"
 }
+
+test "a click on a tile that the dice shut off is refused, and the line says so until a move" {
+  tab = open_game()
+  tab.store(:local, "evening", saved_after(requests_for("eeww ")))
+  introduction = coach(tab)
+  click_on(tab, Spot { x: 4.0, y: 3.0 })
+  expect coach(tab) == "The dice are in the way." and moments(tab) == "13 moments left"
+  play(tab, "w")
+  expect coach(tab) == introduction and introduction.starts_with("The cat again.")
+}

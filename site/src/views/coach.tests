@@ -175,3 +175,29 @@ test "a dessert's hint is the best of those that pay for their moments, if only 
   play(tab, hint)
   expect take_home(tab) == "${takings}"
 }
+
+// This was saved in evening 1's drinks, after south, north, south, north, a hint and south.
+const withheld_hint_save: Str = embed "../rules/golden/withheld_hint.json"
+
+test "a hint that an earlier version saved as withheld is still withheld, until Undo" {
+  tab = open_game()
+  tab.store(:local, "evening", withheld_hint_save)
+  tab.reload()
+  expect coach(tab) == too_few and moments(tab) == "3 moments left"
+  tab.click("Undo")
+  expect spelling(tab) == "eeww" and moments(tab) == "4 moments left"
+}
+
+test "a dessert's hint is priced and paid by the own tips from before a rewind" {
+  set_time_limit(120s)
+  tab = open_game()
+  tab.store(:local, "evening", saved_after(requests_for(before_dessert(1))))
+  play(tab, "wnnnwwwww")
+  tab.click("Rewind")
+  tab.click("Hint (½ above $46)")
+  expect spelling(tab) == "wneeewwwnwww"
+  play(tab, "wneeewwwnwww")
+  expect tab.is_visible("Resuming now would pay $50, after a fee of $4.")
+  expect take_home(tab) == "$327"
+  expect tab.texts(css(".receipt dd"))[..3] == ["$318", "$9", "$327"]
+}
