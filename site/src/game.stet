@@ -25,11 +25,19 @@ pub var refusal: Text? = none
 
 // The room that's shown is the look back's if one is open, and otherwise the evening's.
 pub live course = looking.back?.course else @tonight.course
-pub live freeze = looking.back?.shown else @tonight.freeze
-pub live hint: Hint? = if looking.is_open { looking.back?.hint } else { @tonight.hint }
+pub live freeze = looking.back?.shown.freeze else @tonight.freeze()
 
-pub live is_hint_withheld =
-  (if looking.is_open { looking.back?.withheld } else { @tonight.withheld }) is not none
+pub live hint: Hint? = if looking.is_open {
+  looking.back?.shown.hint
+} else {
+  @tonight.attempt().hint
+}
+
+pub live is_hint_withheld = (if looking.is_open {
+  looking.back?.shown.withheld
+} else {
+  @tonight.attempt().withheld
+}) is not none
 
 live is_frozen = looking.is_open or not @tonight.has_landed
 

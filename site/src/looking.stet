@@ -79,7 +79,7 @@ pub fn jump_to(count: Int) {
 
 fn seek(count: Int) {
   var look = copy (@back else return)
-  before = copy look.shown
+  before = copy look.shown.freeze
   if not look.seek(count) { return }
   @back = look
   game.animate_from(before)

@@ -151,7 +151,7 @@ fn spill_by(tab: BrowserTab, way: WayToSpill) -> Freeze {
     }
   }
 
-  json.decode<Evening>(tab.stored(:local, "evening") else panic("nothing was saved")).freeze
+  json.decode<Evening>(tab.stored(:local, "evening") else panic("nothing was saved")).freeze()
 }
 
 test "however a tray is spilled, the room answers the pointer just when it looks still" {
@@ -298,9 +298,9 @@ test "at each stage of a hint, pointing at a die in reach tags every face that i
   set_time_limit(180s)
   tab = open_game()
   var played = json.decode<Evening>(saved_after(each([], on_to_dessert) + [Request.hint]))
-  while played.hint?.moves[0] is some(suggested) {
+  while played.attempt().hint?.moves[0] is some(suggested) {
     tab.store(:local, "evening", json.encode(played))
-    room = copy played.freeze.scene
+    room = copy played.freeze().scene
     for move in Direction.all {
       pushed = room.pushed_by(move) else continue
       aim_at(tab, hanging_spot(room.dice[pushed].tile))
@@ -383,7 +383,7 @@ test "wherever the player clicks, the moves that are listed are those of the hin
     tab.store(:local, "evening", short_of_time)
     click_on(tab, center_of(tile))
     played = json.decode<Evening>(tab.stored(:local, "evening") else panic("nothing was saved"))
-    expect tab.count(css(".coach li")) == (played.hint?.moves.size else 0)
+    expect tab.count(css(".coach li")) == (played.attempt().hint?.moves.size else 0)
   }
 }
 

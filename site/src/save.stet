@@ -15,7 +15,7 @@ pub live tonight = @saved.value
 pub var was_unreadable = @saved.is_unreadable
 
 task forget_unreadable {
-  run while not @tonight.freeze.moves.is_empty()
+  run while not @tonight.freeze().moves.is_empty()
 
   @was_unreadable = false
 }

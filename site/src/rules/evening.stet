@@ -1,11 +1,13 @@
 // A whole game: seven spills, with the unused moments of each carried over to the next.
+import format { Flat }
 import json { Json }
+import ./attempt { Attempt, hint_follows_move, hint_follows_undo, keeps_hint }
 import ./course { Course }
 import ./deal { deal }
 import ./floor { Direction }
 import ./freeze { Freeze, Landing }
-import ./hint { Advice, Hint, is_kept, keep, suggest }
-import ./scene { Party, dice_count, first_then_rest, stays_on_floor, turns_in }
+import ./hint { Advice, suggest }
+import ./scene { Party, dice_count, turns_in }
 import ./stakes { Stakes, after_fee }
 
 pub const last_evening = 9999
@@ -60,11 +62,8 @@ pub fn Bill.served(self) -> Size { @landing.servings.count(serving => serving.is
 pub type Evening {
   pub readonly number: EveningNumber,
   pub readonly course: Course,
-  pub readonly freeze: Freeze,
-  // What remains of the hint that the player is following.
-  pub readonly hint: Hint? = none,
-  // A hint that the waiter has strayed too far from to follow with the moments that he has left.
-  pub readonly withheld: Hint? = none,
+  // A save has the attempt's fields among the evening's own.
+  in_play: Flat<Attempt>,
   pub readonly is_hinted: Bool = false,
   pub readonly has_landed: Bool = false,
   // The own tips as of the last undo or hint, after which the moves alone can't tell them.
@@ -73,34 +72,37 @@ pub type Evening {
 }
   claim @earlier.size == Int(@course)
   claim every i, bill in @earlier { Int(bill.course) == i }
-  // A hint fits the budget and tells the truth for as long as it's on offer, and not just when it's
-  // given.
-  claim if @hint is some(hint) { 1 <= hint.moves.size <= @freeze.budget - @freeze.moves.size }
-  claim if @hint is some(hint) { hint.is_true_of(@freeze) and @is_hinted and not @has_landed }
-  claim if @withheld is some(hint) {
-    hint.is_too_long_for(@freeze) and @hint is none and @is_hinted and not @has_landed
-  }
+  // There's only a hint if the course counts as hinted, and while time is frozen.
+  claim if @in_play.value.kept() is not none { @is_hinted and not @has_landed }
   // Every moment that has been given out was spent on an earlier course, or is in the budget now.
-  claim @freeze.budget
+  claim @in_play.value.freeze.budget
     == @course.allowance + @earlier.sum(bill => bill.course.allowance - bill.landing.spent)
   claim every method { keeps_what_landed(old self, self) }
 
 pub Evening is Json
+
+pub fn Evening.attempt(self) -> read Attempt { @in_play.value }
+
+pub fn Evening.freeze(self) -> read Freeze { @in_play.value.freeze }
 
 // Dice that have landed stay as they are, on the tables and then in the bills.
 pub spec fn keeps_what_landed(was: Evening, now: Evening) -> Bool {
   now.number == was.number
     and now.bills().size >= was.bills().size
     and now.bills()[..was.bills().size] == was.bills()
-    and (if was.has_landed and now.course == was.course { now.freeze == was.freeze } else { true })
+    and (if was.has_landed and now.course == was.course {
+      now.freeze() == was.freeze()
+    } else {
+      true
+    })
 }
 
 // Whether these are the same spill, with the same budget and bills, and differ only in the moves
 // that the waiter has tried there.
 spec fn is_same_spill(was: Evening, now: Evening) -> Bool {
   now.course == was.course
-    and now.freeze.spill == was.freeze.spill
-    and now.freeze.budget == was.freeze.budget
+    and now.freeze().spill == was.freeze().spill
+    and now.freeze().budget == was.freeze().budget
     and now.is_hinted == was.is_hinted
     and now.has_landed == was.has_landed
     and now.earlier == was.earlier
@@ -108,26 +110,15 @@ spec fn is_same_spill(was: Evening, now: Evening) -> Bool {
 
 // Within a course, own tips rise to whatever is ready until a hint fixes them, and never fall.
 pub spec fn counts_own_tips(was: Evening, now: Evening) -> Bool {
-  ready = now.freeze.spill.tips(now.freeze.scene)
+  ready = now.freeze().spill.tips(now.freeze().scene)
   now.own_tips() == if was.is_hinted { was.own_tips() } else { max(was.own_tips(), ready) }
-}
-
-// The hint is kept, whether it's on offer or withheld.
-pub spec fn keeps_hint(was: Evening, now: Evening) -> Bool {
-  is_kept(
-    was.hint else was.withheld,
-    was.freeze.scene,
-    now.hint else now.withheld,
-    now.freeze.scene,
-  )
 }
 
 // Whether this course's tray has only just been spilled.
 spec fn is_freshly_spilled(evening: Evening) -> Bool {
-  evening.freeze.spill == deal(evening.number, evening.course)
-    and evening.freeze.moves.is_empty()
-    and evening.hint is none
-    and evening.withheld is none
+  evening.freeze().spill == deal(evening.number, evening.course)
+    and evening.freeze().moves.is_empty()
+    and evening.attempt().kept() is none
     and not evening.is_hinted
     and evening.own_tips() == 0
     and not evening.has_landed
@@ -139,7 +130,7 @@ pub fn Evening.new(number: EveningNumber) -> Evening {
   Evening {
     number,
     course: :drinks,
-    freeze: Freeze(deal(number, :drinks), Course.drinks.allowance),
+    in_play: Flat(Attempt(Freeze(deal(number, :drinks), Course.drinks.allowance))),
   }
 }
 
@@ -148,114 +139,62 @@ pub fn Evening.make(edit self, move: Direction) -> Bool {
   // Any move that stays on the floor is allowed, while time is frozen and there's a moment left.
   claim result
     == (not old @has_landed
-      and old @freeze.moves.size < old @freeze.budget
-      and old @freeze.scene.waiter.toward(move) is not none)
+      and old @freeze().moves.size < old @freeze().budget
+      and old @freeze().scene.waiter.toward(move) is not none)
   claim if not result { identical(self, old self) }
-  claim if result { old @freeze.scene.after(move) == @freeze.scene }
+  claim if result { old @freeze().scene.after(move) == @freeze().scene }
   claim if result {
-    @freeze.moves == old @freeze.moves + [move] and is_same_spill(old self, self)
+    @freeze().moves == old @freeze().moves + [move] and is_same_spill(old self, self)
   }
 
-  claim @freeze.moments_left() == old @freeze.moments_left() - (if result { 1 } else { 0 })
+  claim @freeze().moments_left() == old @freeze().moments_left() - (if result { 1 } else { 0 })
 
   claim counts_own_tips(old self, self)
+  claim if result { hint_follows_move(old @attempt(), move, @attempt()) }
 
-  // A hint stays on offer while it's followed, and leads to the same end.
-  claim if result and old @hint is some(hint) and hint.moves.size > 1 and hint.moves[0] == move {
-    @hint is some(rest) and rest.moves == hint.moves[1..]
-  }
-
-  claim if @hint is some(rest) {
-    (old @hint else old @withheld) is some(hint)
-      and @freeze.scene.after_all(rest.moves) == (old @freeze.scene).after_all(hint.moves)
-  }
-
-  // Any step keeps it, and a turn that it didn't suggest ends it.
-  claim if (old @freeze.scene).pushed_by(move) is none { keeps_hint(old self, self) }
-  claim if result
-      and (old @freeze.scene).pushed_by(move) is not none
-      and old @hint?.moves[0] != move {
-    @hint is none and @withheld is none
-  }
-
-  before = copy @freeze.scene
-  if @has_landed or not @freeze.make(move) { return false }
-  proof first_then_rest(old @freeze.scene, @freeze.scene, @hint?.moves else [])
-  if @hint?.after(move) is some(rest) {
-    @hint = rest
-  } else {
-    (@hint, @withheld) = keep(@hint else @withheld, before, @freeze)
-  }
-
-  true
+  not @has_landed and @in_play.value.make(move)
 }
 
 // Makes all of these moves, or else none of them, and returns false.
 pub fn Evening.make_all(edit self, moves: [Direction]) -> Bool {
-  spec end = (old @freeze.scene).after_all(moves)
+  spec end = (old @freeze().scene).after_all(moves)
   claim result
-    == (not old @has_landed and moves.size <= old @freeze.moments_left() and end is not none)
+    == (not old @has_landed and moves.size <= old @freeze().moments_left() and end is not none)
   claim if not result { identical(self, old self) }
   claim if result {
-    end == @freeze.scene
-      and @freeze.moves == old @freeze.moves + moves
+    end == @freeze().scene
+      and @freeze().moves == old @freeze().moves + moves
       and is_same_spill(old self, self)
       and @noted_tips == old @noted_tips
   }
 
-  spec only_steps = turns_in(old @freeze.scene, moves).is_empty()
-  claim if only_steps { keeps_hint(old self, self) }
-
-  if @has_landed or moves.size > @freeze.moments_left() { return false }
-  if @freeze.scene.after_all(moves) is none { return false }
-  for made, move in moves {
-    invariant is_same_spill(old self, self) and @number == old @number
-    invariant @noted_tips == old @noted_tips
-    invariant @freeze.moves == old @freeze.moves + moves[..made]
-    invariant (old @freeze.scene).after_all(moves[..made]) == @freeze.scene
-    invariant if only_steps {
-      turns_in(@freeze.scene, moves[made..]).is_empty() and keeps_hint(old self, self)
-    }
-
-    proof stays_on_floor(old @freeze.scene, moves, made + 1)
-    _ = @make(move)
+  claim if turns_in(old @freeze().scene, moves).is_empty() {
+    keeps_hint(old @attempt(), @attempt())
   }
 
-  true
+  not @has_landed and @in_play.value.make_all(moves)
 }
 
 // Takes back the last move, and returns it.
 pub fn Evening.undo(edit self) -> Direction? {
-  claim (result is none) == (old @has_landed or old @freeze.moves.is_empty())
+  claim (result is none) == (old @has_landed or old @freeze().moves.is_empty())
   claim if result is none { identical(self, old self) }
   claim if result is some(move) {
-    @freeze.moves + [move] == old @freeze.moves and is_same_spill(old self, self)
+    @freeze().moves + [move] == old @freeze().moves and is_same_spill(old self, self)
   }
 
   // It refunds one moment, and making the move again would put everything back.
   claim if result is some(move) {
-    @freeze.moments_left() == old @freeze.moments_left() + 1
-      and @freeze.scene.after(move) == old @freeze.scene
+    @freeze().moments_left() == old @freeze().moments_left() + 1
+      and @freeze().scene.after(move) == old @freeze().scene
   }
 
   claim counts_own_tips(old self, self)
+  claim if result is some(move) { hint_follows_undo(old @attempt(), move, @attempt()) }
 
-  // Undoing a step keeps the hint, and undoing a turn ends it.
-  claim if result is some(move) {
-    if @freeze.scene.pushed_by(move) is none {
-      keeps_hint(old self, self)
-    } else {
-      @hint is none and @withheld is none
-    }
-  }
-
-  if @has_landed { return none }
-  last = try @freeze.moves.last()
+  if @has_landed or @freeze().moves.is_empty() { return none }
   @noted_tips = @own_tips()
-  before = copy @freeze.scene
-  @freeze.rewind_to(@freeze.moves.size - 1)
-  (@hint, @withheld) = keep(@hint else @withheld, before, @freeze)
-  last
+  @in_play.value.undo()
 }
 
 // The moments that are left after the dessert are paid for, so there a hint has to be worth them.
@@ -266,24 +205,29 @@ pub fn Evening.stakes(self) -> Stakes {
 // Returns none if the dice have landed.
 pub fn Evening.ask_for_hint(edit self) -> Advice? {
   // Asking costs no moments, and costs no tips unless there's a hint.
-  claim @freeze == old @freeze and @is_hinted == (old @is_hinted or result is some(:hint(_)))
+  claim @freeze() == old @freeze() and @is_hinted == (old @is_hinted or result is some(:hint(_)))
   claim if result is not some(:hint(_)) { identical(self, old self) }
   claim @course == old @course and @has_landed == old @has_landed
   claim counts_own_tips(old self, self)
 
   // Whatever the maître d' can suggest is offered, and leads to orders that are worth more.
-  claim if @has_landed { result is none } else { result == suggest(@freeze, stakes: old @stakes()) }
+  claim if @has_landed {
+    result is none
+  } else {
+    result == suggest(@freeze(), stakes: old @stakes())
+  }
+
   claim if result is some(:hint(hint)) {
-    @hint == hint
-      and @freeze.scene.after_all(hint.moves) is some(end)
-      and @freeze.spill.tips(end) > @freeze.spill.tips(@freeze.scene)
+    @attempt().hint == hint
+      and @freeze().scene.after_all(hint.moves) is some(end)
+      and @freeze().spill.tips(end) > @freeze().spill.tips(@freeze().scene)
   }
 
   if @has_landed { return none }
-  advice = suggest(@freeze, stakes: @stakes())
-  if advice is :hint(hint) {
-    @noted_tips = @own_tips()
-    (@hint, @withheld) = (hint, none)
+  (own_tips, stakes) = (@own_tips(), @stakes())
+  advice = @in_play.value.ask_for_hint(stakes: stakes)
+  if advice is :hint(_) {
+    @noted_tips = own_tips
     @is_hinted = true
   }
 
@@ -313,19 +257,19 @@ pub proof fn a_hint_is_worth_its_moments(evening: Evening) {
 // Until there's a hint, all that's ready is the player's own, so this holds either way.
 proof fn pays_after_fee(evening: Evening) {
   claim evening.bill().tips()
-    == after_fee(evening.freeze.spill.tips(evening.freeze.scene), evening.own_tips())
+    == after_fee(evening.freeze().spill.tips(evening.freeze().scene), evening.own_tips())
 
   halving_is_exact(evening)
 }
 
 // Tips are even, so no gain is small enough to be lost in halving it.
 proof fn halving_is_exact(evening: Evening) {
-  spec ready = evening.freeze.spill.tips(evening.freeze.scene)
+  spec ready = evening.freeze().spill.tips(evening.freeze().scene)
   spec own = evening.own_tips()
   claim ready % 2 == 0
   claim evening.bill().tips() == if ready > own { (ready + own) / 2 } else { ready }
 
-  servings = evening.freeze.spill.servings(evening.freeze.scene)
+  servings = evening.freeze().spill.servings(evening.freeze().scene)
   prove every serving in servings { serving.tip() % 2 == 0 }
   prove ready == servings[0].tip() + servings[1].tip() + servings[2].tip()
 }
@@ -337,7 +281,7 @@ fn takings_on_resuming(take evening: Evening) -> Int {
     result
       == evening.earlier.sum(bill => bill.tips())
         + evening.bill().tips()
-        + evening.freeze.moments_left()
+        + evening.freeze().moments_left()
   }
 
   evening.resume_time()
@@ -347,13 +291,14 @@ fn takings_on_resuming(take evening: Evening) -> Int {
 fn after_following_a_hint(take evening: Evening) -> Evening? {
   claim if result is some(end) {
     end.own_tips() == evening.own_tips()
-      and end.freeze.spill.tips(end.freeze.scene) > evening.freeze.spill.tips(evening.freeze.scene)
+      and end.freeze().spill.tips(end.freeze().scene)
+        > evening.freeze().spill.tips(evening.freeze().scene)
       and end.course == evening.course
       and end.earlier == evening.earlier
       and evening.stakes().is_gain(
-        evening.freeze.spill.tips(evening.freeze.scene),
-        end.freeze.spill.tips(end.freeze.scene),
-        evening.freeze.moments_left() - end.freeze.moments_left(),
+        evening.freeze().spill.tips(evening.freeze().scene),
+        end.freeze().spill.tips(end.freeze().scene),
+        evening.freeze().moments_left() - end.freeze().moments_left(),
       )
   }
 
@@ -363,17 +308,18 @@ fn after_following_a_hint(take evening: Evening) -> Evening? {
 }
 
 pub fn Evening.resume_time(edit self) {
-  claim identical(self, Evening { ..old self, has_landed: true, hint: none, withheld: none })
+  spec without_hint = Flat(Attempt(old @freeze()))
+  claim identical(self, Evening { ..old self, has_landed: true, in_play: without_hint })
 
+  @in_play.value.end_hint()
   @has_landed = true
-  (@hint, @withheld) = (none, none)
 }
 
 // Returns false while the dice are in the air, and after the last course.
 pub fn Evening.next_course(edit self) -> Bool {
   claim result == (old @has_landed and old @course != :dessert)
   claim if result {
-    @freeze.moments_left() == old @freeze.moments_left() + @course.allowance
+    @freeze().moments_left() == old @freeze().moments_left() + @course.allowance
   }
 
   claim if result {
@@ -385,13 +331,11 @@ pub fn Evening.next_course(edit self) -> Bool {
 
   if not @has_landed { return false }
   course = Course.all.get(Int(@course) + 1) else return false
-  freeze = Freeze(deal(@number, course), @freeze.moments_left() + course.allowance)
+  freeze = Freeze(deal(@number, course), @freeze().moments_left() + course.allowance)
   self = Evening {
     number: @number,
     course,
-    freeze,
-    withheld: none,
-    noted_tips: 0,
+    in_play: Flat(Attempt(freeze)),
     earlier: @earlier + [@bill()],
   }
 
@@ -401,21 +345,21 @@ pub fn Evening.next_course(edit self) -> Bool {
 // The most that the player had ready at one time before this course's first hint, even if those
 // moves were then undone.
 pub fn Evening.own_tips(self) -> Dollars {
-  if @is_hinted { @noted_tips } else { max(@noted_tips, @freeze.most_ready()) }
+  if @is_hinted { @noted_tips } else { max(@noted_tips, @freeze().most_ready()) }
 }
 
 // The bill for this course, as the dice lie now.
 pub fn Evening.bill(self) -> Bill {
-  claim result.landing == @freeze.land() and result.played == @freeze
+  claim result.landing == @freeze().land() and result.played == @freeze()
   claim result.course == @course and result.is_hinted == @is_hinted
   claim result.own_tips == @own_tips()
 
   Bill {
     course: @course,
-    landing: @freeze.land(),
+    landing: @freeze().land(),
     is_hinted: @is_hinted,
     own_tips: @own_tips(),
-    played: @freeze,
+    played: @freeze(),
   }
 }
 
@@ -430,14 +374,14 @@ pub fn Evening.bills(self) -> List<Bill> {
 pub fn Evening.is_over(self) -> Bool { @has_landed and @course == :dessert }
 
 pub fn Evening.is_in_progress(self) -> Bool {
-  not @is_over() and (not @freeze.moves.is_empty() or @is_hinted or not @bills().is_empty())
+  not @is_over() and (not @freeze().moves.is_empty() or @is_hinted or not @bills().is_empty())
 }
 
 pub fn Evening.tips(self) -> Int { @bills().sum(bill => bill.tips()) }
 
 // At closing time, each moment that's left is worth a dollar.
 pub fn Evening.takings(self) -> Int {
-  @tips() + (if @is_over() { @freeze.moments_left() } else { 0 })
+  @tips() + (if @is_over() { @freeze().moments_left() } else { 0 })
 }
 
 // The tips that were earned, as a percentage of those that the guests offered, rounded down.

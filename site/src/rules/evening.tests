@@ -7,7 +7,7 @@ import ./spill { Spill }
 fn gets_a_hint(edit evening: Evening) -> Bool { evening.ask_for_hint() is some(:hint(_)) }
 
 fn play_at_par(edit evening: Evening) {
-  hint = suggest(evening.freeze).as_hint() else panic("no plan was found")
+  hint = suggest(evening.freeze()).as_hint() else panic("no plan was found")
   for move in hint.moves { expect evening.make(move) }
   evening.resume_time()
 }
@@ -16,7 +16,7 @@ test "playing at par serves all 21 tables, and leaves nine moments" {
   var evening = Evening(each(1, 2, 9999))
   var budgets = List<Int>()
   loop {
-    budgets.push(evening.freeze.budget)
+    budgets.push(evening.freeze().budget)
     play_at_par(edit evening)
     if not evening.next_course() { break }
   }
@@ -29,11 +29,11 @@ test "playing at par serves all 21 tables, and leaves nine moments" {
 
 test "tips are only paid once the dice land" {
   var evening = Evening(1)
-  for move in suggest(evening.freeze).as_hint()?.moves else [] { expect evening.make(move) }
+  for move in suggest(evening.freeze()).as_hint()?.moves else [] { expect evening.make(move) }
   expect evening.takings() == 0 and not evening.next_course()
   evening.resume_time()
   evening.resume_time()
-  expect evening.takings() == evening.freeze.spill.full_tips()
+  expect evening.takings() == evening.freeze().spill.full_tips()
 }
 
 test "landed dice can't be turned, taken back or hinted at" {
@@ -48,10 +48,10 @@ test "hints before any move halve the tips of their own course, however many are
   var evening = Evening(1)
   expect gets_a_hint(edit evening) and gets_a_hint(edit evening)
   play_at_par(edit evening)
-  first = evening.freeze.spill.full_tips()
+  first = evening.freeze().spill.full_tips()
   expect evening.next_course()
   play_at_par(edit evening)
-  expect evening.tips() == first / 2 + evening.freeze.spill.full_tips()
+  expect evening.tips() == first / 2 + evening.freeze().spill.full_tips()
 }
 
 const first_evening = Evening(1)
@@ -104,13 +104,13 @@ test "whatever the player has done, a hint that's on offer can be followed to it
       :move(move) => _ = evening.make(move)
       :undo => _ = evening.undo()
       :ask => _ = evening.ask_for_hint()
-      :follow => if evening.hint?.moves[0] is some(move) { expect evening.make(move) }
+      :follow => if evening.attempt().hint?.moves[0] is some(move) { expect evening.make(move) }
     }
 
-    hint = evening.hint else continue
+    hint = evening.attempt().hint else continue
     var follower = copy evening
     for move in hint.moves { expect follower.make(move) }
-    expect follower.bill().served() == hint.served and follower.hint is none
+    expect follower.bill().served() == hint.served and follower.attempt().hint is none
   }
 }
 
@@ -158,8 +158,8 @@ test "a hint is a click's walk to each of its turns, and is on offer whenever th
   for _ in 0..dawdles { expect evening.make_all([:west, :east]) }
   var turns = List<(Tile, Direction)>()
   for input in [Input.ask] + inputs {
-    was = copy evening.freeze.scene
-    suggested = evening.hint?.moves[0]
+    was = copy evening.freeze().scene
+    suggested = evening.attempt().hint?.moves[0]
     match input {
       :move(move) => _ = evening.make(move)
       :undo => _ = evening.undo()
@@ -167,15 +167,15 @@ test "a hint is a click's walk to each of its turns, and is on offer whenever th
       :follow => _ = evening.make(suggested else continue)
     }
 
-    now = evening.freeze.scene
+    now = evening.freeze().scene
     if now.dice != was.dice {
-      is_followed = input != :undo and suggested == evening.freeze.moves.last()
+      is_followed = input != :undo and suggested == evening.freeze().moves.last()
       if is_followed { _ = turns.remove(0) } else { turns.clear() }
     }
 
     moves = clicks_through(now, turns)
-    is_offered = 1 <= moves.size <= evening.freeze.moments_left()
-    expect evening.hint?.moves == if is_offered { some(moves) } else { none }
+    is_offered = 1 <= moves.size <= evening.freeze().moments_left()
+    expect evening.attempt().hint?.moves == if is_offered { some(moves) } else { none }
     expect reloaded(evening) == evening
   }
 }
@@ -193,7 +193,7 @@ test "a course pays in full up to the most that was ready before its first hint,
   for play in plays {
     match play {
       :move(move) => _ = evening.make(move)
-      :think => if suggest(evening.freeze).as_hint() is some(hint) {
+      :think => if suggest(evening.freeze()).as_hint() is some(hint) {
         expect evening.make(hint.moves[0])
       }
       :undo => _ = evening.undo()
@@ -206,7 +206,7 @@ test "a course pays in full up to the most that was ready before its first hint,
       }
     }
 
-    ready = evening.freeze.spill.tips(evening.freeze.scene)
+    ready = evening.freeze().spill.tips(evening.freeze().scene)
     if not has_had_hint { found_alone = max(found_alone, ready) }
     var resumed = copy evening
     resumed.resume_time()
@@ -226,19 +226,19 @@ fn scattered_dessert(seed: Int) -> Evening {
     Bill { course, landing: Landing { ..freeze.land(), spent: course.allowance }, is_hinted: false }
   })
 
-  Evening { number: 1, course: :dessert, freeze, earlier }
+  Evening { number: 1, course: :dessert, in_play: Flat(Attempt(freeze)), earlier }
 }
 
 // A slow model, which walks the real evening to every room that it can reach, and resumes time in
 // each. It gives the highest tips that also raise the takings, and the fewest moves that earn them.
 fn best_paying_plan(evening: Evening) -> (Int, Int)? {
-  (spill, to_beat) = (evening.freeze.spill, takings_on_resuming(evening))
+  (spill, to_beat) = (evening.freeze().spill, takings_on_resuming(evening))
   var hinted = Evening { ..evening, is_hinted: true, noted_tips: evening.own_tips() }
-  var seen = Set.of([evening.freeze.scene]), plans = Deque<Freeze>(), best: (Int, Int)? = none
-  plans.push_back(evening.freeze)
+  var seen = Set.of([evening.freeze().scene]), plans = Deque<Freeze>(), best: (Int, Int)? = none
+  plans.push_back(evening.freeze())
   while plans.pop_front() is some(plan) {
     tips = spill.tips(plan.scene)
-    hinted.freeze = plan
+    hinted.in_play = Flat(Attempt(plan))
     if tips > (best?.0 else 0) and takings_on_resuming(hinted) > to_beat {
       best = (tips, plan.moves.size)
     }
@@ -268,10 +268,10 @@ test "a dessert's hint is the shortest way to the highest tips that raise what's
     match input {
       :move(move) => _ = evening.make(move)
       :undo => _ = evening.undo()
-      :follow => _ = evening.make(evening.hint?.moves[0] else continue)
+      :follow => _ = evening.make(evening.attempt().hint?.moves[0] else continue)
       :ask => {
-        (followed, was) = (after_following_a_hint(evening), copy evening.freeze)
-        expect followed.map(end => (was.spill.tips(end.freeze.scene), end.freeze.moves.size))
+        (followed, was) = (after_following_a_hint(evening), copy evening.freeze())
+        expect followed.map(end => (was.spill.tips(end.freeze().scene), end.freeze().moves.size))
           == best_paying_plan(evening)
         _ = evening.ask_for_hint()
       }
@@ -283,7 +283,7 @@ test "an honest save is read back at every point of an evening" {
   var evening = Evening(2)
   loop {
     expect reloaded(evening) == evening and gets_a_hint(edit evening)
-    while evening.hint?.moves[0] is some(move) {
+    while evening.attempt().hint?.moves[0] is some(move) {
       expect reloaded(evening) == evening and evening.make(move)
     }
 
@@ -298,7 +298,7 @@ const first_version_save: Str = embed "golden/first_version.json"
 
 test "a save from the first version can be played on" {
   var evening = json.decode<Evening>(first_version_save)
-  expect evening.tips() == 36 and evening.hint?.moves.size == 5
+  expect evening.tips() == 36 and evening.attempt().hint?.moves.size == 5
   play_at_par(edit evening)
   expect evening.next_course() and reloaded(evening)?.tips() == 56
 }
@@ -357,7 +357,7 @@ test "a save is refused if its bill isn't what was played, or its hint isn't tru
 fn with_hint_withheld() -> Evening {
   var evening = first_evening
   expect gets_a_hint(edit evening) and evening.make_all([:south, :north, :south, :north, :south])
-  expect evening.hint is none and evening.withheld?.moves.size == 5
+  expect evening.attempt().hint is none and evening.attempt().withheld?.moves.size == 5
   evening
 }
 
@@ -365,7 +365,7 @@ test "a withheld hint is ended by any turn, even its own, and by resuming time" 
   var evening = with_hint_withheld()
   if each(true, false) { expect evening.make_all([:north, :east]) } else { evening.resume_time() }
   while evening.undo() is not none {}
-  expect evening.hint is none and evening.withheld is none
+  expect evening.attempt().hint is none and evening.attempt().withheld is none
 }
 
 test "a save is refused if it offers a hint that doesn't fit, or withholds one that isn't true" {

@@ -107,10 +107,3 @@ pub fn Hint.rerouted(self, was: Scene, now: Scene) -> Hint? {
   // Only a forged hint has no turn.
   none
 }
-
-// The hint that's on offer after an undo or a move that it didn't suggest, and the one that's
-// withheld. A hint is withheld while it doesn't fit, since an undo may make it fit again.
-pub fn keep(hint: Hint?, was: Scene, now: Freeze) -> (Hint?, Hint?) {
-  kept = hint?.rerouted(was, now.scene) else return (none, none)
-  if kept.moves.size <= now.moments_left() { (kept, none) } else { (none, kept) }
-}

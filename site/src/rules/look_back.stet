@@ -1,13 +1,13 @@
 // A second look at a course that has landed. It works on its own copy, and never on the evening.
+import ./attempt { Attempt, keeps_hint }
 import ./course { Course }
 import ./evening { Evening }
 import ./floor { Direction, Tile }
 import ./freeze { Freeze }
-import ./hint { Hint, is_kept, keep, suggest }
+import ./hint { suggest }
 import ./par { Verdict, judge, nearest_par }
 import ./request { Outcome, Request }
 import ./route { moves_for, walk_then_rest }
-import ./scene { first_then_rest, stays_on_floor, turns_in }
 
 pub table Track | title: Str {
   yours         | "Yours"
@@ -24,27 +24,22 @@ pub type LookBack {
   pub readonly par: Freeze,
   pub readonly practice: Freeze? = none,
   pub readonly track: Track = :yours,
-  pub readonly shown: Freeze,
-  pub readonly hint: Hint? = none,
-  pub readonly withheld: Hint? = none,
+  pub readonly shown: Attempt,
 }
   // Par serves all three tables in exactly par.
   claim @par.moves.size == @course.par
   claim every serving in @par.spill.servings(@par.scene) { serving.is_wanted() }
   // Every track is played in the same room, within the same moments.
-  claim is_same_room(@par, @yours) and is_same_room(@shown, @yours)
+  claim is_same_room(@par, @yours) and is_same_room(@shown.freeze, @yours)
   claim if @practice is some(practice) { is_same_room(practice, @yours) }
   // What's shown is a place on the chosen track.
   claim match @track {
-    :yours => leads_to(@shown, @yours)
-    :par => leads_to(@shown, @par)
-    :practice => @practice is some(practice) and leads_to(@shown, practice)
+    :yours => leads_to(@shown.freeze, @yours)
+    :par => leads_to(@shown.freeze, @par)
+    :practice => @practice is some(practice) and leads_to(@shown.freeze, practice)
   }
-  // A hint fits the moments that are left, and tells the truth, for as long as it's on offer.
-  claim if @hint is some(hint) { hint.is_true_of(@shown) and @track == :practice }
-  claim if @withheld is some(hint) {
-    hint.is_too_long_for(@shown) and @hint is none and @track == :practice
-  }
+  // There's only a hint in practice.
+  claim if @shown.kept() is not none { @track == :practice }
   // Whatever is done here, Yours and Par stay as they were.
   claim every method {
     @course == old @course and @lent == old @lent and @yours == old @yours and @par == old @par
@@ -56,10 +51,6 @@ spec fn is_same_room(first: Freeze, second: Freeze) -> Bool {
 
 spec fn leads_to(place: Freeze, end: Freeze) -> Bool {
   place.moves.size <= end.moves.size and place.moves == end.moves[..place.moves.size]
-}
-
-spec fn keeps_hint(was: LookBack, now: LookBack) -> Bool {
-  is_kept(was.hint else was.withheld, was.shown.scene, now.hint else now.withheld, now.shown.scene)
 }
 
 // Only a forged save has a spill with no par.
@@ -85,7 +76,7 @@ pub fn LookBack.new(evening: Evening, course: Course) -> LookBack {
   }
 
   claim if succeeds {
-    result.course == course and result.track == :yours and result.shown.moves.is_empty()
+    result.course == course and result.track == :yours and result.shown.freeze.moves.is_empty()
   }
 
   bills = evening.bills()
@@ -96,7 +87,7 @@ pub fn LookBack.new(evening: Evening, course: Course) -> LookBack {
     course,
     lent: yours.budget - played.budget,
     par: nearest_par(yours, course.par) else fail CannotLookBack.no_par,
-    shown: Freeze(yours.spill, yours.budget),
+    shown: Attempt(Freeze(yours.spill, yours.budget)),
     yours,
   }
 }
@@ -112,38 +103,40 @@ pub fn LookBack.end(self) -> Freeze {
   }
 }
 
-pub fn LookBack.is_at_end(self) -> Bool { @shown.moves.size == @end().moves.size }
+pub fn LookBack.is_at_end(self) -> Bool { @shown.freeze.moves.size == @end().moves.size }
 
 pub fn LookBack.has(self, track: Track) -> Bool { track != :practice or @practice is not none }
 
 // Yours and Par are shown from their start, and a practice is taken up after its last move.
 pub fn LookBack.choose(edit self, track: Track) {
   if not @has(track) { return }
-  (@hint, @withheld) = (none, none)
   @track = track
   if track == :practice and @practice is some(practice) {
-    @shown = practice
+    @shown = Attempt(practice)
   } else {
-    @shown.rewind_to(0)
+    @shown = Attempt(Freeze(@yours.spill, @yours.budget))
   }
 }
 
 // Shows the room just after this many of the track's moves. Returns false if there's no such place.
 pub fn LookBack.seek(edit self, count: Int) -> Bool {
   claim result == (0 <= count <= old @end().moves.size) and @end() == old @end()
-  claim if result { @shown.moves == @end().moves[..count] } else { identical(self, old self) }
+  claim if result {
+    @shown.freeze.moves == @end().moves[..count]
+  } else {
+    identical(self, old self)
+  }
 
   var place = @end()
   if not (0 <= count <= place.moves.size) { return false }
   place.rewind_to(count)
-  @shown = place
-  (@hint, @withheld) = (none, none)
+  @shown = Attempt(place)
   true
 }
 
 // Takes a request as the game does, except that hints are free and time never resumes.
 pub fn LookBack.answer(edit self, request: Request) -> Outcome {
-  spec was = old @shown
+  spec was = old @shown.freeze
   claim if result is :refused | :barred | :too_far(_) | :nothing_better(_) {
     identical(self, old self)
   }
@@ -157,28 +150,28 @@ pub fn LookBack.answer(edit self, request: Request) -> Outcome {
   }
 
   claim match (request, result) {
-    (:move(move), :moved(moves)) => moves == [move] and @shown.moves == was.moves + moves
+    (:move(move), :moved(moves)) => moves == [move] and @shown.freeze.moves == was.moves + moves
     (:go_to(tile), :moved(moves)) =>
-      moves_for(was.scene, tile) == moves and @shown.moves == was.moves + moves
+      moves_for(was.scene, tile) == moves and @shown.freeze.moves == was.moves + moves
     (:go_to(tile), :barred) => moves_for(was.scene, tile) is none
     (:go_to(tile), :too_far(moments)) =>
       moves_for(was.scene, tile)?.size == moments and moments > was.moments_left()
-    (:undo, :undone(move)) => @shown.moves + [move] == was.moves and @track == old @track
-    (:hint, :done) => @shown == was and suggest(was) is :hint(hint) and @hint == hint
+    (:undo, :undone(move)) => @shown.freeze.moves + [move] == was.moves and @track == old @track
+    (:hint, :done) => @shown.freeze == was and suggest(was) is :hint(hint) and @shown.hint == hint
     (:hint, :nothing_better(is_cut_short)) => suggest(was) == :nothing_better(is_cut_short)
     else => result == :refused
   }
 
   // A move or a hint starts a practice from the position shown, in place of any earlier one.
-  claim if result == :done or @shown.moves.size > was.moves.size {
-    @track == :practice and @practice == @shown
+  claim if result == :done or @shown.freeze.moves.size > was.moves.size {
+    @track == :practice and @practice == @shown.freeze
   }
 
   // A step, a walk or an undo that takes the waiter to another tile keeps his hint.
-  claim if @shown.scene.waiter != was.scene.waiter { keeps_hint(old self, self) }
+  claim if @shown.freeze.scene.waiter != was.scene.waiter { keeps_hint(old @shown, @shown) }
 
   match request {
-    :move(move) => if @make(move) { :moved([move]) } else { :refused }
+    :move(move) => if @make_all([move]) { :moved([move]) } else { :refused }
     :go_to(tile) => @go_to(tile)
     :undo => @undo()
     :hint => @ask_for_hint()
@@ -186,58 +179,29 @@ pub fn LookBack.answer(edit self, request: Request) -> Outcome {
   }
 }
 
-fn LookBack.make(edit self, move: Direction) -> Bool {
-  before = copy @shown.scene
-  if not @shown.make(move) { return false }
-  proof first_then_rest(old @shown.scene, @shown.scene, @hint?.moves else [])
-  @track = :practice
-  @practice = @shown
-  if @hint?.after(move) is some(rest) {
-    @hint = rest
-  } else {
-    (@hint, @withheld) = keep(@hint else @withheld, before, @shown)
-  }
-
+// A walk to the waiter's own tile has no moves, and starts no practice.
+fn LookBack.make_all(edit self, moves: [Direction]) -> Bool {
+  if not @shown.make_all(moves) { return false }
+  if not moves.is_empty() { (@track, @practice) = (:practice, @shown.freeze) }
   true
 }
 
 fn LookBack.go_to(edit self, tile: Tile) -> Outcome {
-  moves = moves_for(@shown.scene, tile) else return :barred
-  if moves.size > @shown.moments_left() { return :too_far(moves.size) }
-  spec only_steps = turns_in(@shown.scene, moves).is_empty()
-  proof walk_then_rest(@shown.scene, moves, @shown.scene.after_all(moves)?.waiter else tile, [])
-  for made, move in moves {
-    invariant @shown.moves == old @shown.moves + moves[..made]
-    invariant (old @shown.scene).after_all(moves[..made]) == @shown.scene
-    invariant if only_steps {
-      turns_in(@shown.scene, moves[made..]).is_empty() and keeps_hint(old self, self)
-    }
-
-    proof stays_on_floor(old @shown.scene, moves, made + 1)
-    _ = @make(move)
-  }
-
-  :moved(moves)
+  spec scene = @shown.freeze.scene
+  moves = moves_for(@shown.freeze.scene, tile) else return :barred
+  proof walk_then_rest(scene, moves, scene.after_all(moves)?.waiter else tile, [])
+  if @make_all(moves) { :moved(moves) } else { :too_far(moves.size) }
 }
 
 // On Yours and Par, this is only a step back.
 fn LookBack.undo(edit self) -> Outcome {
-  last = @shown.moves.last() else return :refused
-  before = copy @shown.scene
-  @shown.rewind_to(@shown.moves.size - 1)
-  (@hint, @withheld) = keep(@hint else @withheld, before, @shown)
-  if @track == :practice { @practice = @shown }
+  last = @shown.undo() else return :refused
+  if @track == :practice { @practice = @shown.freeze }
   :undone(last)
 }
 
 fn LookBack.ask_for_hint(edit self) -> Outcome {
-  match suggest(@shown) {
-    :nothing_better(is_cut_short) => :nothing_better(is_cut_short)
-    :hint(hint) => {
-      @track = :practice
-      @practice = @shown
-      (@hint, @withheld) = (hint, none)
-      :done
-    }
-  }
+  if @shown.ask_for_hint() is :nothing_better(is_cut_short) { return :nothing_better(is_cut_short) }
+  (@track, @practice) = (:practice, @shown.freeze)
+  :done
 }

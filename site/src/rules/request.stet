@@ -1,5 +1,6 @@
 // All that the player can ask of an evening. The page has no other way to change one.
-import ./evening { Evening, EveningNumber, counts_own_tips, keeps_hint, keeps_what_landed }
+import ./attempt { keeps_hint }
+import ./evening { Evening, EveningNumber, counts_own_tips, keeps_what_landed }
 import ./floor { Direction, Tile }
 import ./freeze { Freeze, most_ready_along }
 import ./hint { suggest }
@@ -19,7 +20,7 @@ pub type Outcome =
 
 pub fn answer(edit evening: Evening, request: Request) -> Outcome {
   spec was = old evening
-  spec advice = suggest(was.freeze, stakes: was.stakes())
+  spec advice = suggest(was.freeze(), stakes: was.stakes())
   claim keeps_what_landed(was, evening)
   claim if result is :refused | :barred | :too_far(_) | :nothing_better(_) {
     identical(evening, was)
@@ -28,9 +29,9 @@ pub fn answer(edit evening: Evening, request: Request) -> Outcome {
   // A request is only refused for one of these reasons.
   claim (result == :refused) == match request {
     :move(move) =>
-      was.has_landed or was.freeze.moments_left() == 0 or was.freeze.scene.after(move) is none
+      was.has_landed or was.freeze().moments_left() == 0 or was.freeze().scene.after(move) is none
     :go_to(_) | :hint => was.has_landed
-    :undo => was.has_landed or was.freeze.moves.is_empty()
+    :undo => was.has_landed or was.freeze().moves.is_empty()
     :resume_time => false
     :next_course => not was.has_landed or was.course == :dessert
   }
@@ -39,19 +40,19 @@ pub fn answer(edit evening: Evening, request: Request) -> Outcome {
   // there's no hint to give.
   claim match (request, result) {
     (:move(move), :moved(moves)) =>
-      moves == [move] and evening.freeze.moves == was.freeze.moves + moves
-    (:go_to(tile), :moved(moves)) => moves_for(was.freeze.scene, tile) == moves
-      and evening.freeze.moves == was.freeze.moves + moves
-    (:go_to(tile), :barred) => moves_for(was.freeze.scene, tile) is none
+      moves == [move] and evening.freeze().moves == was.freeze().moves + moves
+    (:go_to(tile), :moved(moves)) => moves_for(was.freeze().scene, tile) == moves
+      and evening.freeze().moves == was.freeze().moves + moves
+    (:go_to(tile), :barred) => moves_for(was.freeze().scene, tile) is none
     (:go_to(tile), :too_far(moments)) =>
-      moves_for(was.freeze.scene, tile)?.size == moments and moments > was.freeze.moments_left()
-    (:undo, :undone(move)) => evening.freeze.moves + [move] == was.freeze.moves
+      moves_for(was.freeze().scene, tile)?.size == moments and moments > was.freeze().moments_left()
+    (:undo, :undone(move)) => evening.freeze().moves + [move] == was.freeze().moves
     (:hint, :done) =>
-      evening.freeze == was.freeze and advice is :hint(hint) and evening.hint == hint
+      evening.freeze() == was.freeze() and advice is :hint(hint) and evening.attempt().hint == hint
     (:hint, :nothing_better(is_cut_short)) => advice == :nothing_better(is_cut_short)
-    (:resume_time, :done) => evening.freeze == was.freeze and evening.has_landed
+    (:resume_time, :done) => evening.freeze() == was.freeze() and evening.has_landed
     (:next_course, :done) =>
-      evening.freeze.moves.is_empty() and Int(evening.course) == Int(was.course) + 1
+      evening.freeze().moves.is_empty() and Int(evening.course) == Int(was.course) + 1
     else => result == :refused
   }
 
@@ -75,8 +76,9 @@ pub fn answer(edit evening: Evening, request: Request) -> Outcome {
 
   // A step, a walk or an undo that takes the waiter to another tile keeps his hint, and changes
   // neither his own tips nor the fee.
-  claim if evening.course == was.course and evening.freeze.scene.waiter != was.freeze.scene.waiter {
-    keeps_hint(was, evening)
+  claim if evening.course == was.course
+      and evening.freeze().scene.waiter != was.freeze().scene.waiter {
+    keeps_hint(was.attempt(), evening.attempt())
       and evening.own_tips() == was.own_tips()
       and evening.bill().fee() == was.bill().fee()
   }
@@ -103,8 +105,9 @@ pub fn answer(edit evening: Evening, request: Request) -> Outcome {
 pub fn start_over(edit evening: Evening, number: EveningNumber, given_up: Evening?) -> Bool {
   spec was = old evening
   spec is_finished = was.course == :dessert and was.has_landed
-  spec is_untouched =
-    was.course == :drinks and was.freeze.moves.is_empty() and not (was.is_hinted or was.has_landed)
+  spec is_untouched = was.course == :drinks
+    and was.freeze().moves.is_empty()
+    and not (was.is_hinted or was.has_landed)
 
   // An evening in progress is only replaced if the player has given it up, just as it now stands.
   claim result == (is_untouched or is_finished or given_up == was)
@@ -116,11 +119,11 @@ pub fn start_over(edit evening: Evening, number: EveningNumber, given_up: Evenin
 }
 
 fn go_to(edit evening: Evening, tile: Tile) -> Outcome {
-  spec was = old evening.freeze
+  spec was = old evening.freeze()
 
   // A walk is taken whole or not at all, so a click can't strand the waiter halfway.
   claim if result is :moved(moves) {
-    moves_for(was.scene, tile) == moves and evening.freeze.moves == was.moves + moves
+    moves_for(was.scene, tile) == moves and evening.freeze().moves == was.moves + moves
   } else {
     identical(evening, old evening)
   }
@@ -134,19 +137,21 @@ fn go_to(edit evening: Evening, tile: Tile) -> Outcome {
   // die.
   claim if result is :moved(_)
       and not (was.scene.waiter.touches(tile) and was.scene.die_at(tile) is not none) {
-    evening.freeze.scene.dice == was.scene.dice
+    evening.freeze().scene.dice == was.scene.dice
       and (if was.scene.die_at(tile) is none {
-        evening.freeze.scene.waiter == tile
+        evening.freeze().scene.waiter == tile
       } else {
-        evening.freeze.scene.waiter.touches(tile)
+        evening.freeze().scene.waiter.touches(tile)
       })
   }
 
   claim counts_own_tips(old evening, evening)
-  claim if evening.freeze.scene.waiter != was.scene.waiter { keeps_hint(old evening, evening) }
+  claim if evening.freeze().scene.waiter != was.scene.waiter {
+    keeps_hint(old evening.attempt(), evening.attempt())
+  }
 
   if evening.has_landed { return :refused }
-  moves = moves_for(evening.freeze.scene, tile) else return :barred
+  moves = moves_for(evening.freeze().scene, tile) else return :barred
   proof walk_readies_nothing(was, moves, was.scene.after_all(moves)?.waiter else tile)
   proof walk_then_rest(was.scene, moves, was.scene.after_all(moves)?.waiter else tile, [])
   if evening.make_all(moves) { :moved(moves) } else { :too_far(moves.size) }

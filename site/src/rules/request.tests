@@ -4,10 +4,10 @@ test "a walk is taken if it uses the last moment, and isn't begun if it needs on
   var evening = first_evening
   far = Request.go_to(Tile { x: 4, y: 2 })
   for _ in 0..4 { expect answer(edit evening, :move(:west)) == :moved([:west]) }
-  expect answer(edit evening, far) == :too_far(5) and evening.freeze.moments_left() == 4
+  expect answer(edit evening, far) == :too_far(5) and evening.freeze().moments_left() == 4
   expect answer(edit evening, :undo) == :undone(:west)
   expect answer(edit evening, far) == :moved([:south, :east, :east, :east, :south])
-  expect evening.freeze.moments_left() == 0
+  expect evening.freeze().moments_left() == 0
 }
 
 test "once the dice have landed, all that's left is to go on" {

@@ -67,9 +67,9 @@ fn verdict(look: LookBack) -> Text {
 }
 
 fn progress(look: LookBack) -> Text {
-  if look.shown.serves_everyone() {
-    "All three orders took {look.shown.moves.size} moments, and par is {look.course.par}."
-  } else if look.shown.moments_left() == 0 {
+  if look.shown.freeze.serves_everyone() {
+    "All three orders took {look.shown.freeze.moves.size} moments, and par is {look.course.par}."
+  } else if look.shown.freeze.moments_left() == 0 {
     "You're out of moments. Undo some moves, and try another way."
   } else {
     "This is only practice, so nothing here changes the evening."

@@ -69,7 +69,7 @@ pub view Receipt(on.close) {
     <dl>
       <div><dt>"Tips"</dt><dd>"${game.tonight.tips()}"</dd></div>
       <div>
-        <dt>"Spare moments, at $1 each"</dt><dd>"${game.tonight.freeze.moments_left()}"</dd>
+        <dt>"Spare moments, at $1 each"</dt><dd>"${game.tonight.freeze().moments_left()}"</dd>
       </div>
       <div class="total"><dt>"You take home"</dt><dd>"${game.tonight.takings()}"</dd></div>
       if records.best_for(game.tonight.number) is some(best) {

@@ -5,7 +5,7 @@ import ../rules/look_back { LookBack, Track }
 import ./move_label { MoveLabel }
 
 pub view Tracks(look: LookBack) {
-  live made = look.shown.moves.size
+  live made = look.shown.freeze.moves.size
 
   task keep_place_in_view {
     restart on look.track, @made
@@ -52,8 +52,8 @@ pub view Tracks(look: LookBack) {
 
 view MoveList(look: LookBack) {
   live moves = look.end().moves
-  live start = look.shown.spill.start
-  live made = look.shown.moves.size
+  live start = look.shown.freeze.spill.start
+  live made = look.shown.freeze.moves.size
 
   <ol class="track" aria-label="{look.track.title}, move by move">
     for i, move in @moves key i {
