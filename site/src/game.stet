@@ -11,6 +11,7 @@ import ./rules/freeze { Freeze }
 import ./rules/hint { Hint }
 import ./rules/request { Outcome, Request }
 import ./rules/scene { Scene }
+import ./rules/totals
 import ./save
 import ./sound
 
@@ -186,7 +187,7 @@ pub action resume_time() {
   if @tonight != asked_about { return }
 
   if submit(:resume_time) != :done { return }
-  if @tonight.is_over() { records.keep(@tonight.number, @tonight.takings()) }
+  if @tonight.is_over() { records.keep(@tonight.number, totals.takings(@tonight)) }
   motion.play(@scene, :fall)
   motion.play(@scene, :react)
 }
@@ -225,7 +226,7 @@ fn confirm_losing(at_stake: Evening) -> Bool {
 
   await dialog.confirm(
     "Give up evening {at_stake.number}?",
-    detail: "It isn't finished. You'd lose it, and its ${at_stake.tips()} in tips so far.",
+    detail: "It isn't finished. You'd lose it, and its ${totals.tips(at_stake)} in tips so far.",
     accept: "Give it up",
     decline: "Keep playing",
     is_destructive: true,

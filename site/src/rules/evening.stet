@@ -2,62 +2,18 @@
 import format { Flat }
 import json { Json }
 import ./attempt { Attempt, hint_follows_move, hint_follows_undo, keeps_hint }
+import ./bill { Bill, Dollars }
 import ./course { Course }
 import ./deal { deal }
 import ./floor { Direction }
-import ./freeze { Freeze, Landing }
+import ./freeze { Freeze }
 import ./hint { Advice, suggest }
-import ./scene { Party, dice_count, turns_in }
-import ./stakes { Stakes, after_fee }
+import ./scene { turns_in }
+import ./stakes { Stakes }
 
 pub const last_evening = 9999
 
 pub type EveningNumber = Int where 1 <= it <= last_evening, "Choose a number from 1 to 9999."
-
-pub type Dollars = Int where it >= 0
-
-// How a course turned out.
-pub type Bill {
-  pub readonly key course: Course,
-  pub readonly landing: Landing,
-  pub readonly is_hinted: Bool,
-  // A bill that was saved before own tips were counted has none, so a hint halves all of it.
-  pub readonly own_tips: Dollars = 0,
-  // The spill and the moves that led to the landing. The game's first version didn't save them.
-  pub readonly played: Freeze? = none,
-}
-  // Seven dice landed, on the three tables.
-  claim @landing.servings.map(serving => serving.party) == Party.all
-  claim @landing.servings.sum(serving => serving.faces.size) == dice_count
-  // They show the faces that the waiter's moves left on top.
-  claim if @played is some(freeze) { @landing == freeze.land() }
-
-pub Bill is Json
-
-// What the course pays the waiter.
-pub fn Bill.tips(self) -> Int {
-  spec landed =
-    @landing.servings.filter(serving => serving.is_wanted()).sum(serving => serving.offer())
-
-  // A waiter who took no hint keeps all that his tables offered for the orders that they got.
-  claim if not @is_hinted { result == landed }
-
-  // One who took a hint keeps half of anything above his own tips.
-  claim if @is_hinted and landed > @own_tips { result == @own_tips + (landed - @own_tips) / 2 }
-
-  // A hint never takes tips that he found alone, and never adds to what landed.
-  claim min(landed, @own_tips) <= result <= landed
-
-  left = @left_on_tables()
-  if @is_hinted { after_fee(left, @own_tips) } else { left }
-}
-
-// What the maître d' keeps.
-pub fn Bill.fee(self) -> Int { @left_on_tables() - @tips() }
-
-fn Bill.left_on_tables(self) -> Int { @landing.servings.sum(serving => serving.tip()) }
-
-pub fn Bill.served(self) -> Size { @landing.servings.count(serving => serving.is_wanted()) }
 
 pub type Evening {
   pub readonly number: EveningNumber,
@@ -68,7 +24,7 @@ pub type Evening {
   pub readonly has_landed: Bool = false,
   // The own tips as of the last undo or hint, after which the moves alone can't tell them.
   noted_tips: Dollars = 0,
-  earlier: List<Bill> = [],
+  pub readonly earlier: List<Bill> = [],
 }
   claim @earlier.size == Int(@course)
   claim every i, bill in @earlier { Int(bill.course) == i }
@@ -234,79 +190,6 @@ pub fn Evening.ask_for_hint(edit self) -> Advice? {
   advice
 }
 
-// Following a hint to its end pays more than resuming time would have paid just before asking.
-pub proof fn a_hint_is_worth_its_fee(evening: Evening) {
-  claim if after_following_a_hint(evening) is some(end) {
-    end.bill().tips() > evening.bill().tips()
-  }
-
-  halving_is_exact(evening)
-  if after_following_a_hint(evening) is some(end) { halving_is_exact(end) }
-}
-
-// In the dessert that has to cover its moments too, so the waiter takes home more.
-pub proof fn a_hint_is_worth_its_moments(evening: Evening) {
-  claim if evening.course == :dessert and after_following_a_hint(evening) is some(end) {
-    takings_on_resuming(end) > takings_on_resuming(evening)
-  }
-
-  pays_after_fee(evening)
-  if after_following_a_hint(evening) is some(end) { pays_after_fee(end) }
-}
-
-// Until there's a hint, all that's ready is the player's own, so this holds either way.
-proof fn pays_after_fee(evening: Evening) {
-  claim evening.bill().tips()
-    == after_fee(evening.freeze().spill.tips(evening.freeze().scene), evening.own_tips())
-
-  halving_is_exact(evening)
-}
-
-// Tips are even, so no gain is small enough to be lost in halving it.
-proof fn halving_is_exact(evening: Evening) {
-  spec ready = evening.freeze().spill.tips(evening.freeze().scene)
-  spec own = evening.own_tips()
-  claim ready % 2 == 0
-  claim evening.bill().tips() == if ready > own { (ready + own) / 2 } else { ready }
-
-  servings = evening.freeze().spill.servings(evening.freeze().scene)
-  prove every serving in servings { serving.tip() % 2 == 0 }
-  prove ready == servings[0].tip() + servings[1].tip() + servings[2].tip()
-}
-
-// Only claims and tests call these two. They aren't spec functions, since those can't rely on
-// edits.
-fn takings_on_resuming(take evening: Evening) -> Int {
-  claim if evening.course == :dessert {
-    result
-      == evening.earlier.sum(bill => bill.tips())
-        + evening.bill().tips()
-        + evening.freeze().moments_left()
-  }
-
-  evening.resume_time()
-  evening.takings()
-}
-
-fn after_following_a_hint(take evening: Evening) -> Evening? {
-  claim if result is some(end) {
-    end.own_tips() == evening.own_tips()
-      and end.freeze().spill.tips(end.freeze().scene)
-        > evening.freeze().spill.tips(evening.freeze().scene)
-      and end.course == evening.course
-      and end.earlier == evening.earlier
-      and evening.stakes().is_gain(
-        evening.freeze().spill.tips(evening.freeze().scene),
-        end.freeze().spill.tips(end.freeze().scene),
-        evening.freeze().moments_left() - end.freeze().moments_left(),
-      )
-  }
-
-  some(:hint(hint)) = evening.ask_for_hint() else return none
-  _ = evening.make_all(hint.moves)
-  evening
-}
-
 pub fn Evening.resume_time(edit self) {
   spec without_hint = Flat(Attempt(old @freeze()))
   claim identical(self, Evening { ..old self, has_landed: true, in_play: without_hint })
@@ -354,13 +237,7 @@ pub fn Evening.bill(self) -> Bill {
   claim result.course == @course and result.is_hinted == @is_hinted
   claim result.own_tips == @own_tips()
 
-  Bill {
-    course: @course,
-    landing: @freeze().land(),
-    is_hinted: @is_hinted,
-    own_tips: @own_tips(),
-    played: @freeze(),
-  }
+  Bill(@course, @freeze(), @is_hinted, @own_tips())
 }
 
 // The bills for the courses that have landed.
@@ -375,17 +252,4 @@ pub fn Evening.is_over(self) -> Bool { @has_landed and @course == :dessert }
 
 pub fn Evening.is_in_progress(self) -> Bool {
   not @is_over() and (not @freeze().moves.is_empty() or @is_hinted or not @bills().is_empty())
-}
-
-pub fn Evening.tips(self) -> Int { @bills().sum(bill => bill.tips()) }
-
-// At closing time, each moment that's left is worth a dollar.
-pub fn Evening.takings(self) -> Int {
-  @tips() + (if @is_over() { @freeze().moments_left() } else { 0 })
-}
-
-// The tips that were earned, as a percentage of those that the guests offered, rounded down.
-pub fn Evening.percent_earned(self) -> Int {
-  offered = @bills().sum(bill => bill.landing.servings.sum(serving => serving.offer()))
-  if offered == 0 { 0 } else { 100 * @tips() / offered }
 }

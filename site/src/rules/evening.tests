@@ -1,8 +1,10 @@
 import ./floor { Tile }
+import ./hint_pays { after_following_a_hint, takings_on_resuming }
 import ./route { moves_for }
 import ./samples { scattered_scene }
-import ./scene { Scene }
+import ./scene { Party, Scene }
 import ./spill { Spill }
+import ./totals
 
 fn gets_a_hint(edit evening: Evening) -> Bool { evening.ask_for_hint() is some(:hint(_)) }
 
@@ -23,17 +25,17 @@ test "playing at par serves all 21 tables, and leaves nine moments" {
 
   expect budgets == [8, 13, 17, 20, 22, 22, 21]
   expect evening.is_over() and evening.bills().sum(bill => bill.served()) == 21
-  expect evening.takings() == evening.tips() + 9
-  expect evening.percent_earned() == 100
+  expect totals.takings(evening) == totals.tips(evening) + 9
+  expect totals.percent_earned(evening) == 100
 }
 
 test "tips are only paid once the dice land" {
   var evening = Evening(1)
   for move in suggest(evening.freeze()).as_hint()?.moves else [] { expect evening.make(move) }
-  expect evening.takings() == 0 and not evening.next_course()
+  expect totals.takings(evening) == 0 and not evening.next_course()
   evening.resume_time()
   evening.resume_time()
-  expect evening.takings() == evening.freeze().spill.full_tips()
+  expect totals.takings(evening) == evening.freeze().spill.full_tips()
 }
 
 test "landed dice can't be turned, taken back or hinted at" {
@@ -51,7 +53,7 @@ test "hints before any move halve the tips of their own course, however many are
   first = evening.freeze().spill.full_tips()
   expect evening.next_course()
   play_at_par(edit evening)
-  expect evening.tips() == first / 2 + evening.freeze().spill.full_tips()
+  expect totals.tips(evening) == first / 2 + evening.freeze().spill.full_tips()
 }
 
 const first_evening = Evening(1)
@@ -62,7 +64,7 @@ test "a hint takes half of only what it adds to the $36 that was ready" {
   expect evening.make_all([:east, :east]) and gets_a_hint(edit evening)
   for _ in 0..followed { expect evening.make(:west) }
   evening.resume_time()
-  expect evening.tips() == paid
+  expect totals.tips(evening) == paid
 }
 
 test "an undo takes back just the last move" {
@@ -210,7 +212,7 @@ test "a course pays in full up to the most that was ready before its first hint,
     if not has_had_hint { found_alone = max(found_alone, ready) }
     var resumed = copy evening
     resumed.resume_time()
-    expect resumed.tips() - evening.tips()
+    expect totals.tips(resumed) - totals.tips(evening)
       == if ready <= found_alone { ready } else { (found_alone + ready) / 2 }
   }
 }
@@ -223,7 +225,9 @@ fn scattered_dessert(seed: Int) -> Evening {
   start = Scene.arrange(room.waiter, dice) else panic("the dice haven't moved")
   freeze = Freeze(Spill { start, orders: [:total(3), :odds, :total(17)] }, Course.dessert.allowance)
   earlier = Course.all[..Int(Course.dessert)].map(course => {
-    Bill { course, landing: Landing { ..freeze.land(), spent: course.allowance }, is_hinted: false }
+    var spent = Freeze(freeze.spill, course.allowance)
+    for _ in 0..course.allowance { expect spent.make(:north) or spent.make(:south) }
+    Bill(course, spent, false, 0)
   })
 
   Evening { number: 1, course: :dessert, in_play: Flat(Attempt(freeze)), earlier }
@@ -298,9 +302,9 @@ const first_version_save: Str = embed "golden/first_version.json"
 
 test "a save from the first version can be played on" {
   var evening = json.decode<Evening>(first_version_save)
-  expect evening.tips() == 36 and evening.attempt().hint?.moves.size == 5
+  expect totals.tips(evening) == 36 and evening.attempt().hint?.moves.size == 5
   play_at_par(edit evening)
-  expect evening.next_course() and reloaded(evening)?.tips() == 56
+  expect evening.next_course() and reloaded(evening).map(totals.tips) == 56
 }
 
 // These were saved in evening 1's drinks, when a hint cost half of all the tips. One landed after
@@ -310,10 +314,10 @@ const half_fee_unhinted_save: Str = embed "golden/half_fee_unhinted.json"
 
 test "a course that was hinted under the old fee still pays half, as does its bill" {
   var evening = json.decode<Evening>(half_fee_hinted_save)
-  expect evening.tips() == 22 and evening.next_course()
+  expect totals.tips(evening) == 22 and evening.next_course()
   text = json.encode(evening)
   expect text.contains(`"own_tips":0,`)
-  expect json.decode<Evening>(text.replace(`"own_tips":0,`, "")).tips() == 22
+  expect totals.tips(json.decode<Evening>(text.replace(`"own_tips":0,`, ""))) == 22
 }
 
 test "in an old save with no hint, the own tips are the most that its moves had ready" {

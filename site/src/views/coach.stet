@@ -1,8 +1,8 @@
 // The line under the picture, which says what has happened and what to do next.
 import ../game
 import ../looking
+import ../rules/bill { Bill }
 import ../rules/course { Course }
-import ../rules/evening { Bill }
 import ../rules/hint { Hint }
 import ../rules/look_back { LookBack }
 import ../save

@@ -5,8 +5,10 @@ import widgets/dialog { Dialog }
 import ../game
 import ../looking
 import ../records
+import ../rules/bill { Bill }
 import ../rules/course { Course }
-import ../rules/evening { Bill, EveningNumber }
+import ../rules/evening { EveningNumber }
+import ../rules/totals
 
 data Line { course: Course, title: Text, served: Text, moments: Text, tips: Text }
 Line is Fields
@@ -51,7 +53,7 @@ pub view Receipt(on.close) {
 
   <Dialog class="receipt" aria-label="Closing time" on.close={on.close()}>
     <p class="muted">"Closing time, evening {game.tonight.number}"</p>
-    <h2 tabindex="-1" autofocus>{rank_for(game.tonight.percent_earned())}</h2>
+    <h2 tabindex="-1" autofocus>{rank_for(totals.percent_earned(game.tonight))}</h2>
     <p class="muted note" role="status">
       {game.refusal else "Choose a course to look back at it."}
     </p>
@@ -67,11 +69,11 @@ pub view Receipt(on.close) {
       }
     </Table>
     <dl>
-      <div><dt>"Tips"</dt><dd>"${game.tonight.tips()}"</dd></div>
+      <div><dt>"Tips"</dt><dd>"${totals.tips(game.tonight)}"</dd></div>
       <div>
         <dt>"Spare moments, at $1 each"</dt><dd>"${game.tonight.freeze().moments_left()}"</dd>
       </div>
-      <div class="total"><dt>"You take home"</dt><dd>"${game.tonight.takings()}"</dd></div>
+      <div class="total"><dt>"You take home"</dt><dd>"${totals.takings(game.tonight)}"</dd></div>
       if records.best_for(game.tonight.number) is some(best) {
         <div><dt>"Your best for this evening"</dt><dd>"${best}"</dd></div>
       }
