@@ -10,7 +10,6 @@ import ./rules/floor { Direction, Tile }
 import ./rules/freeze { Freeze }
 import ./rules/hint { Hint }
 import ./rules/request { Outcome, Request }
-import ./rules/scene { Scene }
 import ./rules/totals
 import ./save
 import ./sound
@@ -116,23 +115,23 @@ fn move_waiter(request: Request) {
 // Plays the moves that have been made since then, or those that have been taken back.
 pub fn animate_from(before: Freeze) {
   now = copy @freeze
+  longer = if now.moves.size > before.moves.size { now.moves } else { before.moves }
+  legs = now.spill.start.along(longer)
   for i in reverse now.moves.size..before.moves.size {
-    @facing = before.moves[i]
-    motion.play(scene_before(before, i), :undo(@facing))
+    (from, move) = legs[i]
+    @facing = move
+    motion.play(from, :undo(move))
   }
 
   for i in before.moves.size..now.moves.size {
-    @facing = now.moves[i]
-    motion.play(scene_before(now, i), :move(@facing))
+    (from, move) = legs[i]
+    @facing = move
+    motion.play(from, :move(move))
   }
 
   if now.moves.size > before.moves.size and @tables_ready > before.tables_ready() {
     sound.chime(@tables_ready)
   }
-}
-
-fn scene_before(played: Freeze, move: Size) -> Scene {
-  played.spill.start.after_all(played.moves[..move]) else panic("these moves were made")
 }
 
 // Returns false if no move was taken back.

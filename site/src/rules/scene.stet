@@ -90,6 +90,27 @@ pub fn Scene.after_all(self, moves: [Direction]) -> Scene? {
   scene
 }
 
+// Each of these moves, with the scene that it's made from, for as long as they stay on the floor.
+pub fn Scene.along(self, moves: [Direction]) -> List<(Scene, Direction)> {
+  claim if replayed(self, moves) is not none { result.size == moves.size }
+  claim every made, (scene, move) in result {
+    moves.get(made) == move and replayed(self, moves[..made]) == scene
+  }
+
+  var legs = List<(Scene, Direction)>(), scene = copy self
+  for made, move in moves {
+    invariant legs.size == made and replayed(self, moves[..made]) == scene
+    invariant every i, leg in legs { moves[i] == leg.1 and replayed(self, moves[..i]) == leg.0 }
+
+    proof if replayed(self, moves) is not none { stays_on_floor(self, moves, made + 1) }
+    next = scene.after(move)
+    legs.push((scene, move))
+    scene = next else break
+  }
+
+  legs
+}
+
 pub spec fn replayed(start: Scene, moves: [Direction]) -> Scene? {
   last = moves.last() else return start
   replayed(start, moves[..moves.size - 1])?.after(last)

@@ -44,3 +44,11 @@ test "a scene needs seven dice, and a tile for each and for the waiter" {
 test "each pair that touches is listed once" {
   expect sample_scene().contacts().map(((first, second)) => (first.x, second.x)) == [(0, 1), (1, 2)]
 }
+
+test "each move has the scene that it's made from, until one leaves the floor" {
+  start = sample_scene()
+  stepped = start.after(:east) else panic("that tile is free")
+  expect start.along([]).is_empty()
+  expect start.along([:east, :north]) == [(start, :east), (stepped, :north)]
+  expect start.along([:east, :west, :west, :east]).map(leg => leg.0) == [start, stepped, start]
+}

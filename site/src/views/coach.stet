@@ -29,8 +29,7 @@ view Whisper(hint: Hint) {
     {game.refusal else "“Psst. You can serve {hint.served} of 3 tables, in {@moments}.{@doubt}”"}
   </p>
   <ol aria-label="Suggested moves">
-    for i, move in hint.moves key i {
-      scene = game.scene.after_all(hint.moves[..i]) else continue
+    for i, (scene, move) in game.scene.along(hint.moves) key i {
       <li><MoveLabel scene={scene} move={move}/></li>
     }
   </ol>

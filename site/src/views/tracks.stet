@@ -52,12 +52,12 @@ pub view Tracks(look: LookBack) {
 
 view MoveList(look: LookBack) {
   live moves = look.end().moves
-  live start = look.shown.freeze.spill.start
+  live start = look.yours.spill.start
+  live legs = @start.along(@moves)
   live made = look.shown.freeze.moves.size
 
   <ol class="track" aria-label="{look.track.title}, move by move">
-    for i, move in @moves key i {
-      scene = @start.after_all(@moves[..i]) else continue
+    for i, (scene, move) in @legs key i {
       has_left_par = look.track == :yours and look.verdict() == :left_par(i + 1)
       <li id="move-{i + 1}">
         <button
