@@ -5,11 +5,13 @@ import ./motion
 import ./overlay
 import ./picture/frame { Frame }
 import ./records
+import ./refusal { NoHint }
 import ./rules/evening { Evening, EveningNumber }
 import ./rules/floor { Direction, Tile }
 import ./rules/freeze { Freeze }
 import ./rules/hint { Hint }
 import ./rules/request { Outcome, Request }
+import ./rules/stakes { Stakes }
 import ./rules/totals
 import ./save
 import ./sound
@@ -19,9 +21,6 @@ pub type Phase = flying | frozen | falling | landed
 pub live tonight = save.tonight
 
 var facing = Direction.east
-
-// Why the player's last request came to nothing.
-pub var refusal: Text? = none
 
 // The room that's shown is the look back's if one is open, and otherwise the evening's.
 pub live course = looking.back?.course else @tonight.course
@@ -68,18 +67,10 @@ task open_the_doors {
   if not @tonight.has_landed { spill_the_tray() }
 }
 
-task forget_refusal {
-  restart on @tonight, @paid_bills.size, looking.back
-
-  @refusal = none
-}
-
-pub fn refuse(reason: Str) { @refusal = reason }
-
 // Shows the room as it now is, with no animation.
 pub fn cut() {
   @facing = @freeze.moves.last() else :east
-  @refusal = none
+  refusal.clear()
   motion.clear()
 }
 
@@ -106,8 +97,8 @@ fn move_waiter(request: Request) {
   outcome = submit(request) else return
   match outcome {
     :moved(_) => animate_from(before)
-    :barred => @refusal = "The dice are in the way."
-    :too_far(moments) => @refusal = "That takes {moments} moments, and you have {@moments_left}."
+    :barred => refusal.give(:barred)
+    :too_far(moments) => refusal.give(:too_far(moments, @moments_left))
     else => {}
   }
 }
@@ -153,26 +144,11 @@ pub fn ask_for_hint() {
   if not @can_ask { return }
 
   // A fresh hint may be the same as the last, and then nothing else would clear this.
-  @refusal = none
+  refusal.clear()
   some(:nothing_better(is_cut_short)) = submit(:hint) else return
-  moments = @moments_left.with_noun("moment", "moments")
-  missing = if looking.is_open or @tonight.stakes() == :tips {
-    "better in {moments}"
-  } else {
-    "worth the moments"
-  }
-
-  fee = if @tonight.is_hinted or looking.is_open { "" } else { ", and asks no fee" }
-  @refusal = "The maître d’ sees nothing {missing}{fee}.{doubt(is_cut_short)}"
-}
-
-// What the maître d' adds to his advice, if he gave up before he had tried everything.
-pub fn doubt(is_cut_short: Bool) -> Str {
-  if is_cut_short {
-    " There may be a better plan, so it's worth rewinding and asking again."
-  } else {
-    ""
-  }
+  stakes = if looking.is_open { Stakes.tips } else { @tonight.stakes() }
+  spares_fee = not (@tonight.is_hinted or looking.is_open)
+  refusal.give(:no_hint(NoHint { stakes, moments_left: @moments_left, spares_fee, is_cut_short }))
 }
 
 pub action resume_time() {

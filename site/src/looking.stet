@@ -1,8 +1,9 @@
 // The look back that's open, if any. It isn't saved, and the page shows it in place of the game.
 import ./game
 import ./overlay
+import ./refusal
 import ./rules/course { Course }
-import ./rules/look_back { CannotLookBack, LookBack, Track }
+import ./rules/look_back { LookBack, Track }
 import ./rules/request { Outcome, Request }
 
 pub var back: LookBack? = none
@@ -33,19 +34,13 @@ pub fn open(course: Course) {
   if not game.paid_bills.any(bill => bill.course == course) { return }
   play.stop()
   @back = LookBack(game.tonight, course) catch reason {
-    game.refuse("{course.title} can't be looked back at, since {explain(reason)}.")
+    refusal.give(:no_look_back(course, reason))
     return
   }
 
   if overlay.shown == :receipt { @is_from_receipt = true }
   overlay.close()
   game.cut()
-}
-
-table explain(reason: CannotLookBack) -> Str {
-  :not_landed      => "its dice haven't landed"
-  :moves_not_saved => "its moves weren't saved"
-  :no_par          => "its save is damaged"
 }
 
 pub fn open_latest() {

@@ -1,12 +1,14 @@
 // The line under the picture, which says what has happened and what to do next.
 import ../game
 import ../looking
+import ../refusal
 import ../rules/bill { Bill }
 import ../rules/course { Course }
 import ../rules/hint { Hint }
 import ../rules/look_back { LookBack }
 import ../save
 import ./move_label { MoveLabel }
+import ./words
 
 pub view Coach() {
   <div class="coach" role="status">
@@ -22,12 +24,7 @@ pub view Coach() {
 }
 
 view Whisper(hint: Hint) {
-  live moments = hint.moves.size.with_noun("moment", "moments")
-  live doubt = game.doubt(hint.is_cut_short)
-
-  <p>
-    {game.refusal else "“Psst. You can serve {hint.served} of 3 tables, in {@moments}.{@doubt}”"}
-  </p>
+  <p>{refusal.latest.map(words.refused) else words.whisper(hint)}</p>
   <ol aria-label="Suggested moves">
     for i, (scene, move) in game.scene.along(hint.moves) key i {
       <li><MoveLabel scene={scene} move={move}/></li>
@@ -36,7 +33,7 @@ view Whisper(hint: Hint) {
 }
 
 fn advice() -> Text {
-  if game.refusal is some(refusal) { return refusal }
+  if refusal.latest is some(reason) { return words.refused(reason) }
   if game.is_hint_withheld and game.moments_left > 0 {
     return "Too few moments are left for the hint. Undo your steps to bring it back, or ask again."
   }

@@ -5,10 +5,12 @@ import widgets/dialog { Dialog }
 import ../game
 import ../looking
 import ../records
+import ../refusal
 import ../rules/bill { Bill }
 import ../rules/course { Course }
 import ../rules/evening { EveningNumber }
 import ../rules/totals
+import ./words
 
 data Line { course: Course, title: Text, served: Text, moments: Text, tips: Text }
 Line is Fields
@@ -55,7 +57,7 @@ pub view Receipt(on.close) {
     <p class="muted">"Closing time, evening {game.tonight.number}"</p>
     <h2 tabindex="-1" autofocus>{rank_for(totals.percent_earned(game.tonight))}</h2>
     <p class="muted note" role="status">
-      {game.refusal else "Choose a course to look back at it."}
+      {refusal.latest.map(words.refused) else "Choose a course to look back at it."}
     </p>
     <Table table={@lines} label="The evening's courses" cards={false}>
       view cell(line, field) {

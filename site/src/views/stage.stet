@@ -4,7 +4,8 @@ import ../game
 import ../looking
 import ../picture/painter { brush_for, paint }
 import ../pointer
-import ./words
+import ../rules/floor { Tile }
+import ../rules/scene { Scene, letter }
 
 pub view Stage() {
   var canvas: HTMLCanvasElement? = none
@@ -36,7 +37,20 @@ pub view Stage() {
       }
     ></canvas>
     <ul id="scene" class="sr-only">
-      for i, line in words.describe(game.scene) key i { <li>{line}</li> }
+      for i, line in describe(game.scene) key i { <li>{line}</li> }
     </ul>
   </div>
 }
+
+// What the canvas shows, for someone who can't see it.
+fn describe(scene: Scene) -> List<Text> {
+  var lines: List<Text> = ["The waiter is at {place(scene.waiter)}."]
+  for i, hanging in scene.dice {
+    faces = "{hanging.die.top} on top, {hanging.die.south} south, {hanging.die.east} east"
+    lines.push("{hanging.party.title} die {letter(i)} is at {place(hanging.tile)}: {faces}.")
+  }
+
+  lines
+}
+
+fn place(tile: Tile) -> Text { "column {tile.x + 1}, row {tile.y + 1}" }
