@@ -1,5 +1,5 @@
-// Dice in a Frozen Second. The rules are in rules/, the canvas's drawing is in picture/, and
-// game.stet joins them to the views.
+// Dice in a Frozen Second. The rules are in rules/, and the canvas's drawing is in picture/. The
+// files beside this one have the page's state, which joins them to the views.
 import widgets/dialog
 import widgets/tooltips
 import ./game

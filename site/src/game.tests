@@ -1,5 +1,6 @@
 import test_tabs { BrowserTab, css, wait }
 import ./helpers { coach, described, moments, open_game, play, requests_for, saved_after }
+import ./rules/request { Request }
 
 with test_tabs
 
@@ -279,8 +280,8 @@ test "whatever a tab that's behind is asked to do, it only catches up" {
   for control in [
     "Step south", "Undo", "Rewind", "Hint (½ above $36)", "Resume time", "Next course",
   ] {
-    shown = saved_after(if control == "Next course" { landed } else { two_tables_ready })
-    tab.store(:local, "evening", shown)
+    seen = saved_after(if control == "Next course" { landed } else { two_tables_ready })
+    tab.store(:local, "evening", seen)
     tab.store(:local, "evening", newest, is_heard: false)
     tab.click(control)
     wait(1s)
@@ -294,7 +295,7 @@ const at_closing_time: List<Request> = at_dessert + [:resume_time]
 
 test "every way to start an evening asks if one is in progress, even in a tab that's behind" {
   set_time_limit(180s)
-  (shown, control) = each(
+  (seen, control) = each(
     (requests_for(""), "Start"),
     (at_closing_time, "Play it again"),
     (at_closing_time, "Next evening"),
@@ -308,7 +309,7 @@ test "every way to start an evening asks if one is in progress, even in a tab th
     (at_dessert, 36),
   ]
   tab = open_game()
-  stale = saved_after(shown)
+  stale = saved_after(seen)
   for (requests, tips) in in_progress {
     tab.store(:local, "evening", stale)
     if control != "Start" { tab.click("Count your tips") }

@@ -5,6 +5,7 @@ import ./looking
 import ./overlay
 import ./pointer
 import ./rules/floor { Direction }
+import ./shown
 import ./sound
 
 pub type Shortcut =
@@ -52,11 +53,11 @@ pub fn press(event: KeyEvent) {
   pointer.leave()
   sound.wake()
   match shortcut {
-    :move(direction) => game.make(direction)
-    :undo => game.undo()
-    :rewind => game.rewind()
+    :move(direction) => shown.make(direction)
+    :undo => shown.undo()
+    :rewind => shown.rewind()
     // A search for a hint can take far longer than a held key takes to repeat.
-    :hint => if not event.repeat { game.ask_for_hint() }
+    :hint => if not event.repeat { shown.ask_for_hint() }
     :resume_time => game.resume_time()
     :next_course => game.next_course()
     :look_back => looking.open_latest()

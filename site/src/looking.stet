@@ -5,6 +5,7 @@ import ./refusal
 import ./rules/course { Course }
 import ./rules/look_back { LookBack, Track }
 import ./rules/request { Outcome, Request }
+import ./shown
 
 pub var back: LookBack? = none
 
@@ -40,7 +41,7 @@ pub fn open(course: Course) {
 
   if overlay.shown == :receipt { @is_from_receipt = true }
   overlay.close()
-  game.cut()
+  shown.cut()
 }
 
 pub fn open_latest() {
@@ -51,7 +52,7 @@ pub fn leave() {
   if not @is_open { return }
   if @is_from_receipt { overlay.show(:receipt) }
   end()
-  game.cut()
+  shown.cut()
 }
 
 pub fn submit(request: Request) -> Outcome {
@@ -62,10 +63,10 @@ pub fn submit(request: Request) -> Outcome {
 pub fn choose(track: Track) {
   play.stop()
   if edit @back is some(look) { look.choose(track) }
-  game.cut()
+  shown.cut()
 }
 
-pub fn step(change: Int) { jump_to(game.freeze.moves.size + change) }
+pub fn step(change: Int) { jump_to(shown.freeze.moves.size + change) }
 
 pub fn jump_to(count: Int) {
   play.stop()
@@ -77,7 +78,7 @@ fn seek(count: Int) {
   before = copy look.shown.freeze
   if not look.seek(count) { return }
   @back = look
-  game.animate_from(before)
+  shown.animate_from(before)
 }
 
 pub fn play_or_pause() {
@@ -91,13 +92,13 @@ pub action play() {
   if not @is_open { return }
   if not @has_more {
     seek(0)
-    game.cut()
+    shown.cut()
   }
 
   var pause = 300ms
   while @has_more {
     await sleep(pause)
-    seek(game.freeze.moves.size + 1)
+    seek(shown.freeze.moves.size + 1)
     pause = 800ms
   }
 }

@@ -7,6 +7,7 @@ import ../rules/course { Course }
 import ../rules/hint { Hint }
 import ../rules/look_back { LookBack }
 import ../save
+import ../shown
 import ./move_label { MoveLabel }
 import ./words
 
@@ -15,7 +16,7 @@ pub view Coach() {
     if save.was_unreadable {
       <p class="notice">"Your saved game couldn't be read, so this is a new evening."</p>
     }
-    if game.hint is some(hint) {
+    if shown.hint is some(hint) {
       <Whisper hint={hint}/>
     } else {
       <p>{advice()}</p>
@@ -26,7 +27,7 @@ pub view Coach() {
 view Whisper(hint: Hint) {
   <p>{refusal.latest.map(words.refused) else words.whisper(hint)}</p>
   <ol aria-label="Suggested moves">
-    for i, (scene, move) in game.scene.along(hint.moves) key i {
+    for i, (scene, move) in shown.scene.along(hint.moves) key i {
       <li><MoveLabel scene={scene} move={move}/></li>
     }
   </ol>
@@ -34,7 +35,7 @@ view Whisper(hint: Hint) {
 
 fn advice() -> Text {
   if refusal.latest is some(reason) { return words.refused(reason) }
-  if game.is_hint_withheld and game.moments_left > 0 {
+  if shown.is_hint_withheld and shown.moments_left > 0 {
     return "Too few moments are left for the hint. Undo your steps to bring it back, or ask again."
   }
 
@@ -47,7 +48,7 @@ fn advice() -> Text {
     :landed => outcome(bill)
     :falling => "The second hand ticks…"
     _ if bill.served() == 3 => "Every order is ready. Resume time!"
-    _ if game.moments_left == 0 =>
+    _ if shown.moments_left == 0 =>
       "You're out of moments. Undo some moves, or resume time as things are."
     else => introduction(bill.course)
   }

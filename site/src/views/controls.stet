@@ -6,15 +6,13 @@ import ../keys
 import ../looking
 import ../pointer
 import ../rules/floor { Direction }
+import ../shown
 import ./move_label { MoveLabel, verb_for }
 
 // The four moves are laid out as they point on the screen.
 const pad_order: List<Direction> = [:west, :north, :south, :east]
 
 pub view Controls() {
-  live own_tips = game.tonight.own_tips()
-  live hint_price = if @own_tips == 0 { "½ tips" } else { "½ above ${@own_tips}" }
-
   if not looking.is_open {
     <p class="reminder">
       "Click a tile to walk there, or a die beside you to tip it. Each step or turn costs one moment."
@@ -25,20 +23,19 @@ pub view Controls() {
   </div>
   <div class="dock">
     <div class="tools">
-      <button disabled={not game.can_undo} on.click={game.undo()}>
+      <button disabled={not shown.can_undo} on.click={shown.undo()}>
         <Icon name={icons.undo_2}/>"Undo"
       </button>
-      <button disabled={not game.can_undo} on.click={game.rewind()}>
+      <button disabled={not shown.can_undo} on.click={shown.rewind()}>
         <Icon name={icons.rewind}/>"Rewind"
       </button>
-      <button disabled={not game.can_ask} on.click={game.ask_for_hint()}>
+      <button disabled={not shown.can_ask} on.click={shown.ask_for_hint()}>
         <Icon name={icons.lightbulb}/>
-        if looking.is_open {
-          "Hint " <small>"(free)"</small>
-        } else if game.tonight.is_hinted {
-          "Hint"
-        } else {
-          "Hint " <small>"({@hint_price})"</small>
+        match shown.hint_price {
+          :free => { "Hint " <small>"(free)"</small> }
+          :already_paid => "Hint"
+          :half_above(0) => { "Hint " <small>"(½ tips)"</small> }
+          :half_above(own_tips) => { "Hint " <small>"(½ above ${own_tips})"</small> }
         }
       </button>
     </div>
@@ -74,13 +71,13 @@ view MainButton() {
 view MoveButton(move: Direction) {
   <button
     class="go-{move.name}"
-    aria-label="{verb_for(game.scene, move)} {move.name}"
-    disabled={game.scene.waiter.toward(move) is none or not game.can_move}
+    aria-label="{verb_for(shown.scene, move)} {move.name}"
+    disabled={shown.scene.waiter.toward(move) is none or not shown.can_move}
     on.pointermove={pointer.hover_button(move)}
     on.pointerleave={pointer.leave()}
-    on.click={game.make(move)}
+    on.click={shown.make(move)}
   >
-    <MoveLabel scene={game.scene} move={move}/>
+    <MoveLabel scene={shown.scene} move={move}/>
     <span class="key"><KeyCaps keys={keys.keys_for(:move(move))}/></span>
   </button>
 }

@@ -4,6 +4,7 @@ import ../game
 import ../looking
 import ../rules/scene { letter }
 import ../rules/spill { Serving }
+import ../shown
 import ./face { FaceIcon }
 
 pub view Orders() {
@@ -11,7 +12,7 @@ pub view Orders() {
   live pays = if game.tonight.has_landed { "This course pays" } else { "Resuming now would pay" }
 
   <ul class="orders" aria-label="Orders">
-    for serving in game.servings { <OrderRow serving={serving}/> }
+    for serving in shown.servings { <OrderRow serving={serving}/> }
   </ul>
   if @bill.is_hinted and not looking.is_open {
     <p class="pay" aria-live="polite">
@@ -33,7 +34,7 @@ view OrderRow(serving: Serving) {
       "${serving.offer()}"
     </p>
     <div class="dice">
-      for i, hanging in game.scene.dice key i {
+      for i, hanging in shown.scene.dice key i {
         if hanging.party == serving.party {
           <span><FaceIcon face={hanging.die.top} party={hanging.party}/>{letter(i)}</span>
         }

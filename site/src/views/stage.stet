@@ -1,21 +1,21 @@
 // The canvas. Time is usually frozen, so it's only painted when something has changed.
 import browser
-import ../game
 import ../looking
 import ../picture/painter { brush_for, paint }
 import ../pointer
 import ../rules/floor { Tile }
 import ../rules/scene { Scene, letter }
+import ../shown
 
 pub view Stage() {
   var canvas: HTMLCanvasElement? = none
   var resizes = 0
 
   task repaint {
-    restart on game.picture, game.freeze, pointer.preview, looking.is_open, @resizes
+    restart on shown.picture, shown.freeze, pointer.preview, looking.is_open, @resizes
 
     brush = brush_for(@canvas else return) else return
-    paint(brush, game.picture, game.freeze, pointer.preview, is_past: looking.is_open)
+    paint(brush, shown.picture, shown.freeze, pointer.preview, is_past: looking.is_open)
   }
 
   // All that a click does here can also be done with the move buttons, or the arrow keys.
@@ -37,7 +37,7 @@ pub view Stage() {
       }
     ></canvas>
     <ul id="scene" class="sr-only">
-      for i, line in describe(game.scene) key i { <li>{line}</li> }
+      for i, line in describe(shown.scene) key i { <li>{line}</li> }
     </ul>
   </div>
 }
