@@ -1,7 +1,9 @@
 import test_tabs { BrowserTab, css, wait }
 import ./helpers {
-  coach, described, moments, open_game, play, requests_for, saved_after, six_courses_at_par,
+  coach, described, hard_dessert_of_90, hint_labels, land, moments, offers, open_after, open_game,
+  play, reload_with, six_courses_untouched,
 }
+import ./rules/samples { half_fee_hinted_save, half_fee_unhinted_save }
 
 with test_tabs
 
@@ -43,19 +45,17 @@ test "the waiter stops when the moments run out, and Undo and Rewind give them b
   expect described(tab) == start and moments(tab) == "8 moments left"
 }
 
-fn tips(tab: BrowserTab) -> List<Text> { tab.texts(css(".orders .tip")) }
-
 test "an order is marked as ready only while its dice show it" {
   tab = open_game()
   expect tab.texts(css(".orders h2"))
     == ["Ruby table: A run of 3", "Gold table: A single 4", "Jade table: All odd"]
-  expect tips(tab) == ["$20", "$8", "$16"]
+  expect offers(tab) == ["$20", "$8", "$16"]
   tab.click("Tip G east")
   tab.click("Tip G east")
-  expect tips(tab) == ["Ready, $20", "$8", "Ready, $16"]
+  expect offers(tab) == ["Ready, $20", "$8", "Ready, $16"]
   expect tab.count(css(".orders .party-ruby circle")) == 4 + 5 + 6
   tab.click("Tip G east")
-  expect tips(tab) == ["$20", "$8", "Ready, $16"]
+  expect offers(tab) == ["$20", "$8", "Ready, $16"]
 }
 
 test "served tables tip once the dice land, and the unused moments carry over" {
@@ -101,15 +101,13 @@ test "the page asks before it lets a course go with no table served" {
   expect coach(tab).starts_with("You served 0 of 3 tables, and earned $0. You carry 8 moments")
 }
 
-fn hinted(tab: BrowserTab) -> List<Text> { tab.texts(css(".coach li")) }
-
 test "a hint counts down as it's followed, does what it promised, and costs half the tips" {
   tab = open_game()
   tab.click("Hint (½ tips)")
   expect coach(tab).contains("3 of 3 tables, in 4 moments")
-  expect hinted(tab) == ["Tip G", "Tip G", "Tip D", "Tip D"]
+  expect hint_labels(tab) == ["Tip G", "Tip G", "Tip D", "Tip D"]
   for key in ["right", "right", "left"] { tab.press(key) }
-  expect hinted(tab) == ["Tip D"]
+  expect hint_labels(tab) == ["Tip D"]
   tab.press("left")
   expect coach(tab) == "Every order is ready. Resume time!" and tab.is_disabled("Hint")
   tab.press("t")
@@ -118,11 +116,6 @@ test "a hint counts down as it's followed, does what it promised, and costs half
 }
 
 fn pay(tab: BrowserTab) -> Text { tab.texts(css(".pay")).join("") }
-
-fn land(tab: BrowserTab) {
-  tab.press("t")
-  wait(8s)
-}
 
 test "the button gives a hint's price, and then the page shows the pay and the fee" {
   tab = open_game()
@@ -170,30 +163,25 @@ test "what's found after the first hint isn't the player's own" {
   expect tab.is_visible("Tips $22")
 }
 
-const half_fee_hinted_save: Str = embed "rules/golden/half_fee_hinted.json"
-const half_fee_unhinted_save: Str = embed "rules/golden/half_fee_unhinted.json"
-
 test "games that were saved under the old fee still open" {
   tab = open_game()
-  tab.store(:local, "evening", half_fee_hinted_save)
-  tab.reload()
+  reload_with(tab, half_fee_hinted_save)
   expect tab.is_visible("Tips $22")
-  tab.store(:local, "evening", half_fee_unhinted_save)
-  tab.reload()
-  expect tips(tab) == ["$20", "$8", "Ready, $16"] and tab.is_visible("Hint (½ above $36)")
+  reload_with(tab, half_fee_unhinted_save)
+  expect offers(tab) == ["$20", "$8", "Ready, $16"] and tab.is_visible("Hint (½ above $36)")
 }
 
 test "a hint goes when the way back doesn't fit, and the next one fits what's left" {
   tab = open_game()
   tab.press("h")
   for key in ["down", "up", "down", "up"] { tab.press(key) }
-  expect hinted(tab) == ["Tip G", "Tip G", "Tip D", "Tip D"]
+  expect hint_labels(tab) == ["Tip G", "Tip G", "Tip D", "Tip D"]
   tab.press("down")
-  expect hinted(tab) == []
+  expect hint_labels(tab) == []
   tab.press("h")
   expect coach(tab).contains("2 of 3 tables, in 3 moments")
   tab.press("z")
-  expect hinted(tab) == ["Tip G", "Tip G"]
+  expect hint_labels(tab) == ["Tip G", "Tip G"]
 }
 
 test "when nothing better fits, there's no hint and no fee" {
@@ -206,18 +194,11 @@ test "when nothing better fits, there's no hint and no fee" {
   expect tab.is_visible("Tips $36")
 }
 
-// The search can reach its limit in this evening's dessert.
-fn open_evening_90(courses: Str) -> BrowserTab {
-  tab = open_game()
-  tab.store(:local, "evening", saved_after(requests_for(courses), number: 90))
-  tab
-}
-
 const doubt = "There may be a better plan, so it's worth rewinding and asking again."
 
 test "a hint says that there may be a better plan, if the search gave up" {
   set_time_limit(120s)
-  tab = open_evening_90("{six_courses_at_par} ee")
+  tab = open_after(hard_dessert_of_90, number: 90)
   tab.press("h")
   expect coach(tab).starts_with("“Psst. You can serve 2 of 3 tables, in 7 moments. {doubt}”")
   play(tab, "n")
@@ -230,7 +211,7 @@ test "a hint says that there may be a better plan, if the search gave up" {
 
 test "he says so too if he gave up without seeing anything better" {
   set_time_limit(120s)
-  tab = open_evening_90(" ".repeat(6) + "eennnnwww")
+  tab = open_after("{six_courses_untouched}eennnnwww", number: 90)
   tab.press("h")
 
   // In the game he has tried every plan that's short enough to pay, but practice has no such limit.

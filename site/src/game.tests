@@ -1,22 +1,11 @@
-import test_tabs { BrowserTab, css, wait }
-import ./helpers { coach, described, moments, open_game, play, requests_for, saved_after }
-import ./rules/request { Request }
+import test_tabs { css, wait }
+import ./helpers {
+  choose_evening, coach, described, finish_course, moments, open_after, open_game, play,
+  reload_with, saved_after, six_courses_at_par, six_courses_untouched, store_save, stored_save,
+  sums,
+}
 
 with test_tabs
-
-fn finish_course(tab: BrowserTab, moves: Str) {
-  play(tab, moves)
-  tab.press("t")
-  wait(8s)
-  tab.press("n")
-  wait(2s)
-}
-
-fn choose(tab: BrowserTab, number: Int) {
-  tab.click(css("header > button:not(.icon)"))
-  tab.type("Number", "{number}")
-  tab.click("Start")
-}
 
 test "a whole evening ends with a receipt that adds up" {
   set_time_limit(180s)
@@ -39,7 +28,7 @@ test "a whole evening ends with a receipt that adds up" {
     "Cheese, 3 of 3, 10 (10), $42",
     "Dessert, 3 of 3, 12 (12), $54",
   ]
-  expect tab.texts(css(".receipt dd")) == ["$294", "$11", "$305", "$305"]
+  expect sums(tab) == ["$294", "$11", "$305", "$305"]
   expect tab.is_visible("Head Waiter")
   tab.resize(360, 740)
   wait(1s)
@@ -58,14 +47,10 @@ test "the receipt, the rank and the best takings all count own tips in full" {
   play(tab, "ee")
   tab.press("h")
   for moves in ["ww", "esewse", "ssswnwn"] { finish_course(tab, moves) }
-  for _ in 0..4 {
-    tab.press("t")
-    tab.click("Let them fall")
-    finish_course(tab, "")
-  }
+  for _ in 0..4 { finish_course(tab, "", is_giving_up: true) }
 
   expect tab.texts(css(".receipt td"))[..4] == ["Drinks (hint)", "3 of 3", "4 (4)", "$40"]
-  expect tab.texts(css(".receipt dd")) == ["$132", "$48", "$180", "$180"]
+  expect sums(tab) == ["$132", "$48", "$180", "$180"]
   expect tab.is_visible("Promising Trainee")
 }
 
@@ -104,10 +89,10 @@ test "starting an evening asks before it ends one in progress, and Enter and Esc
     expect tab.screen() == soup and tab.is_visible("Tips $44") and tab.is_focused("Evening 1")
   }
 
-  choose(tab, 42)
+  choose_evening(tab, 42)
   tab.click("Give it up")
   expect tab.is_visible("Evening 42") and moments(tab) == "8 moments left"
-  choose(tab, 7)
+  choose_evening(tab, 7)
   expect tab.is_visible("Evening 7") and not tab.is_visible(css("dialog"))
 }
 
@@ -115,13 +100,9 @@ test "a worse evening leaves the best one on record, and can be played again" {
   set_time_limit(180s)
   tab = open_game()
   tab.store(:local, "records", `{"takings": [[1, 200]]}`)
-  for _ in 0..7 {
-    tab.press("t")
-    tab.click("Let them fall")
-    finish_course(tab, "")
-  }
+  for _ in 0..7 { finish_course(tab, "", is_giving_up: true) }
 
-  expect tab.texts(css(".receipt dd")) == ["$0", "$65", "$65", "$200"]
+  expect sums(tab) == ["$0", "$65", "$65", "$200"]
   expect tab.is_visible("Outwitted by the Cat")
   other = open_game()
   other.click("Count your tips")
@@ -146,15 +127,14 @@ test "a reload keeps the moves, the hint and its fee" {
 test "a saved game that breaks the rules is ignored" {
   tab = open_game()
   play(tab, "s")
-  text = tab.stored(:local, "evening") else panic("nothing was saved")
+  text = stored_save(tab)
   (honest, forged) = each(
     (`"bottom":4`, `"bottom":3`),
     (`"budget":8`, `"budget":80`),
     (`"moves":["south"]`, `"moves":[]`),
   )
   expect text.contains(honest)
-  tab.store(:local, "evening", text.replace(honest, forged))
-  tab.reload()
+  reload_with(tab, text.replace(honest, forged))
   expect moments(tab) == "8 moments left"
     and described(tab)[0] == "The waiter is at column 2, row 1."
 }
@@ -164,8 +144,7 @@ const unread_notice = "Your saved game couldn't be read, so this is a new evenin
 test "the player is told that a save couldn't be read, until the first move" {
   tab = open_game()
   expect coach(tab).starts_with("You tripped") and not tab.is_visible(unread_notice)
-  tab.store(:local, "evening", "nonsense")
-  tab.reload()
+  reload_with(tab, "nonsense")
   expect tab.is_visible("Evening 1") and coach(tab).starts_with(unread_notice)
   play(tab, "s")
   expect not tab.is_visible(unread_notice)
@@ -178,7 +157,7 @@ test "the player is told that a save couldn't be read, until the first move" {
 test "however a save is damaged, the notice outlasts all that isn't a move" {
   set_time_limit(180s)
   tab = open_game()
-  honest = saved_after(on_to_the_soup)
+  honest = saved_after("ee ")
   damaged: List<Text> = [
     "",
     "null",
@@ -187,8 +166,7 @@ test "however a save is damaged, the notice outlasts all that isn't a move" {
     honest.replace(`"budget":15`, `"budget":16`),
   ]
   for text in damaged {
-    tab.store(:local, "evening", text)
-    tab.reload()
+    reload_with(tab, text)
     wait(2s)
     for key in ["up", "z", "h", "t"] {
       tab.press(key)
@@ -207,9 +185,9 @@ test "however a save is damaged, the notice outlasts all that isn't a move" {
 test "a save that's damaged while the page is open doesn't end its evening" {
   tab = open_game()
   play(tab, "ee")
-  tab.store(:local, "evening", "nonsense", is_heard: each(true, false))
+  store_save(tab, "nonsense", is_heard: each(true, false))
   expect moments(tab) == "6 moments left" and not tab.is_visible(unread_notice)
-  choose(tab, 42)
+  choose_evening(tab, 42)
   tab.click("Keep playing")
   play(tab, "s")
   tab.reload()
@@ -220,14 +198,13 @@ test "a saved game whose hint isn't true is ignored" {
   tab = open_game()
   tab.press("h")
   expect tab.is_visible(css(".coach ol"))
-  text = tab.stored(:local, "evening") else panic("nothing was saved")
+  text = stored_save(tab)
   (honest, forged) = each(
     (`["east","east","west","west"]`, `["north","north"]`),
     (`["east","east","west","west"]`, `["east","east"]`),
   )
   expect text.contains(honest)
-  tab.store(:local, "evening", text.replace(honest, forged))
-  tab.reload()
+  reload_with(tab, text.replace(honest, forged))
   expect not tab.is_visible(css(".coach ol")) and tab.is_visible("Hint (½ tips)")
 }
 
@@ -235,9 +212,8 @@ test "a saved game whose bill has extra dice is ignored" {
   tab = open_game()
   finish_course(tab, "ee")
   expect tab.is_visible("Tips $36")
-  text = tab.stored(:local, "evening") else panic("nothing was saved")
-  tab.store(:local, "evening", text.replace(`"faces":[3]`, `"faces":[1,1,1,1]`))
-  tab.reload()
+  text = stored_save(tab)
+  reload_with(tab, text.replace(`"faces":[3]`, `"faces":[1,1,1,1]`))
   expect tab.is_visible("Tips $0")
 }
 
@@ -250,22 +226,18 @@ test "two tabs play one game, and a stale question doesn't drop the other's dice
   expect moments(second) == "5 moments left" and described(first) == described(second)
 }
 
-const two_tables_ready: List<Request> = [:move(:east), :move(:east)]
-const on_to_the_soup: List<Request> = two_tables_ready + [:resume_time, :next_course]
-
 test "a tab that's behind doesn't drop the dice of a course that it hasn't shown" {
   tab = open_game()
   play(tab, "ee")
-  tab.store(:local, "evening", saved_after(on_to_the_soup), is_heard: false)
+  store_save(tab, saved_after("ee "), is_heard: false)
   tab.press("t")
   wait(5s)
   expect moments(tab) == "15 moments left" and tab.is_visible("Resume time")
 }
 
 test "a tab that's behind doesn't close the evening after its first course" {
-  tab = open_game()
-  tab.store(:local, "evening", saved_after(two_tables_ready + [:resume_time]))
-  tab.store(:local, "evening", saved_after(on_to_the_soup), is_heard: false)
+  tab = open_after("eet")
+  store_save(tab, saved_after("ee "), is_heard: false)
   tab.click("Next course")
   expect moments(tab) == "15 moments left" and not tab.is_visible(css(".receipt"))
 }
@@ -273,64 +245,55 @@ test "a tab that's behind doesn't close the evening after its first course" {
 test "whatever a tab that's behind is asked to do, it only catches up" {
   set_time_limit(180s)
   tab = open_game()
-  landed = two_tables_ready + [:resume_time]
-  newest = saved_after(each(two_tables_ready + [:move(:south)], on_to_the_soup))
-  tab.store(:local, "evening", newest)
+  newest = saved_after(each("ees", "ee "))
+  store_save(tab, newest)
   caught_up = tab.screen()
   for control in [
     "Step south", "Undo", "Rewind", "Hint (½ above $36)", "Resume time", "Next course",
   ] {
-    seen = saved_after(if control == "Next course" { landed } else { two_tables_ready })
-    tab.store(:local, "evening", seen)
-    tab.store(:local, "evening", newest, is_heard: false)
+    seen = saved_after(if control == "Next course" { "eet" } else { "ee" })
+    store_save(tab, seen)
+    store_save(tab, newest, is_heard: false)
     tab.click(control)
     wait(1s)
-    expect tab.stored(:local, "evening") == newest
+    expect stored_save(tab) == newest
     expect tab.screen() == caught_up
   }
 }
 
-const at_dessert = requests_for("ee" + " ".repeat(6))
-const at_closing_time: List<Request> = at_dessert + [:resume_time]
+const at_dessert = "ee{six_courses_untouched}"
+const at_closing_time = "{at_dessert}t"
 
 test "every way to start an evening asks if one is in progress, even in a tab that's behind" {
   set_time_limit(180s)
-  (seen, control) = each(
-    (requests_for(""), "Start"),
-    (at_closing_time, "Play it again"),
-    (at_closing_time, "Next evening"),
-  )
-  in_progress: List<(List<Request>, Int)> = [
-    ([:move(:south)], 0),
-    ([:hint, :move(:south), :undo], 0),
-    ([:resume_time], 0),
-    (two_tables_ready + [:resume_time], 36),
-    (on_to_the_soup, 36),
+  (seen, control) =
+    each(("", "Start"), (at_closing_time, "Play it again"), (at_closing_time, "Next evening"))
+  in_progress: List<(Text, Int)> = [
+    ("s", 0),
+    ("hsz", 0),
+    ("t", 0),
+    ("eet", 36),
+    ("ee ", 36),
     (at_dessert, 36),
   ]
   tab = open_game()
   stale = saved_after(seen)
-  for (requests, tips) in in_progress {
-    tab.store(:local, "evening", stale)
+  for (script, tips) in in_progress {
+    store_save(tab, stale)
     if control != "Start" { tab.click("Count your tips") }
-    newest = saved_after(requests)
-    tab.store(:local, "evening", newest, is_heard: false)
-    if control == "Start" { choose(tab, 42) } else { tab.click(control) }
-    expect tab.stored(:local, "evening") == newest
+    newest = saved_after(script)
+    store_save(tab, newest, is_heard: false)
+    if control == "Start" { choose_evening(tab, 42) } else { tab.click(control) }
+    expect stored_save(tab) == newest
     expect tab.is_visible("Give up evening 1?") and tab.has_text(css("dialog"), "its ${tips} in")
     tab.press("enter")
-    expect tab.stored(:local, "evening") == newest and not tab.is_visible(css("dialog"))
+    expect stored_save(tab) == newest and not tab.is_visible(css("dialog"))
   }
 }
 
 test "an untouched or finished evening is replaced with no question" {
-  tab = open_game()
-  tab.store(
-    :local,
-    "evening",
-    saved_after(each(two_tables_ready + [:undo, :undo], at_closing_time)),
-  )
-  choose(tab, 42)
+  tab = open_after(each("eezz", at_closing_time))
+  choose_evening(tab, 42)
   expect tab.is_visible("Evening 42") and not tab.is_visible(css("dialog"))
 }
 
@@ -349,11 +312,11 @@ test "a double click on Start doesn't answer the question, and full storage does
 test "agreeing to lose an evening doesn't cover what another tab has played since" {
   tab = open_game()
   play(tab, "s")
-  choose(tab, 42)
-  newest = saved_after([:hint], number: 7)
-  tab.store(:local, "evening", newest, is_heard: each(true, false))
+  choose_evening(tab, 42)
+  newest = saved_after("h", number: 7)
+  store_save(tab, newest, is_heard: each(true, false))
   tab.click("Give it up")
-  expect tab.stored(:local, "evening") == newest and tab.is_visible("Give up evening 7?")
+  expect stored_save(tab) == newest and tab.is_visible("Give up evening 7?")
   wait(1s)
   tab.click("Give it up")
   expect tab.is_visible("Evening 42")
@@ -380,7 +343,7 @@ test "moves that are made while storage is full are saved once there's room" {
 test "evening 9999 at par earns the top rank, and the next evening is the first" {
   set_time_limit(180s)
   tab = open_game()
-  choose(tab, 9999)
+  choose_evening(tab, 9999)
   wait(2s)
   for moves in [
     "nnww", "enenee", "nwwnnnn", "esswsese", "nwsnwwnnn", "wseeswswnw", "nwwseessewws",
@@ -389,26 +352,21 @@ test "evening 9999 at par earns the top rank, and the next evening is the first"
   }
 
   expect tab.is_visible("Master of the Frozen Second")
-  expect tab.texts(css(".receipt dd")) == ["$310", "$9", "$319", "$319"]
+  expect sums(tab) == ["$310", "$9", "$319", "$319"]
   tab.click("Next evening")
   expect tab.is_visible("Evening 1") and not tab.is_visible(css("dialog"))
   expect moments(tab) == "8 moments left"
 }
 
-const six_at_par = "eeww esewse ssswnwn swswnwnw enwswswns ennnweesss "
-
 test "damaged best takings start afresh, with no notice" {
   set_time_limit(120s)
-  tab = open_game()
-  tab.store(:local, "evening", saved_after(requests_for(six_at_par)))
+  tab = open_after(six_courses_at_par(1))
   dessert = tab.screen()
   tab.store(:local, "records", "nonsense")
   tab.reload()
   wait(2s)
   expect tab.screen() == dessert and not tab.is_visible(css(".notice"))
-  tab.press("t")
-  tab.click("Let them fall")
-  finish_course(tab, "")
+  finish_course(tab, "", is_giving_up: true)
   expect tab.is_visible("A Safe Pair of Hands")
-  expect tab.texts(css(".receipt dd")) == ["$268", "$21", "$289", "$289"]
+  expect sums(tab) == ["$268", "$21", "$289", "$289"]
 }

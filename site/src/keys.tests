@@ -1,6 +1,7 @@
 import test_tabs { css }
 import ./helpers {
-  coach, hold, moments, open_game, play, requests_for, saved_after, six_courses_at_par, spelling,
+  coach, hard_dessert_of_90, hint_moves, hold, moments, open_after, open_game, play, saved_after,
+  store_save,
 }
 
 with test_tabs
@@ -8,12 +9,11 @@ with test_tabs
 // The first search takes over a second, so one for each repeat would run far past the time limit.
 test "holding H in a hard dessert takes no longer than a press, and holding it again asks afresh" {
   set_time_limit(90s)
-  tab = open_game()
-  tab.store(:local, "evening", saved_after(requests_for("{six_courses_at_par} ee"), number: 90))
+  tab = open_after(hard_dessert_of_90, number: 90)
   hold(tab, "h", repeats: 150)
-  expect spelling(tab) == "nnnnwww" and coach(tab).contains("There may be a better plan")
+  expect hint_moves(tab) == "nnnnwww" and coach(tab).contains("There may be a better plan")
   play(tab, "w")
-  expect spelling(tab) == "nennnwww"
+  expect hint_moves(tab) == "nennnwww"
   hold(tab, "h", repeats: 30)
   expect coach(tab).contains("3 of 3 tables")
 }
@@ -21,12 +21,12 @@ test "holding H in a hard dessert takes no longer than a press, and holding it a
 test "no key that makes no move holds up the page by being held, even on the Hint button" {
   set_time_limit(60s)
   tab = open_game()
-  hard_dessert = saved_after(requests_for("{six_courses_at_par} ee"), number: 90)
+  dessert = saved_after(hard_dessert_of_90, number: 90)
   for key in ["h", "enter", "space", "n", "l", "p", "escape"] {
-    tab.store(:local, "evening", hard_dessert)
+    store_save(tab, dessert)
     tab.focus(css(".tools button:last-child"))
     hold(tab, key, repeats: 60)
-    expect spelling(tab) == if key is "h" | "enter" | "space" { "nnnnwww" } else { "" }
+    expect hint_moves(tab) == if key is "h" | "enter" | "space" { "nnnnwww" } else { "" }
   }
 }
 
@@ -35,21 +35,21 @@ test "a held H asks once, in the game and in practice, whether or not there's a 
     each((false, "ee", "ww"), (true, "ee", "ww"), (false, "eesnsns", ""), (true, "eesnsns", ""))
   tab = open_game()
   if is_practice {
-    tab.store(:local, "evening", saved_after([:resume_time]))
+    store_save(tab, saved_after("t"))
     tab.press("l")
   }
 
   play(tab, moves)
   tab.key_down("h")
-  expect spelling(tab) == first_hint
+  expect hint_moves(tab) == first_hint
 
   // Asking from here would bring a hint.
   tab.click("Rewind")
   tab.key_repeat("h")
-  expect spelling(tab) == ""
+  expect hint_moves(tab) == ""
   tab.key_up("h")
   tab.press("h")
-  expect spelling(tab) == "eeww"
+  expect hint_moves(tab) == "eeww"
 }
 
 test "held arrows, Z, comma and period repeat" {
@@ -58,7 +58,7 @@ test "held arrows, Z, comma and period repeat" {
   expect moments(tab) == "2 moments left"
   hold(tab, "z", repeats: 1)
   expect moments(tab) == "4 moments left"
-  tab.store(:local, "evening", saved_after(requests_for("eeww ")))
+  store_save(tab, saved_after("eeww "))
   tab.press("l")
   hold(tab, ".", repeats: 3)
   expect moments(tab) == "4 moments left"

@@ -1,26 +1,13 @@
 import json
 import test_tabs { BrowserTab, css, wait }
 import ./helpers {
-  coach, described, hinted, hold, moments, open_game, play, requests_for, saved_after,
+  all_spent_on_cheese, coach, described, hint_moves, hold, moments, open_after, open_game, play,
+  reload_with, six_courses_at_par, store_save, stored_save, sums,
 }
 import ./rules/evening { Evening }
-import ./rules/request
+import ./rules/samples { first_version_save }
 
 with test_tabs
-
-// Opens the game in the last of these courses, which is still frozen.
-fn open_during(courses: Str) -> BrowserTab {
-  tab = open_game()
-  tab.store(:local, "evening", saved_after(requests_for(courses)))
-  tab
-}
-
-// Opens the game just after the last of these courses has landed.
-fn open_after(courses: Str) -> BrowserTab {
-  tab = open_game()
-  tab.store(:local, "evening", saved_after(requests_for(courses) + [:resume_time]))
-  tab
-}
 
 // The course that's being looked back at, or "" if there's none.
 fn looked_at(tab: BrowserTab) -> Text { tab.texts(css(".banner strong")).join("") }
@@ -55,7 +42,7 @@ test "the Look back button gives a verdict, and going back leaves the landing as
     ("ewew", "You played at par."),
     ("eewws", "You left par at move 5."),
   )
-  tab = open_after(moves)
+  tab = open_after("{moves}t")
   landing = tab.screen()
   tab.click("Look back")
   tab.press("n")
@@ -65,7 +52,7 @@ test "the Look back button gives a verdict, and going back leaves the landing as
 }
 
 test "a look back's room is sepia, where the game's is blue" {
-  tab = open_during("ee ")
+  tab = open_after("ee ")
   carpet = tab.color_at(css("canvas"), 20.0, 600.0)
   tab.press("l")
   faded = tab.color_at(css("canvas"), 20.0, 600.0)
@@ -73,7 +60,7 @@ test "a look back's room is sepia, where the game's is blue" {
 }
 
 test "a look back has its own course's orders, moments and par" {
-  tab = open_during("ee es ")
+  tab = open_after("ee es ")
   tab.click("Soup")
   expect moments(tab) == "15 moments left" and tab.is_visible("6 carried over · Par 6")
   tab.click("Drinks")
@@ -84,7 +71,7 @@ test "a look back has its own course's orders, moments and par" {
 }
 
 test "an earlier course can be opened while the next tray flies, and shows none of that" {
-  tab = open_after("ee")
+  tab = open_after("eet")
   tab.press("l")
   still = tab.color_at(css("canvas"), 20.0, 600.0)
   for key in ["escape", "n", "l"] { tab.press(key) }
@@ -92,7 +79,7 @@ test "an earlier course can be opened while the next tray flies, and shows none 
 }
 
 test "starting an evening ends a look back, but declining to doesn't" {
-  tab = open_during("ee ")
+  tab = open_after("ee ")
   tab.press("l")
   for (answer, course) in [("Keep playing", "Drinks"), ("Give it up", "")] {
     tab.click("Evening 1")
@@ -106,20 +93,18 @@ test "starting an evening ends a look back, but declining to doesn't" {
 }
 
 test "Escape closes the help, and leaves the look back under it" {
-  tab = open_after("ee")
+  tab = open_after("eet")
   for key in ["l", "?"] { tab.press(key) }
   expect tab.is_visible("Look back.") and tab.is_visible("Practice.")
   tab.press("escape")
   expect looked_at(tab) == "Drinks" and not tab.is_visible(css("dialog"))
 }
 
-const first_version_save: Str = embed "rules/golden/first_version.json"
 const no_moves = "Drinks can't be looked back at, since its moves weren't saved."
 
 test "a course that was saved without its moves says so, and the game goes on" {
   tab = open_game()
-  tab.store(:local, "evening", first_version_save)
-  tab.reload()
+  reload_with(tab, first_version_save)
   wait(2s)
   if each(true, false) { tab.click("Drinks") } else { tab.press("l") }
   expect coach(tab).starts_with(no_moves) and looked_at(tab) == ""
@@ -136,9 +121,13 @@ test "a course that was saved without its moves says so, and the game goes on" {
 
 test "the receipt says so too, since it covers the line under the picture" {
   var evening = json.decode<Evening>(first_version_save)
-  for asked in requests_for(" ".repeat(6)) { _ = request.answer(edit evening, asked) }
+  while not evening.is_over() {
+    evening.resume_time()
+    _ = evening.next_course()
+  }
+
   tab = open_game()
-  tab.store(:local, "evening", json.encode(evening))
+  store_save(tab, json.encode(evening))
   tab.resize(844, 390)
   tab.click("Count your tips")
   tab.click(css(".receipt button", text: "Drinks"))
@@ -146,18 +135,15 @@ test "the receipt says so too, since it covers the line under the picture" {
   expect 0.0 < tab.bounding_box(css(".receipt .note")).y < 300.0
 }
 
-// Five courses fall untouched, and all 56 moments go on the cheese.
-const spent_before_dessert = " ".repeat(5) + "ew".repeat(28) + " "
-
 test "a dessert that began short of par is lent the rest, and the receipt doesn't pay for that" {
-  tab = open_during(spent_before_dessert)
+  tab = open_after(all_spent_on_cheese)
   tab.press("t")
   tab.click("Let them fall")
   wait(4s)
   tab.click("Count your tips")
-  sums = tab.texts(css(".receipt dd"))
+  before = sums(tab)
   records = tab.stored(:local, "records")
-  expect sums == ["$0", "$9", "$9", "$9"]
+  expect before == ["$0", "$9", "$9", "$9"]
   tab.click(css(".receipt button", text: "Dessert"))
   expect looked_at(tab) == "Dessert" and not tab.is_visible(css(".receipt"))
   expect moments(tab) == "12 moments left" and tab.is_visible("3 lent · Par 12")
@@ -168,7 +154,7 @@ test "a dessert that began short of par is lent the rest, and the receipt doesn'
   wait(11s)
   expect ready(tab) == 3 and moments(tab) == "0 moments left"
   tab.press("escape")
-  expect tab.texts(css(".receipt dd")) == sums and tab.stored(:local, "records") == records
+  expect sums(tab) == before and tab.stored(:local, "records") == records
 
   // One that's opened from the game doesn't return to the receipt.
   for key in ["escape", "l", "escape"] { tab.press(key) }
@@ -176,7 +162,7 @@ test "a dessert that began short of par is lent the rest, and the receipt doesn'
 }
 
 test "the whole of a receipt's row opens its course" {
-  tab = open_after(spent_before_dessert)
+  tab = open_after("{all_spent_on_cheese}t")
   tab.click("Count your tips")
   wait(1s)
   receipt = tab.bounding_box(css(".receipt"))
@@ -190,7 +176,7 @@ test "the whole of a receipt's row opens its course" {
 }
 
 test "a track's moves are listed, and the room follows each step and jump" {
-  tab = open_after("eesnww")
+  tab = open_after("eesnwwt")
   landed = described(tab)
   tab.press("l")
   expect chosen(tab) == "Yours" and tab.is_disabled("Step back")
@@ -215,7 +201,7 @@ test "a track's moves are listed, and the room follows each step and jump" {
 }
 
 test "a track plays through, can be paused, and starts over from its end" {
-  tab = open_after("eesnww")
+  tab = open_after("eesnwwt")
   tab.set_reduced_motion(each(false, true))
   tab.press("l")
   tab.click("Play")
@@ -231,7 +217,7 @@ test "a track plays through, can be paused, and starts over from its end" {
 }
 
 test "going anywhere else stops the playing" {
-  tab = open_during("eesnww esewse ")
+  tab = open_after("eesnww esewse ")
   for control in ["Par", "Step forward", "Drinks", "Back to the evening"] {
     for key in ["l", "p"] { tab.press(key) }
     tab.click(control)
@@ -242,7 +228,7 @@ test "going anywhere else stops the playing" {
 }
 
 test "opening the course that's open lets it play on" {
-  tab = open_after("eesnww")
+  tab = open_after("eesnwwt")
   for key in ["l", "p", "l"] { tab.press(key) }
   tab.click("Drinks")
   wait(6s)
@@ -250,7 +236,7 @@ test "opening the course that's open lets it play on" {
 }
 
 test "a look back's keys do nothing in the game" {
-  tab = open_during("ee es")
+  tab = open_after("ee es")
   soup = tab.screen()
   for key in [",", ".", "p", "escape"] { tab.press(key) }
   wait(2s)
@@ -258,7 +244,7 @@ test "a look back's keys do nothing in the game" {
 }
 
 test "a move starts a practice from the position shown, and leaves Yours and the evening alone" {
-  tab = open_after("eesnww")
+  tab = open_after("eesnwwt")
   tab.press("l")
   expect not tab.is_visible("Practice")
   tab.click(css("#move-2 button"))
@@ -281,8 +267,8 @@ test "a move starts a practice from the position shown, and leaves Yours and the
 }
 
 test "hints in a look back are free, and T and N do nothing there" {
-  tab = open_during("eesnsns es")
-  (soup, saved) = (tab.screen(), tab.stored(:local, "evening"))
+  tab = open_after("eesnsns es")
+  (soup, saved) = (tab.screen(), stored_save(tab))
   expect tab.texts(css(".courses button")) == ["Drinks"]
   tab.click("Drinks")
   tab.click(css("#move-7 button"))
@@ -290,7 +276,7 @@ test "hints in a look back are free, and T and N do nothing there" {
   expect coach(tab) == "The maître d’ sees nothing better in 1 moment." and chosen(tab) == "Yours"
   tab.click(css("#move-3 button"))
   tab.click("Hint (free)")
-  expect hinted(tab) == ["north", "west", "west"] and chosen(tab) == "Practice"
+  expect hint_moves(tab) == "nww" and chosen(tab) == "Practice"
   play(tab, "nww")
   practice = tab.screen()
   for key in ["t", "n"] { tab.press(key) }
@@ -298,12 +284,12 @@ test "hints in a look back are free, and T and N do nothing there" {
   tab.press("escape")
   expect moments(tab) == "8 moments left" and tab.is_visible("Tips $36")
   expect tab.is_visible("Hint (½ tips)") and tab.screen() == soup
-  expect tab.stored(:local, "evening") == saved and tab.stored_keys(:local) == ["evening"]
+  expect stored_save(tab) == saved and tab.stored_keys(:local) == ["evening"]
 }
 
 test "steps keep a hint in practice, but going along a track or choosing one ends it" {
-  tab = open_after("ee")
-  saved = tab.stored(:local, "evening")
+  tab = open_after("eet")
+  saved = stored_save(tab)
   tab.press("l")
   for control in [
     css("button", text: "Practice"),
@@ -314,26 +300,26 @@ test "steps keep a hint in practice, but going along a track or choosing one end
     tab.click(css("#move-2 button"))
     tab.press("h")
     play(tab, "s")
-    expect listed(tab).size == 3 and hinted(tab) == ["north", "west", "west"]
+    expect listed(tab).size == 3 and hint_moves(tab) == "nww"
     tab.press("z")
-    expect hinted(tab) == ["west", "west"] and chosen(tab) == "Practice"
+    expect hint_moves(tab) == "ww" and chosen(tab) == "Practice"
     tab.click(control)
-    expect hinted(tab) == []
+    expect hint_moves(tab) == ""
   }
 
-  expect tab.stored(:local, "evening") == saved
+  expect stored_save(tab) == saved
 }
 
 test "the game's hint waits behind a look back, which a reload or another tab's move ends" {
-  tab = open_during("eesnsns es")
+  tab = open_after("eesnsns es")
   tab.press("h")
   tab.click("Drinks")
-  expect hinted(tab) == [] and not tab.is_visible(css(".pay")) and tab.is_enabled("Hint (free)")
+  expect hint_moves(tab) == "" and not tab.is_visible(css(".pay")) and tab.is_enabled("Hint (free)")
   for key in ["right", "r", "left"] { tab.press(key) }
   expect listed(tab) == ["1 Tip D"]
   tab.reload()
   expect looked_at(tab) == "" and moments(tab) == "8 moments left"
-  expect hinted(tab) == ["east", "west", "south", "east"] and tab.is_visible(css(".pay"))
+  expect hint_moves(tab) == "ewse" and tab.is_visible(css(".pay"))
 
   tab.press("l")
   other = open_game()
@@ -347,7 +333,7 @@ test "the game's hint waits behind a look back, which a reload or another tab's 
 
 test "a move or a hint pauses a track that's playing" {
   (key, left) = each(("down", 6), ("h", 7))
-  tab = open_after("eesnww")
+  tab = open_after("eesnwwt")
   tab.press("l")
   tab.click("Par")
   tab.press("p")
@@ -359,37 +345,36 @@ test "a move or a hint pauses a track that's playing" {
 }
 
 test "opening the course that's open keeps its practice and its hint" {
-  tab = open_after("eeww")
+  tab = open_after("eewwt")
   tab.press("l")
   play(tab, "sss")
   tab.press("h")
-  hint = hinted(tab)
+  hint = hint_moves(tab)
   for is_by_key in [true, false] {
     if is_by_key { tab.press("l") } else { tab.click("Drinks") }
     expect chosen(tab) == "Practice" and listed(tab).size == 3 and moments(tab) == "5 moments left"
-    expect hinted(tab) == hint and not hint.is_empty()
+    expect hint_moves(tab) == hint and not hint.is_empty()
   }
 }
 
 // Finding Par again for each repeat would run far past the time limit.
 test "holding L in one of the hardest desserts takes no longer than a press" {
   set_time_limit(60s)
-  tab = open_game()
   courses = "wwwn eenenn wwnnees wssesnes seeenseee wwswssenen nswwwwsewwseee"
-  tab.store(:local, "evening", saved_after(requests_for(courses) + [:resume_time], number: 2166))
+  tab = open_after("{courses}t", number: 2166)
   hold(tab, "l", repeats: 300)
   expect looked_at(tab) == "Dessert" and chosen(tab) == "Yours"
 }
 
 test "random clicks and keys don't break a look back" {
   set_time_limit(120s)
-  tab = open_during("eesnww es ssswn")
+  tab = open_after("eesnww es ssswn")
   tab.press("l")
   tab.run_random_steps(60)
 }
 
 test "Escape returns to the receipt, even after going from one look back to another" {
-  tab = open_after("eeww esewse ssswnwn swswnwnw enwswswns ennnweesss ")
+  tab = open_after("{six_courses_at_par(1)}t")
   tab.click("Count your tips")
   tab.click(css(".receipt button", text: "Soup"))
   expect looked_at(tab) == "Soup"
@@ -400,7 +385,7 @@ test "Escape returns to the receipt, even after going from one look back to anot
 }
 
 test "Rewind goes back to the start of Yours, and starts no practice" {
-  tab = open_after("eesnww")
+  tab = open_after("eesnwwt")
   tab.press("l")
   tab.click(css("#move-4 button"))
   expect moments(tab) == "4 moments left"
@@ -411,10 +396,9 @@ test "Rewind goes back to the start of Yours, and starts no practice" {
 }
 
 test "a course whose save was forged so that it has no Par says so, and the game goes on" {
-  tab = open_after("ee")
-  honest = tab.stored(:local, "evening") else panic("nothing was saved")
-  tab.store(:local, "evening", honest.replace(`{"total":4}`, `{"total":7}`))
-  tab.reload()
+  tab = open_after("eet")
+  honest = stored_save(tab)
+  reload_with(tab, honest.replace(`{"total":4}`, `{"total":7}`))
   tab.press("l")
   expect looked_at(tab) == ""
   expect coach(tab) == "Drinks can't be looked back at, since its save is damaged."

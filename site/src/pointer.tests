@@ -1,8 +1,8 @@
 import json
 import test_tabs { BrowserTab, TestColor, css, wait }
 import ./helpers {
-  coach, described, hinted, moments, open_game, play, requests_for, saved_after, six_courses_at_par,
-  spelling,
+  coach, described, evening_after, hard_dessert_of_90, hint_labels, hint_moves, moments, open_after,
+  open_game, play, reload_with, saved_after, six_courses_untouched, store_save, stored_save,
 }
 import ./picture/pose { hanging_spot }
 import ./picture/seating { landed_size, table_of }
@@ -10,7 +10,6 @@ import ./picture/space { Spot, center_of, up }
 import ./rules/evening { Evening }
 import ./rules/floor { all_tiles }
 import ./rules/freeze { Freeze }
-import ./rules/request { Request }
 
 with test_tabs
 
@@ -104,9 +103,8 @@ test "with reduced motion, a die turns at once" {
 
 test "a look back's steps are animated both ways, unless motion is reduced" {
   is_still = each(false, true)
-  tab = open_game()
+  tab = open_after("wt")
   tab.set_reduced_motion(is_still)
-  tab.store(:local, "evening", saved_after([:move(:west), :resume_time]))
   tab.press("l")
   for (key, before, after) in [(".", 3, 5), (",", 5, 3)] {
     tab.press(key)
@@ -118,9 +116,8 @@ test "a look back's steps are animated both ways, unless motion is reduced" {
 
 test "with reduced motion, the first click is taken at once" {
   tab = open_game()
-  tab.store(:local, "evening", "nonsense")
   tab.set_reduced_motion(true)
-  tab.reload()
+  reload_with(tab, "nonsense")
   expect tab.is_visible("Evening 1") and coach(tab).contains("couldn't be read")
   click_on(tab, Spot { x: 1.0, y: 1.0 })
   expect described(tab)[0] == "The waiter is at column 2, row 2."
@@ -131,10 +128,10 @@ type WayToSpill = reload | next_course | chooser | receipt
 
 // Each button is double clicked, which must do no more than a click. This returns the new spill.
 fn spill_by(tab: BrowserTab, way: WayToSpill) -> Freeze {
-  tab.store(:local, "evening", saved_after(match way {
-    :reload => []
-    :next_course | :chooser => [:resume_time]
-    :receipt => on_to_dessert + [:resume_time]
+  store_save(tab, saved_after(match way {
+    :reload => ""
+    :next_course | :chooser => "t"
+    :receipt => "{six_courses_untouched}t"
   }))
 
   match way {
@@ -151,7 +148,7 @@ fn spill_by(tab: BrowserTab, way: WayToSpill) -> Freeze {
     }
   }
 
-  json.decode<Evening>(tab.stored(:local, "evening") else panic("nothing was saved")).freeze()
+  json.decode<Evening>(stored_save(tab)).freeze()
 }
 
 test "however a tray is spilled, the room answers the pointer just when it looks still" {
@@ -185,7 +182,7 @@ test "a hint's walk and first turn are painted, and its list shows each face to 
   play(tab, "ees")
   tab.press("h")
   wait(3s)
-  expect tab.texts(css(".coach li")) == ["Step", "Tip D", "Tip D"]
+  expect hint_labels(tab) == ["Step", "Tip D", "Tip D"]
   expect tab.count(css(".coach li circle")) == 5 + 4
   expect color_of(tab, Spot { x: 1.11, y: -0.11 }) == TestColor { r: 201, g: 237, b: 255, a: 255 }
   expect tagged_face(tab, die_d) == 5
@@ -202,13 +199,11 @@ fn has_number(tab: BrowserTab, tile: Spot, lift: F64, half_height: F64 = 0.16) -
 
 test "a trail's numbers can be read behind the waiter and behind dice" {
   set_time_limit(120s)
-  tab = open_game()
-  tab.store(:local, "evening", saved_after(on_to_dessert + [:hint]))
+  tab = open_after("{six_courses_untouched}h")
   expect has_number(tab, Spot { x: 3.0, y: 4.0 }, 0.0)
   expect has_number(tab, Spot { x: 3.0, y: 3.0 }, 0.295)
 
-  requests = requests_for("{six_courses_at_par} ee") + [Request.hint]
-  tab.store(:local, "evening", saved_after(requests, number: 90))
+  store_save(tab, saved_after("{hard_dessert_of_90}h", number: 90))
   expect moments(tab) == "19 moments left"
   expect has_number(tab, Spot { x: 1.0, y: 3.0 }, 0.295)
   expect has_number(tab, Spot { x: 1.0, y: 2.0 }, 0.295)
@@ -216,16 +211,13 @@ test "a trail's numbers can be read behind the waiter and behind dice" {
   expect painted_faces(tab, Spot { x: 2.0, y: 3.0, z: 0.56 }) == [5, 4, 1]
 }
 
-const soup_hinted = requests_for("eeww ") + [Request.hint]
-
 test "where the ways back tie, the hint and its trail take a click's, and a reload keeps that" {
   set_time_limit(120s)
-  tab = open_game()
-  tab.store(:local, "evening", saved_after(soup_hinted))
+  tab = open_after("eeww h")
   play(tab, "w")
   for _ in 0..2 {
     wait(3s)
-    expect hinted(tab) == ["east", "east", "south", "east", "west", "south", "east"]
+    expect hint_moves(tab) == "eesewse"
     expect has_number(tab, Spot { x: 1.0, y: 1.0 }, 0.0)
     expect has_number(tab, Spot { x: 2.0, y: 1.0 }, 0.04, half_height: 0.115)
     expect has_number(tab, Spot { x: 2.0, y: 2.0 }, 0.0)
@@ -234,15 +226,11 @@ test "where the ways back tie, the hint and its trail take a click's, and a relo
 }
 
 // The trail's 1 is squeezed in just above die D, and covers its top corner.
-fn open_with_number_over_die() -> BrowserTab {
-  tab = open_game()
-  tab.store(:local, "evening", saved_after(soup_hinted + requests_for("ese")))
-  tab
-}
+const number_over_die = "eeww hese"
 
 test "a click or a tap on the lower half of a trail's number walks there, and previews no turn" {
   is_phone = each(false, true)
-  tab = open_with_number_over_die()
+  tab = open_after(number_over_die)
   dice = described(tab)[1..]
   if is_phone {
     tab.resize(375, 667)
@@ -257,35 +245,31 @@ test "a click or a tap on the lower half of a trail's number walks there, and pr
     tab.pointer_up()
   }
 
-  expect described(tab)[1..] == dice and moments(tab) == "9 moments left" and spelling(tab) == "se"
+  expect described(tab)[1..] == dice
+    and moments(tab) == "9 moments left"
+    and hint_moves(tab) == "se"
 }
 
 test "a click on the die that's under that number still tips it" {
-  tab = open_with_number_over_die()
+  tab = open_after(number_over_die)
   before = described(tab)
   click_on(tab, Spot { x: 2.0, y: 3.0, z: 0.855 })
   expect described(tab)[0] == before[0] and described(tab)[4] != before[4]
-  expect moments(tab) == "9 moments left" and spelling(tab) == ""
+  expect moments(tab) == "9 moments left" and hint_moves(tab) == ""
 }
 
 test "a click's whole walk keeps the hint, and so does rewinding it" {
-  tab = open_game()
-  tab.store(:local, "evening", saved_after(soup_hinted))
+  tab = open_after("eeww h")
   click_on(tab, Spot { x: 4.0, y: 1.0 })
-  expect hinted(tab) == ["west", "west", "south", "east", "west", "south", "east"]
+  expect hint_moves(tab) == "wwsewse"
   expect moments(tab) == "10 moments left"
   tab.click("Rewind")
-  expect hinted(tab) == ["east", "south", "east", "west", "south", "east"]
+  expect hint_moves(tab) == "esewse"
   expect moments(tab) == "13 moments left"
 }
 
-// The requests that let the first six courses fall untouched.
-const on_to_dessert: List<Request> =
-  List.filled_by(12, i => if i % 2 == 0 { Request.resume_time } else { Request.next_course })
-
 test "pointing at a die shows what a click would do, though the hint tips it another way" {
-  tab = open_game()
-  tab.store(:local, "evening", saved_after(on_to_dessert + [:hint]))
+  tab = open_after("{six_courses_untouched}h")
   (die_a, die_c) = (Spot { x: 4.0, y: 3.0, z: 0.56 }, Spot { x: 4.0, y: 2.0, z: 0.56 })
   expect tagged_face(tab, die_c) == 5
   aim_at(tab, die_a)
@@ -297,9 +281,9 @@ test "pointing at a die shows what a click would do, though the hint tips it ano
 test "at each stage of a hint, pointing at a die in reach tags every face that it would bring up" {
   set_time_limit(180s)
   tab = open_game()
-  var played = json.decode<Evening>(saved_after(each([], on_to_dessert) + [Request.hint]))
+  var played = evening_after(each("", six_courses_untouched) + "h")
   while played.attempt().hint?.moves[0] is some(suggested) {
-    tab.store(:local, "evening", json.encode(played))
+    store_save(tab, json.encode(played))
     room = copy played.freeze().scene
     for move in Direction.all {
       pushed = room.pushed_by(move) else continue
@@ -362,7 +346,7 @@ test "a walk that's refused doesn't take away the hint" {
   tab.press("h")
   click_on(tab, Spot { x: 4.0, y: 2.0 })
   expect coach(tab).starts_with("That takes 5 moments, and you have 4.")
-  expect tab.texts(css(".coach li")) == ["Tip G", "Tip G", "Tip D", "Tip D"]
+  expect hint_labels(tab) == ["Tip G", "Tip G", "Tip D", "Tip D"]
 }
 
 test "asking again clears a refusal, even if the fresh hint is the same" {
@@ -378,18 +362,17 @@ test "asking again clears a refusal, even if the fresh hint is the same" {
 test "wherever the player clicks, the moves that are listed are those of the hint on offer" {
   set_time_limit(180s)
   tab = open_game()
-  short_of_time = saved_after([:move(:south), :move(:north), :move(:south), :move(:north), :hint])
+  short_of_time = saved_after("snsnh")
   for tile in all_tiles {
-    tab.store(:local, "evening", short_of_time)
+    store_save(tab, short_of_time)
     click_on(tab, center_of(tile))
-    played = json.decode<Evening>(tab.stored(:local, "evening") else panic("nothing was saved"))
+    played = json.decode<Evening>(stored_save(tab))
     expect tab.count(css(".coach li")) == (played.attempt().hint?.moves.size else 0)
   }
 }
 
 test "the room of a look back answers the pointer, though the evening's dice have landed" {
-  tab = open_game()
-  tab.store(:local, "evening", saved_after([:resume_time]))
+  tab = open_after("t")
   tab.press("l")
   aim_at(tab, die_d)
   expect tagged_face(tab, die_d) == 5
@@ -412,8 +395,7 @@ test "a finger can tip a die, and a touch that's interrupted does nothing" {
 }
 
 test "a click on a tile that the dice shut off is refused, and the line says so until a move" {
-  tab = open_game()
-  tab.store(:local, "evening", saved_after(requests_for("eeww ")))
+  tab = open_after("eeww ")
   introduction = coach(tab)
   click_on(tab, Spot { x: 4.0, y: 3.0 })
   expect coach(tab) == "The dice are in the way." and moments(tab) == "13 moments left"

@@ -1,7 +1,9 @@
 import ./floor { Tile }
 import ./hint_pays { after_following_a_hint, takings_on_resuming }
 import ./route { moves_for }
-import ./samples { scattered_scene }
+import ./samples {
+  first_version_save, half_fee_hinted_save, half_fee_unhinted_save, scattered_scene,
+}
 import ./scene { Party, Scene }
 import ./spill { Spill }
 import ./totals
@@ -297,20 +299,12 @@ test "an honest save is read back at every point of an evening" {
   }
 }
 
-// Evening 1, one move into a hint for the soup, after earning $36 for the drinks.
-const first_version_save: Str = embed "golden/first_version.json"
-
 test "a save from the first version can be played on" {
   var evening = json.decode<Evening>(first_version_save)
   expect totals.tips(evening) == 36 and evening.attempt().hint?.moves.size == 5
   play_at_par(edit evening)
   expect evening.next_course() and reloaded(evening).map(totals.tips) == 56
 }
-
-// These were saved in evening 1's drinks, when a hint cost half of all the tips. One landed after
-// east, east, a hint, west, west. The other went east three times, and took no hint.
-const half_fee_hinted_save: Str = embed "golden/half_fee_hinted.json"
-const half_fee_unhinted_save: Str = embed "golden/half_fee_unhinted.json"
 
 test "a course that was hinted under the old fee still pays half, as does its bill" {
   var evening = json.decode<Evening>(half_fee_hinted_save)

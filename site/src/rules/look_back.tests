@@ -1,6 +1,6 @@
 import json
 import ./request { answer }
-import ./samples { spelled }
+import ./samples { first_version_save, spelled }
 
 const first_evening = Evening(1)
 
@@ -45,8 +45,6 @@ test "a course that began with less than par is lent the difference" {
   expect look.lent == lent and look.shown.freeze.moments_left() == budget
   expect look.verdict() == :stopped_short(12)
 }
-
-const first_version_save: Str = embed "golden/first_version.json"
 
 test "a bill with no moves can't be looked back at, but the next course can" {
   var evening = json.decode<Evening>(first_version_save)

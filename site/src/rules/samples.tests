@@ -1,4 +1,5 @@
-// A small room that the rules' tests share, in which the answers can be worked out by hand.
+// What the tests share: a small room in which the answers can be worked out by hand, and the saves
+// that earlier versions wrote.
 import random
 import ./die { Die, orientations }
 import ./floor { Direction, Tile, all_tiles }
@@ -49,3 +50,14 @@ pub fn spelled(letters: Str) -> List<Direction> {
     Direction.all.first_where(move => move.name[0] == letter) else panic("no such direction")
   })
 }
+
+// Evening 1, one move into a hint for the soup, after earning $36 for the drinks.
+pub const first_version_save: Str = embed "golden/first_version.json"
+
+// These were saved in evening 1's drinks, when a hint cost half of all the tips. One landed after
+// east, east, a hint, west, west. The other went east three times, and took no hint.
+pub const half_fee_hinted_save: Str = embed "golden/half_fee_hinted.json"
+pub const half_fee_unhinted_save: Str = embed "golden/half_fee_unhinted.json"
+
+// Evening 1's drinks, after south, north, south, north, a hint and south, which withheld it.
+pub const withheld_hint_save: Str = embed "golden/withheld_hint.json"

@@ -1,6 +1,6 @@
 import test_tabs { BoundingBox, BrowserTab, css, open_blank_tab, wait }
 import ../helpers {
-  moments, open_game, play, requests_for, saved_after, six_courses_at_par, spelling,
+  hint_moves, moments, open_game, play, reload_with, saved_after, six_courses_at_par,
 }
 
 with test_tabs
@@ -22,7 +22,7 @@ test "a second click on the left end of Hint is still on Hint" {
     wait(2s)
   }
 
-  expect spelling(tab) == "ww" and moments(tab) == "6 moments left"
+  expect hint_moves(tab) == "ww" and moments(tab) == "6 moments left"
   expect hint == places[2] and tools(tab) == places
 }
 
@@ -56,23 +56,15 @@ test "on any screen, Undo, Rewind and Hint stay put through a course, whatever e
   // dessert there's a warning too, and in a look back there's a third track.
   (saved, opening, stages) = each(
     ("nonsense", "", ["ee", "h", "snsns", "t"]),
-    (
-      saved_after(requests_for("{six_courses_at_par} "), number: 90),
-      "",
-      ["eeh", "nnnnwww", "h", "t"],
-    ),
-    (saved_after(requests_for("eeww ")), "l", ["sss", "h", "ns", "z"]),
+    (saved_after(six_courses_at_par(90), number: 90), "", ["eeh", "nnnnwww", "h", "t"]),
+    (saved_after("eeww "), "l", ["sss", "h", "ns", "z"]),
   )
-  tab.store(:local, "evening", saved)
-  tab.reload()
+  reload_with(tab, saved)
   wait(2s)
   if opening != "" { tab.press(opening) }
   places = tools_on_each_screen(tab)
   for keys in stages {
-    for key in keys.chars {
-      if "nesw".contains("{key}") { play(tab, "{key}") } else { tab.press("{key}") }
-    }
-
+    play(tab, keys)
     wait(3s)
     for i, moved_to in tools_on_each_screen(tab) {
       expect (screens[i], moved_to) == (screens[i], places[i])

@@ -1,5 +1,7 @@
 import test_tabs { BoundingBox, BrowserTab, css, wait }
-import ../helpers { moments, open_game, play, requests_for, saved_after, six_courses_at_par }
+import ../helpers {
+  all_spent_on_cheese, hard_dessert_of_90, land, moments, open_after, open_game, play, reload_with,
+}
 
 with test_tabs
 
@@ -37,17 +39,15 @@ test "on a phone, either way up, the game shows without scrolling" {
   expect tab.is_visible("Look back")
   expect_all_to_show(tab, width, height)
 
-  tab.store(:local, "evening", "nonsense")
-  tab.reload()
+  reload_with(tab, "nonsense")
   expect_all_to_show(tab, width, height)
 }
 
 test "so does a look back, in which each of Par's moves can be reached" {
   set_time_limit(120s)
   (width, height) = each((844, 390), (375, 667))
-  tab = open_game()
+  tab = open_after("{all_spent_on_cheese}t")
   tab.resize(width, height)
-  tab.store(:local, "evening", saved_after(requests_for(" ".repeat(5) + "ew".repeat(28) + "  ")))
   for control in ["Cheese", "Hint (free)", "Dessert", "Par"] {
     tab.click(control)
     expect_all_to_show(tab, width, height)
@@ -68,13 +68,10 @@ test "so does a look back, in which each of Par's moves can be reached" {
 
 test "so does the longest hint, in the game and in practice" {
   set_time_limit(180s)
-  tab = open_game()
-  tab.store(:local, "evening", saved_after(requests_for("{six_courses_at_par} ee"), number: 90))
+  tab = open_after(hard_dessert_of_90, number: 90)
   for is_practice in [false, true] {
     if is_practice {
-      tab.press("t")
-      tab.click("Let them fall")
-      wait(4s)
+      land(tab, is_giving_up: true)
       tab.press("l")
       play(tab, "ee")
     }
