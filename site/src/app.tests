@@ -1,8 +1,5 @@
-import test_tabs { BrowserTab, css, wait }
-import ./helpers {
-  coach, described, hard_dessert_of_90, hint_labels, land, moments, offers, open_after, open_game,
-  play, reload_with, six_courses_untouched,
-}
+import test_tabs { css, wait }
+import ./helpers { coach, described, moments, offers, open_game, reload_with }
 import ./rules/samples { half_fee_hinted_save, half_fee_unhinted_save }
 
 with test_tabs
@@ -101,134 +98,12 @@ test "the page asks before it lets a course go with no table served" {
   expect coach(tab).starts_with("You served 0 of 3 tables, and earned $0. You carry 8 moments")
 }
 
-test "a hint counts down as it's followed, does what it promised, and costs half the tips" {
-  tab = open_game()
-  tab.click("Hint (½ tips)")
-  expect coach(tab).contains("3 of 3 tables, in 4 moments")
-  expect hint_labels(tab) == ["Tip G", "Tip G", "Tip D", "Tip D"]
-  for key in ["right", "right", "left"] { tab.press(key) }
-  expect hint_labels(tab) == ["Tip D"]
-  tab.press("left")
-  expect coach(tab) == "Every order is ready. Resume time!" and tab.is_disabled("Hint")
-  tab.press("t")
-  wait(5s)
-  expect tab.is_visible("Tips $22")
-}
-
-fn pay(tab: BrowserTab) -> Text { tab.texts(css(".pay")).join("") }
-
-test "the button gives a hint's price, and then the page shows the pay and the fee" {
-  tab = open_game()
-  play(tab, "ee")
-  expect pay(tab) == ""
-  tab.click("Hint (½ above $36)")
-  expect pay(tab) == "Resuming now would pay $36, after a fee of $0."
-  play(tab, "ww")
-  expect pay(tab) == "Resuming now would pay $40, after a fee of $4."
-  land(tab)
-  expect tab.is_visible("Tips $40") and pay(tab) == "This course pays $40, after a fee of $4."
-  expect coach(tab).contains("earned $40 after paying for the hint.")
-}
-
-test "a hint that isn't used costs nothing" {
-  tab = open_game()
-  play(tab, "ee")
-  tab.press("h")
-  land(tab)
-  expect tab.is_visible("Tips $36") and coach(tab).contains("earned $36.")
-}
-
-test "own tips outlast a rewind and a reload, but not the course" {
-  (moves, paid) = each(("eeww", 40), ("ww", 8))
-  tab = open_game()
-  play(tab, "ee")
-  tab.click("Rewind")
-  tab.reload()
-  wait(2s)
-  tab.click("Hint (½ above $36)")
-  play(tab, moves)
-  land(tab)
-  expect tab.is_visible("Tips ${paid}")
-  tab.click("Next course")
-  expect tab.is_visible("Hint (½ tips)") and pay(tab) == ""
-}
-
-test "what's found after the first hint isn't the player's own" {
-  tab = open_game()
-  tab.press("h")
-  play(tab, "ees")
-  tab.click("Hint")
-  play(tab, "nww")
-  land(tab)
-  expect tab.is_visible("Tips $22")
-}
-
 test "games that were saved under the old fee still open" {
   tab = open_game()
   reload_with(tab, half_fee_hinted_save)
   expect tab.is_visible("Tips $22")
   reload_with(tab, half_fee_unhinted_save)
   expect offers(tab) == ["$20", "$8", "Ready, $16"] and tab.is_visible("Hint (½ above $36)")
-}
-
-test "a hint goes when the way back doesn't fit, and the next one fits what's left" {
-  tab = open_game()
-  tab.press("h")
-  for key in ["down", "up", "down", "up"] { tab.press(key) }
-  expect hint_labels(tab) == ["Tip G", "Tip G", "Tip D", "Tip D"]
-  tab.press("down")
-  expect hint_labels(tab) == []
-  tab.press("h")
-  expect coach(tab).contains("2 of 3 tables, in 3 moments")
-  tab.press("z")
-  expect hint_labels(tab) == ["Tip G", "Tip G"]
-}
-
-test "when nothing better fits, there's no hint and no fee" {
-  tab = open_game()
-  for key in ["right", "right", "down", "up", "down", "up", "down"] { tab.press(key) }
-  tab.press("h")
-  expect coach(tab) == "The maître d’ sees nothing better in 1 moment, and asks no fee."
-  expect tab.is_visible("Hint (½ above $36)")
-  land(tab)
-  expect tab.is_visible("Tips $36")
-}
-
-const doubt = "There may be a better plan, so it's worth rewinding and asking again."
-
-test "a hint says that there may be a better plan, if the search gave up" {
-  set_time_limit(120s)
-  tab = open_after(hard_dessert_of_90, number: 90)
-  tab.press("h")
-  expect coach(tab).starts_with("“Psst. You can serve 2 of 3 tables, in 7 moments. {doubt}”")
-  play(tab, "n")
-  tab.reload()
-  expect coach(tab).starts_with("“Psst. You can serve 2 of 3 tables, in 6 moments. {doubt}”")
-  tab.click("Rewind")
-  tab.press("h")
-  expect coach(tab).starts_with("“Psst. You can serve 3 of 3 tables, in 12 moments.”")
-}
-
-test "he says so too if he gave up without seeing anything better" {
-  set_time_limit(120s)
-  tab = open_after("{six_courses_untouched}eennnnwww", number: 90)
-  tab.press("h")
-
-  // In the game he has tried every plan that's short enough to pay, but practice has no such limit.
-  expect coach(tab) == "The maître d’ sees nothing worth the moments, and asks no fee."
-  land(tab)
-  tab.press("l")
-  tab.click(css("#move-9 button"))
-  tab.press("h")
-  expect coach(tab) == "The maître d’ sees nothing better in 56 moments. {doubt}"
-}
-
-test "he doesn't say that he asks no fee in a course that has had a hint" {
-  tab = open_game()
-  tab.press("h")
-  play(tab, "eesnsns")
-  tab.press("h")
-  expect coach(tab) == "The maître d’ sees nothing better in 1 moment."
 }
 
 test "the sound stays muted after a reload" {

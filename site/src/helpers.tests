@@ -152,3 +152,10 @@ pub fn hint_moves(tab: BrowserTab) -> Text {
 
 // What it calls them, such as "Step" and "Tip G".
 pub fn hint_labels(tab: BrowserTab) -> List<Text> { tab.texts(css(".coach li")) }
+
+// The course that's being looked back at, or "" if there's none.
+pub fn looked_at(tab: BrowserTab) -> Text { tab.texts(css(".banner strong")).join("") }
+
+pub fn listed(tab: BrowserTab) -> List<Text> { tab.texts(css(".track li")) }
+
+pub fn chosen(tab: BrowserTab) -> Text { tab.texts(css(".deck [aria-pressed=true]")).join("") }
