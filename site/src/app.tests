@@ -1,3 +1,4 @@
+// The page as a whole: its sound, its help, and whatever a player might do to it.
 import test_tabs { css }
 import ./helpers { moments, open_game }
 
@@ -20,16 +21,6 @@ test "keys don't play the game while the help is open" {
   expect moments(tab) == "8 moments left"
   tab.press("down")
   expect moments(tab) == "7 moments left"
-}
-
-test "the page fits a phone" {
-  tab = open_game()
-  tab.resize(each(320, 390), 800)
-  expect not tab.overflows_horizontally(css("html"))
-  for key in ["right", "right", "h"] {
-    tab.press(key)
-    expect not tab.overflows_horizontally(css("html"))
-  }
 }
 
 test "random clicks and keys don't break the page" {

@@ -1,3 +1,4 @@
+// Keys that are held down.
 import test_tabs { css }
 import ./helpers {
   coach, hard_dessert_of_90, hint_moves, hold, moments, open_after, open_game, play, saved_after,

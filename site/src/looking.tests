@@ -1,3 +1,4 @@
+// Opening and leaving a look back, going along its tracks, and practice.
 import json
 import test_tabs { BrowserTab, css, wait }
 import ./helpers {
@@ -42,14 +43,6 @@ test "the Look back button gives a verdict, and going back leaves the landing as
   expect coach(tab) == verdict and not tab.is_visible("Next course")
   tab.double_click("Back to the evening")
   expect tab.screen() == landing
-}
-
-test "a look back's room is sepia, where the game's is blue" {
-  tab = open_after("ee ")
-  carpet = tab.color_at(css("canvas"), 20.0, 600.0)
-  tab.press("l")
-  faded = tab.color_at(css("canvas"), 20.0, 600.0)
-  expect carpet.b > carpet.r and faded.b < faded.r
 }
 
 test "a look back has its own course's orders, moments and par" {
@@ -128,6 +121,17 @@ test "the receipt says so too, since it covers the line under the picture" {
   expect 0.0 < tab.bounding_box(css(".receipt .note")).y < 300.0
 }
 
+test "a course whose save was forged so that it has no Par says so, and the game goes on" {
+  tab = open_after("eet")
+  honest = stored_save(tab)
+  reload_with(tab, honest.replace(`{"total":4}`, `{"total":7}`))
+  tab.press("l")
+  expect looked_at(tab) == ""
+  expect coach(tab) == "Drinks can't be looked back at, since its save is damaged."
+  tab.press("n")
+  expect tab.texts(css("[aria-current=step]")) == ["Soup"] and moments(tab) == "15 moments left"
+}
+
 test "a dessert that began short of par is lent the rest, and the receipt doesn't pay for that" {
   tab = open_after(all_spent_on_cheese)
   tab.press("t")
@@ -168,6 +172,17 @@ test "the whole of a receipt's row opens its course" {
   expect tab.is_visible(css(".receipt"))
 }
 
+test "Escape returns to the receipt, even after going from one look back to another" {
+  tab = open_after("{six_courses_at_par(1)}t")
+  tab.click("Count your tips")
+  tab.click(css(".receipt button", text: "Soup"))
+  expect looked_at(tab) == "Soup"
+  tab.click("Fish")
+  expect looked_at(tab) == "Fish" and not tab.is_visible(css(".receipt"))
+  tab.press("escape")
+  expect looked_at(tab) == "" and tab.is_visible(css(".receipt"))
+}
+
 test "a track's moves are listed, and the room follows each step and jump" {
   tab = open_after("eesnwwt")
   landed = described(tab)
@@ -191,6 +206,17 @@ test "a track's moves are listed, and the room follows each step and jump" {
   tab.click(css("#move-4 button"))
   expect moments(tab) == "4 moments left" and ready(tab) == 3
   expect coach(tab) == "You left par at move 3."
+}
+
+test "Rewind goes back to the start of Yours, and starts no practice" {
+  tab = open_after("eesnwwt")
+  tab.press("l")
+  tab.click(css("#move-4 button"))
+  expect moments(tab) == "4 moments left"
+  tab.press("r")
+  expect chosen(tab) == "Yours" and tab.is_disabled("Step back")
+  expect moments(tab) == "8 moments left" and listed(tab).size == 6
+  expect tab.texts(css(".deck .segmented button")) == ["Yours", "Par"]
 }
 
 test "a track plays through, can be paused, and starts over from its end" {
@@ -299,37 +325,4 @@ test "random clicks and keys don't break a look back" {
   tab = open_after("eesnww es ssswn")
   tab.press("l")
   tab.run_random_steps(60)
-}
-
-test "Escape returns to the receipt, even after going from one look back to another" {
-  tab = open_after("{six_courses_at_par(1)}t")
-  tab.click("Count your tips")
-  tab.click(css(".receipt button", text: "Soup"))
-  expect looked_at(tab) == "Soup"
-  tab.click("Fish")
-  expect looked_at(tab) == "Fish" and not tab.is_visible(css(".receipt"))
-  tab.press("escape")
-  expect looked_at(tab) == "" and tab.is_visible(css(".receipt"))
-}
-
-test "Rewind goes back to the start of Yours, and starts no practice" {
-  tab = open_after("eesnwwt")
-  tab.press("l")
-  tab.click(css("#move-4 button"))
-  expect moments(tab) == "4 moments left"
-  tab.press("r")
-  expect chosen(tab) == "Yours" and tab.is_disabled("Step back")
-  expect moments(tab) == "8 moments left" and listed(tab).size == 6
-  expect tab.texts(css(".deck .segmented button")) == ["Yours", "Par"]
-}
-
-test "a course whose save was forged so that it has no Par says so, and the game goes on" {
-  tab = open_after("eet")
-  honest = stored_save(tab)
-  reload_with(tab, honest.replace(`{"total":4}`, `{"total":7}`))
-  tab.press("l")
-  expect looked_at(tab) == ""
-  expect coach(tab) == "Drinks can't be looked back at, since its save is damaged."
-  tab.press("n")
-  expect tab.texts(css("[aria-current=step]")) == ["Soup"] and moments(tab) == "15 moments left"
 }

@@ -1,3 +1,4 @@
+// Pointing at the room, and clicking or tapping it.
 import json
 import test_tabs { BrowserTab, TestColor, css, wait }
 import ./helpers {
@@ -5,71 +6,12 @@ import ./helpers {
   six_courses_untouched, store_save, stored_save,
 }
 import ./picture/pose { hanging_spot }
-import ./picture/seating { landed_size, table_of }
-import ./picture/space { Spot, up }
-import ./pixels { aim_at, click_on, color_of, die_d, painted_faces, pixel_of, tagged_face }
+import ./picture/space { Spot }
+import ./pixels { aim_at, click_on, color_of, die_d, pixel_of, tagged_face }
 import ./rules/evening { Evening }
 import ./rules/freeze { Freeze }
 
 with test_tabs
-
-test "the canvas shows three faces of a die, before and after it's clicked" {
-  tab = open_game()
-  expect painted_faces(tab, die_d) == [3, 6, 5]
-  click_on(tab, die_d)
-  wait(1s)
-  expect painted_faces(tab, die_d) == [5, 6, 4]
-  expect moments(tab) == "7 moments left"
-}
-
-test "neither a touching die nor the waiter hides a pip" {
-  tab = open_game()
-  for key in ["right", "right", "down"] { tab.press(key) }
-  wait(3s)
-  expect painted_faces(tab, Spot { x: 2.0, z: 0.56 }) == [5, 3, 6]
-  expect painted_faces(tab, die_d) == [3, 6, 5]
-}
-
-test "a die is painted on its table as it was left, and is still there after a reload" {
-  tab = open_game()
-  for key in ["left", "left", "t"] { tab.press(key) }
-  wait(5s)
-  on_table = table_of(:gold) + up * (landed_size / 2.0)
-  expect painted_faces(tab, on_table, size: landed_size) == [4, 6, 2]
-  tab.reload()
-  wait(500ms)
-  expect painted_faces(tab, on_table, size: landed_size) == [4, 6, 2]
-}
-
-test "a turn's animation starts from the die as it was before that turn" {
-  tab = open_game()
-  tab.press("left")
-  wait(1s)
-  tab.press("left")
-  expect painted_faces(tab, die_d) == [5, 6, 4]
-  wait(1s)
-  expect painted_faces(tab, die_d) == [4, 6, 2]
-}
-
-test "with reduced motion, a die turns at once" {
-  tab = open_game()
-  tab.set_reduced_motion(true)
-  tab.press("left")
-  expect painted_faces(tab, die_d) == [5, 6, 4]
-}
-
-test "a look back's steps are animated both ways, unless motion is reduced" {
-  is_still = each(false, true)
-  tab = open_after("wt")
-  tab.set_reduced_motion(is_still)
-  tab.press("l")
-  for (key, before, after) in [(".", 3, 5), (",", 5, 3)] {
-    tab.press(key)
-    expect painted_faces(tab, die_d)[0] == if is_still { after } else { before }
-    wait(1s)
-    expect painted_faces(tab, die_d)[0] == after
-  }
-}
 
 test "with reduced motion, the first click is taken at once" {
   tab = open_game()
@@ -134,14 +76,6 @@ test "pointing at a die shows the face that would come up" {
   expect tagged_face(tab, die_d) == 5 and moments(tab) == "8 moments left"
 }
 
-test "a table's bubble takes its color once its order is ready" {
-  tab = open_game()
-  bubble = table_of(:gold) + up * 2.13
-  expect color_of(tab, bubble).b == 240
-  play(tab, "ww")
-  expect color_of(tab, bubble).b < 100
-}
-
 test "a click walks to a tile, or up to a far die without tipping it" {
   tab = open_game()
   dice = described(tab)[1..]
@@ -165,6 +99,15 @@ test "a walk that's too long is shown in red, and isn't begun" {
   expect moments(tab) == "0 moments left"
 }
 
+test "a click on a tile that the dice shut off is refused, and the line says so until a move" {
+  tab = open_after("eeww ")
+  introduction = coach(tab)
+  click_on(tab, Spot { x: 4.0, y: 3.0 })
+  expect coach(tab) == "The dice are in the way." and moments(tab) == "13 moments left"
+  play(tab, "w")
+  expect coach(tab) == introduction and introduction.starts_with("The cat again.")
+}
+
 test "the room of a look back answers the pointer, though the evening's dice have landed" {
   tab = open_after("t")
   tab.press("l")
@@ -186,13 +129,4 @@ test "a finger can tip a die, and a touch that's interrupted does nothing" {
   tab.finger_down(css("canvas"), pixel.x, pixel.y)
   tab.finger_up()
   expect moments(tab) == "7 moments left"
-}
-
-test "a click on a tile that the dice shut off is refused, and the line says so until a move" {
-  tab = open_after("eeww ")
-  introduction = coach(tab)
-  click_on(tab, Spot { x: 4.0, y: 3.0 })
-  expect coach(tab) == "The dice are in the way." and moments(tab) == "13 moments left"
-  play(tab, "w")
-  expect coach(tab) == introduction and introduction.starts_with("The cat again.")
 }

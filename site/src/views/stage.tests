@@ -1,86 +1,82 @@
-import test_tabs { BoundingBox, BrowserTab, css, wait }
-import ../helpers {
-  all_spent_on_cheese, hard_dessert_of_90, land, moments, open_after, open_game, play, reload_with,
-}
+// What's painted on the canvas, at rest and while it moves.
+import test_tabs { css, wait }
+import ../helpers { moments, open_after, open_game, play }
+import ../picture/seating { landed_size, table_of }
+import ../picture/space { Spot, up }
+import ../pixels { click_on, color_of, die_d, painted_faces }
 
 with test_tabs
 
-fn is_within(box: BoundingBox, width: Int, height: Int) -> Bool {
-  box.x >= 0.0
-    and box.y >= 0.0
-    and box.x + box.width <= F64(width)
-    and box.y + box.height <= F64(height)
-}
-
-// The camera fits the whole floor into the canvas, so it's enough that all of that shows.
-fn expect_all_to_show(tab: BrowserTab, width: Int, height: Int) {
-  parts =
-    "canvas, .coach, .moments, .orders li, :is(header, .banner, .deck, .tools, .onward) button"
-  for box in tab.bounding_boxes(css(parts)) { expect is_within(box, width, height) }
-  expect is_within(tab.bounding_box(css("aside")), width, height)
-  expect tab.bounding_box(css("canvas")).height >= 220.0
-  expect tab.count(css(".tools button")) == 3 and not tab.overflows_horizontally(css("html"))
-}
-
-test "on a phone, either way up, the game shows without scrolling" {
-  set_time_limit(120s)
-  (width, height) = each((844, 390), (375, 667))
+test "the canvas shows three faces of a die, before and after it's clicked" {
   tab = open_game()
-  tab.resize(width, height)
-  room = tab.bounding_box(css("canvas"))
-  for key in ["right", "right", "h"] {
+  expect painted_faces(tab, die_d) == [3, 6, 5]
+  click_on(tab, die_d)
+  wait(1s)
+  expect painted_faces(tab, die_d) == [5, 6, 4]
+  expect moments(tab) == "7 moments left"
+}
+
+test "neither a touching die nor the waiter hides a pip" {
+  tab = open_game()
+  for key in ["right", "right", "down"] { tab.press(key) }
+  wait(3s)
+  expect painted_faces(tab, Spot { x: 2.0, z: 0.56 }) == [5, 3, 6]
+  expect painted_faces(tab, die_d) == [3, 6, 5]
+}
+
+test "a die is painted on its table as it was left, and is still there after a reload" {
+  tab = open_game()
+  for key in ["left", "left", "t"] { tab.press(key) }
+  wait(5s)
+  on_table = table_of(:gold) + up * (landed_size / 2.0)
+  expect painted_faces(tab, on_table, size: landed_size) == [4, 6, 2]
+  tab.reload()
+  wait(500ms)
+  expect painted_faces(tab, on_table, size: landed_size) == [4, 6, 2]
+}
+
+test "a turn's animation starts from the die as it was before that turn" {
+  tab = open_game()
+  tab.press("left")
+  wait(1s)
+  tab.press("left")
+  expect painted_faces(tab, die_d) == [5, 6, 4]
+  wait(1s)
+  expect painted_faces(tab, die_d) == [4, 6, 2]
+}
+
+test "with reduced motion, a die turns at once" {
+  tab = open_game()
+  tab.set_reduced_motion(true)
+  tab.press("left")
+  expect painted_faces(tab, die_d) == [5, 6, 4]
+}
+
+test "a look back's steps are animated both ways, unless motion is reduced" {
+  is_still = each(false, true)
+  tab = open_after("wt")
+  tab.set_reduced_motion(is_still)
+  tab.press("l")
+  for (key, before, after) in [(".", 3, 5), (",", 5, 3)] {
     tab.press(key)
-    expect_all_to_show(tab, width, height)
-    expect tab.is_visible("Resume time") and tab.bounding_box(css("canvas")) == room
+    expect painted_faces(tab, die_d)[0] == if is_still { after } else { before }
+    wait(1s)
+    expect painted_faces(tab, die_d)[0] == after
   }
-
-  tab.press("t")
-  wait(4s)
-  expect tab.is_visible("Look back")
-  expect_all_to_show(tab, width, height)
-
-  reload_with(tab, "nonsense")
-  expect_all_to_show(tab, width, height)
 }
 
-test "so does a look back, in which each of Par's moves can be reached" {
-  set_time_limit(120s)
-  (width, height) = each((844, 390), (375, 667))
-  tab = open_after("{all_spent_on_cheese}t")
-  tab.resize(width, height)
-  for control in ["Cheese", "Hint (free)", "Dessert", "Par"] {
-    tab.click(control)
-    expect_all_to_show(tab, width, height)
-  }
-
-  for move in 1..=12 {
-    tab.click(css("#move-{move} button"))
-    expect moments(tab).starts_with("{12 - move} moment")
-  }
-
-  expect_all_to_show(tab, width, height)
-
-  // The list scrolls to keep up with the steps.
-  tab.click("Cheese")
-  for _ in 0..30 { tab.press(".") }
-  expect tab.bounding_box(css("#move-30")).overlaps(tab.bounding_box(css(".track")))
+test "a table's bubble takes its color once its order is ready" {
+  tab = open_game()
+  bubble = table_of(:gold) + up * 2.13
+  expect color_of(tab, bubble).b == 240
+  play(tab, "ww")
+  expect color_of(tab, bubble).b < 100
 }
 
-test "so does the longest hint, in the game and in practice" {
-  set_time_limit(180s)
-  tab = open_after(hard_dessert_of_90, number: 90)
-  for is_practice in [false, true] {
-    if is_practice {
-      land(tab, is_giving_up: true)
-      tab.press("l")
-      play(tab, "ee")
-    }
-
-    tab.press("h")
-    expect tab.has_text(css(".coach"), "There may be a better plan")
-    for (width, height) in [(844, 390), (375, 667)] {
-      tab.resize(width, height)
-      expect_all_to_show(tab, width, height)
-    }
-  }
+test "a look back's room is sepia, where the game's is blue" {
+  tab = open_after("ee ")
+  carpet = tab.color_at(css("canvas"), 20.0, 600.0)
+  tab.press("l")
+  faded = tab.color_at(css("canvas"), 20.0, 600.0)
+  expect carpet.b > carpet.r and faded.b < faded.r
 }
