@@ -45,7 +45,7 @@ test "on a phone, either way up, the game shows without scrolling" {
   expect_all_to_show(tab, width, height)
 }
 
-test "so does a look back, in which each of Par's moves can be reached" {
+test "on a phone, a look back shows without scrolling, and each of Par's moves can be reached" {
   set_time_limit(120s)
   (width, height) = each((844, 390), (375, 667))
   tab = open_after("{all_spent_on_cheese}t")
@@ -68,7 +68,7 @@ test "so does a look back, in which each of Par's moves can be reached" {
   expect tab.bounding_box(css("#move-30")).overlaps(tab.bounding_box(css(".track")))
 }
 
-test "so does the longest hint, in the game and in practice" {
+test "on a phone, the longest hint shows without scrolling, in the game and in practice" {
   set_time_limit(180s)
   tab = open_after(hard_dessert_of_90, number: 90)
   for is_practice in [false, true] {
@@ -87,7 +87,7 @@ test "so does the longest hint, in the game and in practice" {
   }
 }
 
-test "the page fits a phone" {
+test "the page doesn't scroll sideways on a narrow phone" {
   tab = open_game()
   tab.resize(each(320, 390), 800)
   expect not tab.overflows_horizontally(css("html"))
@@ -164,7 +164,7 @@ test "on any screen, Undo, Rewind and Hint stay put through a course, whatever e
   }
 }
 
-test "nor do they move when the dice land on a touch screen, whose buttons are taller" {
+test "Undo, Rewind and Hint stay put as dice land on a touch screen, whose buttons are taller" {
   set_time_limit(120s)
   tab = open_blank_tab()
   tab.add_touch_screen()

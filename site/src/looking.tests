@@ -105,7 +105,7 @@ test "a course that was saved without its moves says so, and the game goes on" {
   expect looked_at(tab) == "Soup" and coach(tab) == no_moves
 }
 
-test "the receipt says so too, since it covers the line under the picture" {
+test "the receipt itself says if a course that's chosen on it was saved without its moves" {
   var evening = json.decode<Evening>(first_version_save)
   while not evening.is_over() {
     evening.resume_time()
@@ -235,7 +235,7 @@ test "a track plays through, can be paused, and starts over from its end" {
   expect moments(tab) == "8 moments left" and tab.is_visible("Pause")
 }
 
-test "going anywhere else stops the playing" {
+test "choosing a track, stepping, or leaving the course stops a track that's playing" {
   tab = open_after("eesnww esewse ")
   for control in ["Par", "Step forward", "Drinks", "Back to the evening"] {
     for key in ["l", "p"] { tab.press(key) }
@@ -246,7 +246,7 @@ test "going anywhere else stops the playing" {
   }
 }
 
-test "opening the course that's open lets it play on" {
+test "opening the course that's open lets its track play on" {
   tab = open_after("eesnwwt")
   for key in ["l", "p", "l"] { tab.press(key) }
   tab.click("Drinks")

@@ -25,7 +25,7 @@ test "a hint counts down as it's followed, does what it promised, and costs half
 
 fn pay(tab: BrowserTab) -> Text { tab.texts(css(".pay")).join("") }
 
-test "the button gives a hint's price, and then the page shows the pay and the fee" {
+test "the Hint button gives its price, and then the page shows the pay and the fee" {
   tab = open_game()
   play(tab, "ee")
   expect pay(tab) == ""
@@ -71,7 +71,7 @@ test "what's found after the first hint isn't the player's own" {
   expect tab.is_visible("Tips $22")
 }
 
-test "asking again replaces the hint with a fresh one, for no further fee" {
+test "asking again replaces a hint with a fresh one, for no further fee" {
   tab = open_after("eeww esewse ssswnwn ")
   tab.press("h")
   expect hint_moves(tab) == "swswnwnw" and moments(tab) == "20 moments left"
@@ -105,7 +105,7 @@ test "when nothing better fits, there's no hint and no fee" {
   expect tab.is_visible("Tips $36")
 }
 
-test "he doesn't say that he asks no fee in a course that has had a hint" {
+test "the maître d' doesn't say that he asks no fee in a course that has had a hint" {
   tab = open_game()
   tab.press("h")
   play(tab, "eesnsns")
@@ -128,7 +128,7 @@ test "a hint says that there may be a better plan, if the search gave up" {
   expect coach(tab).starts_with("“Psst. You can serve 3 of 3 tables, in 12 moments.”")
 }
 
-test "he says so too if he gave up without seeing anything better" {
+test "the maître d' warns of a better plan if he gave up before he saw any gain" {
   set_time_limit(120s)
   tab = open_after("{six_courses_untouched}eennnnwww", number: 90)
   tab.press("h")

@@ -22,7 +22,7 @@ test "there's no hint in the dessert if its moments cost more than it adds, exce
   expect hint_moves(tab) == "eennnseee" and coach(tab).contains("3 of 3 tables")
 }
 
-test "nor is there one that only breaks even" {
+test "there's no hint in the dessert if it would only break even" {
   set_time_limit(120s)
   tab = open_after("{six_courses_at_par(4)}sswnwwss", number: 4)
   tab.press("h")

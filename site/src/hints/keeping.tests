@@ -37,7 +37,7 @@ test "undoing a step keeps the hint, but undoing a turn ends it, as does another
   expect hint_moves(tab) == ""
 }
 
-test "another way that's just as short keeps the hint" {
+test "a step along another way that's just as short keeps the hint" {
   tab = open_after("eeww ")
   tab.press("h")
   expect hint_moves(tab) == "esewse" and moments(tab) == "13 moments left"
@@ -124,7 +124,7 @@ test "a withheld hint is kept if asking again finds nothing" {
   expect hint_moves(tab) == "ww"
 }
 
-test "a hint goes when the way back doesn't fit, and the next one fits what's left" {
+test "asking while a hint is withheld gives a fresh one that fits what's left" {
   tab = open_game()
   tab.press("h")
   for key in ["down", "up", "down", "up"] { tab.press(key) }
@@ -137,7 +137,7 @@ test "a hint goes when the way back doesn't fit, and the next one fits what's le
   expect hint_labels(tab) == ["Tip G", "Tip G"]
 }
 
-test "a hint is withheld in practice too, and neither the game nor a practice shows the other's" {
+test "a hint is withheld in practice, and neither the game nor a practice shows the other's" {
   set_time_limit(120s)
   tab = open_after("eesnsn ")
   tab.press("h")

@@ -85,7 +85,7 @@ test "a click or a tap on the lower half of a trail's number walks there, and pr
     and hint_moves(tab) == "se"
 }
 
-test "a click on the die that's under that number still tips it" {
+test "a click on a die that a trail's number overlaps still tips it" {
   tab = open_after(number_over_die)
   before = described(tab)
   click_on(tab, Spot { x: 2.0, y: 3.0, z: 0.855 })

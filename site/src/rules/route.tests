@@ -9,7 +9,7 @@ test "the waiter walks around the dice, by the shortest way" {
   expect choose(3, 0)?.size == 8
 }
 
-test "a die beside him is tipped, and he only walks up to any other" {
+test "a die beside the waiter is tipped, and he only walks up to any other" {
   expect choose(0, 0) == [:north]
   expect choose(3, 1) == [:east, :east]
 }
