@@ -25,7 +25,7 @@ test "no key that makes no move holds up the page by being held, even on the Hin
   dessert = saved_after(hard_dessert_of_90, number: 90)
   for key in ["h", "enter", "space", "n", "l", "p", "escape"] {
     store_save(tab, dessert)
-    tab.focus(css(".tools button:last-child"))
+    tab.focus(css(".tools .hint"))
     hold(tab, key, repeats: 60)
     expect hint_moves(tab) == if key is "h" | "enter" | "space" { "nnnnwww" } else { "" }
   }

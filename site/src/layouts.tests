@@ -134,7 +134,7 @@ fn tools_on_each_screen(tab: BrowserTab) -> List<List<BoundingBox>> {
       expect places[2].x <= price.x and price.x + price.width <= places[2].x + places[2].width
     }
 
-    expect not tab.overflows_horizontally(css(".tools button:last-child"))
+    expect not tab.overflows_horizontally(css(".tools .hint"))
     places
   })
 }

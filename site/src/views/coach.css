@@ -35,8 +35,3 @@ li {
 }
 
 li:first-child { border-color: var(--ice); background: #a8e0ff22; }
-
-@media (width < 52rem), (height < 32rem) {
-  .coach { min-height: 4rem; padding: 0.2rem 0.5rem; }
-  p { font-size: 0.95rem; line-height: 1.2; }
-}

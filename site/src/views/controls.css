@@ -20,7 +20,7 @@
 .tools button { flex: auto; padding-inline: 0.4rem; }
 
 /* Hint has room for any price, and its width never depends on what it says. */
-.tools button:last-child { flex-basis: 11rem; min-width: 0; }
+.tools .hint { flex-basis: 11rem; min-width: 0; }
 
 .onward { display: flex; gap: 0.4rem; }
 .onward .primary { flex: 1; }
@@ -30,26 +30,3 @@
 
 button { touch-action: manipulation; }
 .primary { min-height: 2.9rem; font-size: 1rem; font-weight: 700; }
-
-@media (width < 52rem), (height < 32rem) {
-  .reminder, .key { display: none; }
-  .pad { margin-top: auto; }
-  .pad button, .primary { min-height: 2.5rem; }
-}
-
-/* The icons make way for the hint's price. */
-@media (width < 24rem) {
-  .tools :global(svg) { display: none; }
-}
-
-@media (height < 46rem) {
-  .reminder { display: none; }
-  .pad { margin-top: auto; }
-  .pad button, .primary { min-height: 2.3rem; }
-}
-
-/* Tapping the room does the move buttons' job. */
-@media (width < 52rem) and (height < 46rem), (height < 32rem) {
-  .pad { display: none; }
-  .dock { margin-top: auto; }
-}

@@ -29,7 +29,7 @@ pub view Controls() {
       <button disabled={not shown.can_undo} on.click={shown.rewind()}>
         <Icon name={icons.rewind}/>"Rewind"
       </button>
-      <button disabled={not shown.can_ask} on.click={shown.ask_for_hint()}>
+      <button class="hint" disabled={not shown.can_ask} on.click={shown.ask_for_hint()}>
         <Icon name={icons.lightbulb}/>
         match shown.hint_price {
           :free => { "Hint " <small>"(free)"</small> }

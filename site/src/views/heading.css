@@ -15,16 +15,3 @@ i.served { background: var(--party); }
 
 .earned { margin: 0; color: var(--muted-foreground); white-space: nowrap; }
 .earned strong { color: var(--brass); font: 700 1.4rem/1 var(--font-heading); }
-
-@media (height < 32rem) {
-  header { column-gap: 0.5rem; padding-block: 0.3rem; }
-}
-
-@media (width < 52rem) {
-  header { column-gap: 0; padding: 0.25rem 0.75rem 0.5rem; }
-  h1 { margin-inline-end: auto; }
-  .courses { flex-basis: 70%; gap: 0.2rem; justify-content: space-between; order: 1; }
-  li { font-size: 0.7rem; }
-  .earned { order: 2; padding-inline-start: 0.75rem; font-size: 0.7rem; }
-  .earned strong { font-size: 1.1rem; }
-}

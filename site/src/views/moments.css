@@ -9,8 +9,3 @@ i { flex: 1; height: 0.5rem; border-radius: 3px; background: #ffffff1c; transiti
 i.lit { background: var(--ice); }
 i.lit.carried { background: var(--brass); }
 .source span { color: var(--brass); }
-
-@media (width < 52rem), (height < 32rem) {
-  .moments { gap: 0.2rem; }
-  strong { font-size: 1.6rem; }
-}

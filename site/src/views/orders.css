@@ -22,13 +22,3 @@ li:not(.met) .tip { color: var(--muted-foreground); }
 
 .pay { color: var(--muted-foreground); font-size: 0.85rem; text-align: center; }
 .pay strong { color: var(--brass); }
-
-@media (width < 52rem), (height < 32rem) {
-  .orders { --face-size: 1.4rem; display: flex; gap: 0.35rem; }
-  li { flex: auto; grid-template: "title" "dice" "tip"; justify-items: center; gap: 0.1rem; padding: 0.25rem 0.25rem 0.2rem; }
-  h2 { font-size: 0.95rem; text-align: center; }
-  .dice { justify-content: center; }
-  .dice, .pay { line-height: 1.2; }
-  .tip { justify-self: center; line-height: 1.1; }
-  .meaning { display: none; }
-}

@@ -26,7 +26,3 @@ li .ahead { background: none; color: var(--muted-foreground); }
 li [aria-current="true"] { border-color: var(--ice); background: #a8e0ff33; }
 li .astray { border-color: #ff8795; }
 strong { color: #ff8795; }
-
-@media (width < 52rem) and (height >= 32rem) {
-  .track { flex: none; flex-wrap: nowrap; min-height: 1.9rem; }
-}
