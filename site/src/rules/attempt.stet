@@ -39,7 +39,13 @@ fn keeping(take freeze: Freeze, take kept: Hint?) -> Attempt {
 }
 
 // The hint, whether it's on offer or withheld.
-pub fn Attempt.kept(self) -> Hint? { @hint else @withheld }
+pub fn Attempt.kept(self) -> Hint? {
+  // The claims below rely on this as much as the code does.
+  claim if @hint is not none { result == @hint }
+  claim if @hint is none { result == @withheld }
+
+  @hint else @withheld
+}
 
 pub spec fn keeps_hint(was: Attempt, now: Attempt) -> Bool {
   is_kept(was.kept(), was.freeze.scene, now.kept(), now.freeze.scene)
