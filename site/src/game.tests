@@ -1,8 +1,22 @@
 // Resuming time, and going on to the next course.
 import test_tabs { css, wait }
-import ./helpers { coach, described, moments, open_game }
+import ./helpers { coach, described, land, moments, offers, open_game, play }
 
 with test_tabs
+
+test "README.md's example serves the drinks in four moves, and earns $44" {
+  tab = open_game()
+  expect moments(tab) == "8 moments left"
+  play(tab, "ee")
+  expect offers(tab) == ["Ready, $20", "$8", "Ready, $16"]
+  play(tab, "ww")
+  expect offers(tab) == ["Ready, $20", "Ready, $8", "Ready, $16"]
+  land(tab)
+  expect coach(tab)
+    == "You served 3 of 3 tables, and earned $44. You carry 4 moments over to the next spill."
+  tab.press("n")
+  expect tab.texts(css("[aria-current=step]")) == ["Soup"] and moments(tab) == "13 moments left"
+}
 
 test "served tables tip once the dice land, and the unused moments carry over" {
   tab = open_game()
