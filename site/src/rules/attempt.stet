@@ -119,6 +119,10 @@ pub fn Attempt.undo(edit self) -> Direction? {
   last = try @freeze.moves.last()
   var earlier = copy @freeze
   earlier.rewind_to(@freeze.moves.size - 1)
+
+  // A turn always changes a die, so only an undone step leaves the dice as they were.
+  prove earlier.scene.after(last) == @freeze.scene
+  prove (earlier.scene.pushed_by(last) is none) == (earlier.scene.dice == @freeze.scene.dice)
   kept = @kept()?.rerouted(@freeze.scene, earlier.scene)
   self = keeping(earlier, kept)
   last

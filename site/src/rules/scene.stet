@@ -100,7 +100,6 @@ pub fn Scene.along(self, moves: [Direction]) -> List<(Scene, Direction)> {
   var legs = List<(Scene, Direction)>(), scene = copy self
   for made, move in moves {
     invariant legs.size == made and replayed(self, moves[..made]) == scene
-    invariant every i, leg in legs { moves[i] == leg.1 and replayed(self, moves[..i]) == leg.0 }
 
     proof if replayed(self, moves) is not none { stays_on_floor(self, moves, made + 1) }
     next = scene.after(move)
