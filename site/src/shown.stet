@@ -1,5 +1,5 @@
 // The room that's shown, and all that the player can do in it. It's the look back's if one is open,
-// and otherwise the evening's. Only `room` and `submit` have to know which.
+// and otherwise the evening's. Only `room`, `terms` and `submit` have to know which.
 import ./game
 import ./looking
 import ./motion
@@ -7,50 +7,35 @@ import ./picture/frame { Frame }
 import ./refusal { NoHint }
 import ./rules/attempt { Attempt }
 import ./rules/course { Course }
-import ./rules/evening { Evening }
 import ./rules/floor { Direction, Tile }
 import ./rules/freeze { Freeze }
-import ./rules/look_back { LookBack }
 import ./rules/request { Outcome, Request }
 import ./rules/stakes { Stakes }
 import ./save
 import ./sound
 
+data Room { course: Course, attempt: Attempt, is_frozen: Bool }
+
+live room = if looking.back is some(look) {
+  Room { course: look.course, attempt: look.shown, is_frozen: true }
+} else {
+  evening = game.tonight
+  Room { course: evening.course, attempt: evening.attempt(), is_frozen: not evening.has_landed }
+}
+
 // Only a course's first hint brings a fee.
 pub type HintPrice = free | already_paid | half_above(own_tips: Int)
 
-data Room {
-  course: Course,
-  attempt: Attempt,
-  is_frozen: Bool,
-  stakes: Stakes,
-  hint_price: HintPrice,
-}
+// What a hint has to gain, and what it costs. These replay the moves, so they're apart from `room`,
+// which a rewind reads after each undo.
+data Terms { stakes: Stakes, price: HintPrice }
 
-fn Room.of_evening(evening: Evening) -> Room {
-  Room {
-    course: evening.course,
-    attempt: evening.attempt(),
-    is_frozen: not evening.has_landed,
-    stakes: evening.stakes(),
-    hint_price: if evening.is_hinted { :already_paid } else { :half_above(evening.own_tips()) },
-  }
-}
-
-fn Room.of_look_back(look: LookBack) -> Room {
-  Room {
-    course: look.course,
-    attempt: look.shown,
-    is_frozen: true,
-    stakes: :tips,
-    hint_price: :free,
-  }
-}
-
-live room = if looking.back is some(look) {
-  Room.of_look_back(look)
+live terms = if looking.is_open {
+  Terms { stakes: :tips, price: :free }
+} else if game.tonight.is_hinted {
+  Terms { stakes: game.tonight.stakes(), price: :already_paid }
 } else {
-  Room.of_evening(game.tonight)
+  Terms { stakes: game.tonight.stakes(), price: :half_above(game.tonight.own_tips()) }
 }
 
 pub fn submit(request: Request) -> Outcome? {
@@ -61,7 +46,7 @@ pub live course = @room.course
 pub live freeze = @room.attempt.freeze
 pub live hint = @room.attempt.hint
 pub live is_hint_withheld = @room.attempt.withheld is not none
-pub live hint_price = @room.hint_price
+pub live hint_price = @terms.price
 
 pub live scene = @freeze.scene
 pub live moments_left = @freeze.moments_left()
@@ -151,6 +136,6 @@ pub fn ask_for_hint() {
   // A fresh hint may be the same as the last, and then nothing else would clear this.
   refusal.clear()
   some(:nothing_better(is_cut_short)) = submit(:hint) else return
-  (stakes, spares_fee) = (@room.stakes, @hint_price is :half_above(_))
+  (stakes, spares_fee) = (@terms.stakes, @hint_price is :half_above(_))
   refusal.give(:no_hint(NoHint { stakes, moments_left: @moments_left, spares_fee, is_cut_short }))
 }
